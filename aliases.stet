@@ -1,0 +1,35 @@
+// The caller's table of encodings, and of the labels that mean them.
+
+// The map is frozen so that each search can keep the table without copying it.
+pub type Aliases { encodings: Frozen<Map<Text, Text>> }
+
+// A table gave one label to two encodings.
+pub data AmbiguousLabel { label: Text, first: Text, second: Text }
+
+pub AmbiguousLabel is Shown {
+  fn text(self) -> Text { "the label {@label} means both {@first} and {@second}" }
+}
+
+// Each row has an encoding's name, as answers should spell it, and then its other labels.
+pub fn Aliases.new(rows: [(Text, List<Text>)]) -> Aliases fails AmbiguousLabel {
+  var encodings = Map<Text, Text>()
+  for (encoding, labels) in rows {
+    define(edit encodings, encoding, encoding)
+    for label in labels { define(edit encodings, label, encoding) }
+  }
+
+  Aliases { encodings: Frozen.of(encodings) }
+}
+
+// Returns the name of the encoding that a label means, or none if the table doesn't have it.
+// ASCII case, and ASCII whitespace around the label, are ignored.
+pub fn Aliases.resolve(self, label: Str) -> Str? { try @encodings.get(key_of(label)) }
+
+fn define(edit encodings: Map<Text, Text>, label: Str, encoding: Str) {
+  known = encodings.get_or_insert(key_of(label), encoding)
+  if known != encoding {
+    fail AmbiguousLabel { label, first: known, second: encoding }
+  }
+}
+
+fn key_of(label: Str) -> Text { label.trim().lower_ascii() }
