@@ -1,0 +1,34 @@
+test layout_of {
+  [0xef, 0xbb, 0xbf]    => :marked(:utf_8)
+  [0xff, 0xfe]          => :marked(:utf_16le)
+  [0xff, 0xfe, 0]       => :marked(:utf_16le)
+  [0xff, 0xfe, 0, 0x4e] => :marked(:utf_16le)
+  [0xfe, 0xff, 0, 0]    => :marked(:utf_16be)
+  [0xff, 0xfe, 0, 0]    => :marked(:utf_32le)
+  [0, 0, 0xfe, 0xff]    => :marked(:utf_32be)
+  ['<', 0, '?', 0]      => :spaced(:utf_16le)
+  [0, '#', 0, ' ']      => :spaced(:utf_16be)
+  ['<', 0, 0, 0]        => :spaced(:utf_32le)
+  [0, 0, 0, '<']        => :spaced(:utf_32be)
+  []                    => :plain
+  [0xef, 0xbb]          => :plain
+  ['<', 0, '?']         => :plain
+  ['<', 0, 0, '?']      => :plain
+  [0, 0, 0, 0]          => :plain
+}
+
+fn narrowed(bytes: [u8]) -> List<u8> { layout_of(bytes).narrow(bytes) }
+
+test narrowed {
+  ['a', 0xe9]                       => ['a', 0xe9]
+  [0xef, 0xbb, 0xbf, 'a']           => ['a']
+  [0xff, 0xfe, 'a', 0, 'b', 0, 'c'] => ['a', 'b']
+  [0, 'a', 0, 'b']                  => ['a', 'b']
+  ['a', 0, 0, 0, 'b', 0, 0]         => ['a']
+  [0, 0, 0xfe, 0xff, 0, 0, 0, 'a']  => ['a']
+}
+
+test "a wide character isn't mistaken for the ASCII in one of its bytes" {
+  expect narrowed([0xff, 0xfe, '<', 0x04, 0, '<', 0xe9, 0]) == [not_ascii, not_ascii, not_ascii]
+  expect narrowed([0, 0, 0xfe, 0xff, 0, 1, 0, '<']) == [not_ascii]
+}
