@@ -1,0 +1,45 @@
+import prescan { Aliases, Finding, Options }
+
+pub fn sample_aliases() -> Aliases {
+  Aliases([
+    ("UTF-8", ["utf8"]),
+    ("UTF-16LE", ["utf-16"]),
+    ("UTF-16BE", []),
+    ("ISO-8859-1", ["latin1", "latin-1"]),
+    ("ISO-8859-15", []),
+    ("KOI8-R", ["koi8"]),
+  ])
+}
+
+// Puts a finding on one line: the choice, and then each conflict.
+pub fn summary(finding: Finding) -> Text {
+  var line: Text = "none"
+  if finding.chosen is some(chosen) { line = "{chosen.encoding else "?"} by {chosen.source.name}" }
+  for conflict in finding.conflicts {
+    line.add("; {conflict.evidence.source.name} {conflict.evidence.label} {conflict.reason.name}")
+  }
+
+  line
+}
+
+pub fn answer(document: [u8], options: Options = Options {}) -> Text {
+  summary(prescan.find(document, sample_aliases(), options))
+}
+
+// The ways to write a document down.
+pub table Writing | unit_size: Int | is_big_endian: Bool | encoding: Str {
+  narrow          | 1              | false               | "UTF-8"
+  little16        | 2              | false               | "UTF-16LE"
+  big16           | 2              | true                | "UTF-16BE"
+  little32        | 4              | false               | "UTF-32LE"
+  big32           | 4              | true                | "UTF-32BE"
+}
+
+// Encodes text that has no character past U+FFFF. Begin it with U+FEFF to get a byte order mark.
+pub fn Writing.encode(self, text: Str) -> List<u8> {
+  if self is :narrow { return copy text.bytes }
+  text.char_list().flat_map(char => {
+    unit = copy u32(Int(char)).le_bytes()[..@unit_size]
+    if @is_big_endian { unit.reversed() } else { unit }
+  })
+}

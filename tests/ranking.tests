@@ -1,0 +1,71 @@
+import prescan { Aliases, Evidence, Options }
+import ./helpers { Writing, answer, sample_aliases, summary }
+
+fn labeled(document: [u8], take outside_labels: List<Text>) -> Text {
+  answer(document, Options { outside_labels })
+}
+
+test "with no evidence, nothing is chosen" { expect answer(each("", "a", "plain text")) == "none" }
+
+test "a mark names its encoding, and is skipped" {
+  writing = each(Writing.all)
+  document = writing.encode("\u{feff}hi")
+  finding = prescan.find(document, sample_aliases())
+  expect summary(finding) == "{writing.encoding} by byte_order_mark"
+  expect document[finding.skip..] == writing.encode("hi")
+}
+
+test "zeros name their encoding, and nothing is skipped" {
+  writing = each(Writing.little16, :big16, :little32, :big32)
+  finding = prescan.find(writing.encode("hi"), sample_aliases())
+  expect summary(finding) == "{writing.encoding} by zero_spacing"
+  expect finding.skip == 0
+}
+
+test "a mark's encoding is spelled as the table spells it" {
+  expect prescan.find("\u{feff}", Aliases([("utf_8", ["utf-8"])])).encoding() == "utf_8"
+  expect prescan.find("\u{feff}", Aliases([])).encoding() == "UTF-8"
+}
+
+test "a mark outranks an outside label" {
+  expect labeled("\u{feff}hi", ["latin1", "utf8"])
+    == "UTF-8 by byte_order_mark; outside_label latin1 outranked"
+}
+
+test "an outside label outranks zeros" {
+  expect labeled(Writing.big16.encode("hi"), ["utf8"])
+    == "UTF-8 by outside_label; zero_spacing UTF-16BE outranked"
+}
+
+test "the first outside label that the table knows governs" {
+  expect labeled("hi", ["klingon", "koi8", "latin1", "KOI8-R"])
+    == "KOI8-R by outside_label; outside_label klingon unknown_label; outside_label latin1 outranked"
+  expect labeled("hi", ["klingon"]) == "none; outside_label klingon unknown_label"
+}
+
+test "evidence keeps its label as it was written" {
+  finding = prescan.find("", sample_aliases(), Options { outside_labels: [" Latin1"] })
+  expect finding.chosen
+    == Evidence { source: :outside_label, offset: none, label: " Latin1", encoding: "ISO-8859-1" }
+}
+
+test "UTF-16 takes its byte order from the bytes" {
+  expect labeled(Writing.big16.encode("hi"), ["UTF-16"]) == "UTF-16BE by outside_label"
+  expect labeled(Writing.big16.encode("\u{feff}"), ["utf-16"]) == "UTF-16BE by byte_order_mark"
+  expect labeled(Writing.big32.encode("\u{feff}"), ["utf-32"]) == "UTF-32BE by byte_order_mark"
+  expect labeled("hi", ["utf-16"]) == "UTF-16LE by outside_label"
+}
+
+test "the wrong byte order or width is a conflict" {
+  expect labeled(Writing.big16.encode("\u{feff}"), ["utf-16le"])
+    == "UTF-16BE by byte_order_mark; outside_label utf-16le outranked"
+  expect labeled(Writing.little32.encode("\u{feff}"), ["utf-16"])
+    == "UTF-32LE by byte_order_mark; outside_label utf-16 outranked"
+}
+
+test "an alias of UTF-16 leaves the byte order open too" {
+  aliases = Aliases([("UTF-16", ["ucs-2"])])
+  options = Options { outside_labels: ["ucs-2"] }
+  expect summary(prescan.find(Writing.big16.encode("\u{feff}"), aliases, options))
+    == "UTF-16BE by byte_order_mark"
+}
