@@ -3,8 +3,9 @@
 pub module
 
 import ./aliases
-import ./evidence
+import ./evidence { Declaration }
 import ./layout { layout_of }
+import ./xml_declaration
 
 must not panic
 
@@ -24,5 +25,10 @@ pub data Options {
 // Returns the answer for a whole document.
 pub fn find(document: [u8], table: Aliases, options: Options = Options {}) -> Finding {
   layout = layout_of(document)
-  evidence.weigh(evidence.rank(layout, options.outside_labels, [], table), layout, table)
+  declarations = declarations_in(layout.narrow(document))
+  evidence.weigh(evidence.rank(layout, options.outside_labels, declarations, table), layout, table)
+}
+
+fn declarations_in(text: [u8]) -> List<Declaration> {
+  if xml_declaration.find(text) is some(found) { [found] } else { [] }
 }

@@ -69,3 +69,34 @@ test "an alias of UTF-16 leaves the byte order open too" {
   expect summary(prescan.find(Writing.big16.encode("\u{feff}"), aliases, options))
     == "UTF-16BE by byte_order_mark"
 }
+
+const says_koi8 = `<?xml version="1.0" encoding="koi8"?>`
+
+test "a declaration governs when there's nothing else" {
+  expect answer(says_koi8) == "KOI8-R by xml_declaration"
+}
+
+test "a mark outranks a declaration" {
+  writing = each(Writing.all)
+  expect answer(writing.encode("\u{feff}{says_koi8}"))
+    == "{writing.encoding} by byte_order_mark; xml_declaration koi8 outranked"
+}
+
+test "outside labels and zeros outrank a declaration" {
+  expect labeled(says_koi8, ["latin1"])
+    == "ISO-8859-1 by outside_label; xml_declaration koi8 outranked"
+  expect answer(Writing.big16.encode(says_koi8))
+    == "UTF-16BE by zero_spacing; xml_declaration koi8 outranked"
+}
+
+test "a declaration of UTF-16 is only believed of wide text" {
+  document = `<?xml version="1.0" encoding="UTF-16"?>`
+  expect answer(document) == "none; xml_declaration UTF-16 impossible"
+  expect answer(Writing.big16.encode(document)) == "UTF-16BE by zero_spacing"
+}
+
+test "a declaration's offset counts the document's bytes" {
+  writing = each(Writing.all)
+  finding = prescan.find(writing.encode("\u{feff}\n\n{says_koi8}"), sample_aliases())
+  expect finding.conflicts[0].evidence.offset == writing.encode("\u{feff}\n\n").size
+}
