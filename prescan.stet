@@ -3,9 +3,9 @@
 pub module
 
 import ./aliases
-import ./evidence { Declaration }
+import ./evidence
+import ./formats
 import ./layout { layout_of }
-import ./xml_declaration
 
 must not panic
 
@@ -14,10 +14,12 @@ pub type AmbiguousLabel = aliases.AmbiguousLabel
 pub type Conflict = evidence.Conflict
 pub type Evidence = evidence.Evidence
 pub type Finding = evidence.Finding
+pub type Format = formats.Format
 pub type Reason = evidence.Reason
 pub type Source = evidence.Source
 
 pub data Options {
+  format: Format = :unknown,
   // Labels from outside the document, such as a Content-Type's charset, most trusted first.
   outside_labels: List<Text> = [],
 }
@@ -25,10 +27,6 @@ pub data Options {
 // Returns the answer for a whole document.
 pub fn find(document: [u8], table: Aliases, options: Options = Options {}) -> Finding {
   layout = layout_of(document)
-  declarations = declarations_in(layout.narrow(document))
+  declarations = formats.declarations_in(layout.narrow(document), options.format, false)
   evidence.weigh(evidence.rank(layout, options.outside_labels, declarations, table), layout, table)
-}
-
-fn declarations_in(text: [u8]) -> List<Declaration> {
-  if xml_declaration.find(text) is some(found) { [found] } else { [] }
 }

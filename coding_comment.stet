@@ -1,0 +1,55 @@
+// Finds coding comments, as Python's PEP 263 defines them, in the first two lines of source code.
+
+import ./attributes { skip_to }
+import ./evidence { Declaration }
+
+const indentation = ascii_set(" \t\u{c}")
+const line_ends = ascii_set("\r\n")
+const label_chars = ascii_set_where(c => c is 'a'..='z' | 'A'..='Z' | '0'..='9' | '-' | '_' | '.')
+const line_comment_openings: List<Text> = ["#", "//", "--", ";", "%"]
+const keyword = "coding"
+
+// `is_cut_off` says that the document may go on after `text`.
+pub fn find_all(text: [u8], is_cut_off: Bool) -> List<Declaration> {
+  // A label that runs up to the cut might be only the start of one.
+  whole = if is_cut_off { text.trim_end_chars(label_chars) } else { text }
+  var found = List<Declaration>(), start = 0
+  for _ in 0..2 {
+    at = whole.skip(start, indentation)
+    end = skip_to(whole, at, line_ends)
+    (comment, code) = split_line(whole[at..end])
+    if label_in(comment) is some(label) {
+      found.push(Declaration { source: :coding_comment, at, label: label.utf8_lossy() })
+    }
+
+    // After code, what looks like a comment could be the inside of a string.
+    if not code.trim().is_empty() or end == whole.size { break }
+    start = if whole[end] == '\r' and whole.get(end + 1) == '\n' { end + 2 } else { end + 1 }
+  }
+
+  found
+}
+
+// Returns the comment that a line begins with, and the rest of the line. Either may be empty.
+fn split_line(line: [u8]) -> ([u8], [u8]) {
+  if line_comment_openings.any(opening => line.starts_with(opening)) { return (line, []) }
+  inside = line.strip_prefix("/*") else return ([], line)
+  (comment, code) = inside.cut_bytes("*/")
+  (comment, code else [])
+}
+
+fn label_in(comment: [u8]) -> [u8]? {
+  var rest = comment
+  while rest.find_bytes(keyword) is some(at) {
+    rest = rest[at + keyword.size..]
+    if rest.first() is some(':' | '=') {
+      value = rest[rest.skip(1, indentation)..]
+
+      // In "-*-coding:utf-8-*-", the last hyphen isn't part of the label.
+      label = value[..value.skip(0, label_chars)].trim_end_chars("-")
+      if not label.is_empty() { return label }
+    }
+  }
+
+  none
+}

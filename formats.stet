@@ -1,0 +1,22 @@
+// Which declarations count in which kind of document.
+
+import ./coding_comment
+import ./evidence { Declaration }
+import ./xml_declaration
+
+// An unknown document is markup if it begins with "<", after any whitespace, and otherwise source.
+pub type Format = unknown | xml | source
+
+// Returns the declarations in narrowed text, strongest first. `is_cut_off` says that the document
+// may go on after `text`.
+pub fn declarations_in(text: [u8], format: Format, is_cut_off: Bool) -> List<Declaration> {
+  match format {
+    :unknown if text.trim_start().starts_with("<") => prolog_of(text)
+    :xml => prolog_of(text)
+    :unknown | :source => coding_comment.find_all(text, is_cut_off)
+  }
+}
+
+fn prolog_of(text: [u8]) -> List<Declaration> {
+  if xml_declaration.find(text) is some(found) { [found] } else { [] }
+}
