@@ -9,6 +9,21 @@ const unquoted_stops = ascii_set(" \t\n\r\u{c}>")
 // `end` is the position just after the attribute.
 data Attribute { name: [u8], value: [u8], end: Size }
 
+// Returns the position just after a tag's ">", or none if the text ends first. `from` is where the
+// tag's name ends.
+pub fn tag_end(text: [u8], from: Size) -> Size? {
+  require from <= text.size
+  claim if result is some(end) { from < end <= text.size }
+
+  var at = text.skip(from, separators)
+  while at < text.size {
+    if text[at] == '>' { return at + 1 }
+    at = text.skip((try read_attribute(text, at)).end, separators)
+  }
+
+  none
+}
+
 // Returns the value of the first attribute with this name, in the part of a tag after its own name.
 pub fn value_of(attributes: [u8], name: Str) -> [u8]? {
   var at = attributes.skip(0, separators)

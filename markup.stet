@@ -1,0 +1,134 @@
+// Finds the meta tags in markup, by stepping over everything that could hide one: comments, other
+// tags and their attribute values, scripts and the like.
+
+import ./attributes { closing_quote, is_quote, skip_to, tag_end }
+
+pub type Dialect = html | xml
+
+// `attributes` is the rest of the tag, after its name.
+pub data MetaTag { at: Size, attributes: [u8] }
+
+const name_stops = ascii_set(" \t\n\r\u{c}/>")
+
+// In HTML these hold plain text, up to their own end tag.
+const raw_text_elements: List<Text> = [
+  "style", "title", "textarea", "xmp", "iframe", "noembed", "noframes",
+]
+
+// A tag that the text ends in the middle of is left out.
+pub fn meta_tags(text: [u8], dialect: Dialect) -> List<MetaTag> {
+  var tags = List<MetaTag>(), at = text.find_or_end('<')
+  while at < text.size {
+    end = piece_end(text, at, dialect) else break
+    if has_tag(text, at, "<meta") { tags.push(MetaTag { at, attributes: text[at..end][5..] }) }
+    at = end + text[end..].find_or_end('<')
+  }
+
+  tags
+}
+
+// Returns the end of whatever the "<" at `at` opens, or none if the text ends first.
+fn piece_end(text: [u8], at: Size, dialect: Dialect) -> Size? {
+  require at < text.size
+  claim if result is some(end) { at < end <= text.size }
+
+  match text[at + 1..] {
+    ['!', '-', '-', ..] => comment_end(text, at, dialect)
+    [first, ..] if starts_name(first, dialect) => start_tag_end(text, at, dialect)
+    ['/', first, ..] if starts_name(first, dialect) => tag_end(text, skip_to(text, at, name_stops))
+    ['?', ..] if dialect is :xml => past(text, at + 2, "?>")
+    ['!', '[', ..] if dialect is :xml => past(text, at + 3, "]]>")
+    ['!', ..] if dialect is :xml => doctype_part_end(text, at)
+    ['!' | '?' | '/', ..] => past(text, at + 2, ">")
+    else => at + 1
+  }
+}
+
+fn starts_name(byte: u8, dialect: Dialect) -> Bool {
+  byte.is_letter() or (dialect is :xml and byte is '_' | ':' | 0x80..=0xff)
+}
+
+fn comment_end(text: [u8], at: Size, dialect: Dialect) -> Size? {
+  require at + 4 <= text.size
+  claim if result is some(end) { at < end <= text.size }
+
+  if dialect is :xml { return past(text, at + 4, "-->") }
+  for last in at + 4..text.size {
+    if text[last] != '>' { continue }
+
+    // HTML lets the hyphens that open a comment close it too, as in "<!-->".
+    if text[at..last].ends_with("--") or text[at + 4..last].ends_with("--!") { return last + 1 }
+  }
+
+  none
+}
+
+// If the element holds plain text, this steps over that too, and stops at its end tag.
+fn start_tag_end(text: [u8], at: Size, dialect: Dialect) -> Size? {
+  require at < text.size
+  claim if result is some(end) { at < end <= text.size }
+
+  name_end = skip_to(text, at + 1, name_stops)
+  name = text[at + 1..name_end]
+  end = try tag_end(text, name_end)
+  if dialect is :xml { return end }
+  if name.equals_no_case_ascii("script") { return script_end(text, end) }
+  if name.equals_no_case_ascii("plaintext") { return none }
+  if not raw_text_elements.any(element => name.equals_no_case_ascii(element)) { return end }
+  for index in end..text.size {
+    if text[index..].starts_with("</") and has_tag(text, index + 2, name) { return index }
+  }
+
+  none
+}
+
+// Old pages wrap a script in "<!--" and "-->". Between those, it can write out a whole script
+// element, whose end tag doesn't end the outer one.
+type ScriptPlace = plain | wrapped | inner_script
+
+fn script_end(text: [u8], from: Size) -> Size? {
+  claim if result is some(end) { from <= end < text.size }
+
+  var place = ScriptPlace.plain
+  for at in from..text.size {
+    if text[at] == '>' and text[from..at].ends_with("--") { place = :plain }
+    if text[at] != '<' { continue }
+    if has_tag(text, at, "</script") {
+      if place is not :inner_script { return at }
+      place = :wrapped
+    } else if place is :plain and text[at..].starts_with("<!--") {
+      place = :wrapped
+    } else if place is :wrapped and has_tag(text, at, "<script") {
+      place = :inner_script
+    }
+  }
+
+  none
+}
+
+// Stops after a "[" as well as a ">", so that the comments and definitions inside a DOCTYPE's
+// brackets are read as pieces of their own.
+fn doctype_part_end(text: [u8], start: Size) -> Size? {
+  claim if result is some(end) { start < end <= text.size }
+
+  var at = start
+  while at < text.size {
+    if text[at] is '>' | '[' { return at + 1 }
+    at = 1 + if is_quote(text[at]) { try closing_quote(text, at) } else { at }
+  }
+
+  none
+}
+
+// Whether `opening` is at `at`, in either case, and the tag's name ends with it.
+fn has_tag(text: [u8], at: Size, opening: [u8]) -> Bool {
+  next = text.get(at + opening.size) else return false
+  name_stops.has(next) and text[at..at + opening.size].equals_no_case_ascii(opening)
+}
+
+fn past(text: [u8], from: Size, closing: [u8]) -> Size? {
+  require from <= text.size
+  claim if result is some(end) { from + closing.size <= end <= text.size }
+
+  from + (try text[from..].find_bytes(closing)) + closing.size
+}
