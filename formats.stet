@@ -2,17 +2,22 @@
 
 import ./coding_comment
 import ./evidence { Declaration }
+import ./meta_tag
 import ./xml_declaration
 
 // An unknown document is markup if it begins with "<", after any whitespace, and otherwise source.
-pub type Format = unknown | xml | source
+pub type Format = unknown | html | xml | source
 
 // Returns the declarations in narrowed text, strongest first. `is_cut_off` says that the document
 // may go on after `text`.
 pub fn declarations_in(text: [u8], format: Format, is_cut_off: Bool) -> List<Declaration> {
   match format {
-    :unknown if text.trim_start().starts_with("<") => prolog_of(text)
+    // Browsers only fall back on the XML declaration of a page that's served as HTML.
+    :html => meta_tag.find_all(text, :html) + prolog_of(text)
     :xml => prolog_of(text)
+    :unknown if xml_declaration.start_of(text) is not none =>
+      prolog_of(text) + meta_tag.find_all(text, :xml)
+    :unknown if text.trim_start().starts_with("<") => meta_tag.find_all(text, :html)
     :unknown | :source => coding_comment.find_all(text, is_cut_off)
   }
 }

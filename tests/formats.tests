@@ -6,12 +6,12 @@ fn read_as(format: Format, document: [u8]) -> Text { answer(document, Options { 
 test "a coding comment only counts in source code" {
   document = "#!/usr/bin/env python\n# coding: latin-1\n"
   expect read_as(each(Format.source, :unknown), document) == "ISO-8859-1 by coding_comment"
-  expect read_as(:xml, document) == "none"
+  expect read_as(each(Format.xml, :html), document) == "none"
 }
 
 test "an XML declaration only counts in markup" {
   document = ` <?xml version="1.0" encoding="koi8"?>`
-  expect read_as(each(Format.xml, :unknown), document) == "KOI8-R by xml_declaration"
+  expect read_as(each(Format.xml, :html, :unknown), document) == "KOI8-R by xml_declaration"
   expect read_as(:source, document) == "none"
 }
 
@@ -24,4 +24,38 @@ test "a coding comment is read in every layout" {
 test "the first of two coding comments governs" {
   expect answer("# coding: koi8\n# coding: utf8\n")
     == "KOI8-R by coding_comment; coding_comment utf8 outranked"
+}
+
+test "a meta tag only counts in a web page" {
+  document = "<!doctype html><meta charset=koi8>"
+  expect read_as(each(Format.html, :unknown), document) == "KOI8-R by meta_tag"
+  expect read_as(each(Format.xml, :source), document) == "none"
+}
+
+test "a document that doesn't begin with a tag is only a page if the caller says so" {
+  document = `print("<meta charset=koi8>")`
+  expect read_as(:unknown, document) == "none"
+  expect read_as(:html, document) == "KOI8-R by meta_tag"
+}
+
+test "the format settles a dispute between an XML declaration and a meta tag" {
+  document = `<?xml version="1.0" encoding="koi8"?><html><meta charset="latin1"/>`
+  expect read_as(:unknown, document) == "KOI8-R by xml_declaration; meta_tag latin1 outranked"
+  expect read_as(:html, document) == "ISO-8859-1 by meta_tag; xml_declaration koi8 outranked"
+  expect read_as(:xml, document) == "KOI8-R by xml_declaration"
+}
+
+test "a page that a feed quotes doesn't speak for the feed" {
+  expect answer(`<?xml version="1.0"?><rss><![CDATA[<head><meta charset="koi8">]]>`) == "none"
+}
+
+test "the first usable meta tag governs, and the others are reported if they disagree" {
+  document =
+    ["x", "utf-16", "koi8", "KOI8-R", "utf8"].map(label => "<meta charset={label}>").join("")
+  expect answer(document).split_text("; ") == [
+    "KOI8-R by meta_tag",
+    "meta_tag x unknown_label",
+    "meta_tag utf-16 impossible",
+    "meta_tag utf8 outranked",
+  ]
 }
