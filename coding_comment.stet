@@ -7,6 +7,7 @@ const indentation = ascii_set(" \t\u{c}")
 const line_ends = ascii_set("\r\n")
 const label_chars = ascii_set_where(c => c is 'a'..='z' | 'A'..='Z' | '0'..='9' | '-' | '_' | '.')
 const line_comment_openings: List<Text> = ["#", "//", "--", ";", "%"]
+const comment_starts = ascii_set("#/-;%")  // The first character of each kind of comment.
 const keyword = "coding"
 
 // `is_cut_off` says that the document may go on after `text`.
@@ -52,4 +53,21 @@ fn label_in(comment: [u8]) -> [u8]? {
   }
 
   none
+}
+
+// Follows text as it arrives, to tell when no more of it could change what `find_all` returns.
+pub type Stage = first_line | first_comment | after_return | second_line | second_comment | done
+
+pub fn Stage.after(self, char: u8) -> Stage {
+  match self {
+    :first_line | :first_comment if char == '\r' => :after_return
+    :first_line | :first_comment | :after_return if char == '\n' => :second_line
+    :first_line if indentation.has(char) => :first_line
+    :first_line if comment_starts.has(char) => :first_comment
+    :first_comment => :first_comment
+    :after_return | :second_line if indentation.has(char) => :second_line
+    :after_return | :second_line if comment_starts.has(char) => :second_comment
+    :second_comment if not line_ends.has(char) => :second_comment
+    :first_line | :after_return | :second_line | :second_comment | :done => :done
+  }
 }

@@ -25,3 +25,30 @@ pub fn declarations_in(text: [u8], format: Format, is_cut_off: Bool) -> List<Dec
 fn prolog_of(text: [u8]) -> List<Declaration> {
   if xml_declaration.find(text) is some(found) { [found] } else { [] }
 }
+
+// Follows text as it arrives, to tell when no more of it could change what `declarations_in`
+// returns. That's never so of a page, where another meta tag can always follow.
+pub type Progress =
+  | blank(coding_comment.Stage)
+  | source(coding_comment.Stage)
+  | xml(xml_declaration.Stage)
+  | page
+
+pub table starting_progress(format: Format) -> Progress {
+  :unknown => :blank(:first_line)
+  :html    => :page
+  :xml     => :xml(:before)
+  :source  => :source(:first_line)
+}
+
+pub fn Progress.after(self, char: u8) -> Progress {
+  match self {
+    :blank(_) if char == '<' => :page
+    :blank(stage) if char.is_space() => :blank(stage.after(char))
+    :blank(stage) | :source(stage) => :source(stage.after(char))
+    :xml(stage) => :xml(stage.after(char))
+    :page => :page
+  }
+}
+
+pub fn Progress.is_done(self) -> Bool { self is :source(:done) | :xml(:done) }

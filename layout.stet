@@ -58,6 +58,14 @@ pub fn Layout.narrow(self, bytes: [u8]) -> List<u8> {
   List.filled_by(units.size / size, index => @narrow_unit(units[index * size..][..size]))
 }
 
+// Returns the narrowed code unit that ends where the bytes do, or none if no unit ends there.
+pub fn Layout.last_unit(self, bytes: [u8]) -> u8? {
+  past_mark = bytes.size - @mark_size()
+  size = @unit_size()
+  if past_mark < size or past_mark % size != 0 { return none }
+  if size == 1 { bytes.last() } else { @narrow_unit(bytes[bytes.size - size..]) }
+}
+
 fn Layout.narrow_unit(self, unit: [u8]) -> u8 {
   require unit.size > 0
 

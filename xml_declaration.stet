@@ -22,3 +22,16 @@ pub fn find(text: [u8]) -> Declaration? {
   label = try attributes.value_of(inside.strip_suffix("?") else inside, "encoding")
   Declaration { source: :xml_declaration, at, label: label.utf8_lossy() }
 }
+
+// Follows text as it arrives, to tell when no more of it could change what `find` returns.
+pub type Stage = before | after_bracket | inside | done
+
+pub fn Stage.after(self, char: u8) -> Stage {
+  match self {
+    :before if spaces.has(char) => :before
+    :before if char == '<' => :after_bracket
+    :after_bracket if char == '?' => :inside
+    :inside if char != '>' => :inside
+    :before | :after_bracket | :inside | :done => :done
+  }
+}

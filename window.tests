@@ -1,0 +1,72 @@
+fn kept(format: Format, document: Str) -> Text? {
+  var window = Window(format, 24)
+  window.fill(document)
+  if window.is_full() { window.bytes.utf8_lossy() } else { none }
+}
+
+test kept {
+  :xml, "<?xml a?><b>"                   => "<?xml a?>"
+  :xml, "<?xml a?"                       => none
+  :xml, "\n\n\n<feed>"                   => "\n\n\n<f"
+  :xml, "\u{feff}<feed>"                 => "\u{feff}<f"
+  :source, "#!/bin/sh\r\n# a\nb"         => "#!/bin/sh\r\n# a\n"
+  :source, "# a\n  import b"             => "# a\n  i"
+  :source, "import a"                    => "impo"
+  :source, "a\n"                         => none
+  :source, "\n\n\n\n\n"                  => "\n\n\n\n"
+  :unknown, "\n\n\n\n\n"                 => none
+  :unknown, "\n\n\n\n\n# a"              => "\n\n\n\n\n#"
+  :unknown, "\n\n\n\n\n<p>a"             => none
+  :html, "<meta charset=koi8>"           => none
+  :html, "<meta charset=koi8><p>one two" => "<meta charset=koi8><p>on"
+}
+
+// Random bytes seldom mean anything, so a document is made of these.
+const fragments: List<Text> = [
+  " ",
+  "\t",
+  "\u{b}",
+  "\u{c}",
+  "\n",
+  "\r",
+  "#",
+  "//",
+  "/*",
+  "*/",
+  "--",
+  ";",
+  "%",
+  "coding:",
+  "coding: a",
+  "x",
+  "<",
+  "<?xml ",
+  "encoding='a'",
+  "?>",
+  ">",
+  "<meta charset=a>",
+]
+
+test "the bytes that a window leaves out couldn't have mattered" (format: Format, picks: List<u8>) {
+  document = picks.map(pick => fragments[Int(pick) % fragments.size]).join("")
+  expect_same_declarations(format, document)
+}
+
+test "nor could they in any short document" {
+  for a in fragments {
+    for b in fragments {
+      for c in fragments {
+        for format in Format.all {
+          expect_same_declarations(format, "{a}{b}{c}coding: b encoding='b'>")
+        }
+      }
+    }
+  }
+}
+
+fn expect_same_declarations(format: Format, document: Str) {
+  var window = Window(format, Int.max_value())
+  window.fill(document)
+  expect formats.declarations_in(window.bytes, format, false)
+    == formats.declarations_in(document, format, false)
+}
