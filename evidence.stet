@@ -36,6 +36,8 @@ pub data Finding {
   skip: Size,
   // All the evidence that doesn't name the chosen encoding, strongest first.
   conflicts: List<Conflict>,
+  // Whether the limit ended the search, so that a later declaration may have been missed.
+  reached_limit: Bool,
 }
 
 pub fn Finding.encoding(self) -> Str? { try @chosen?.encoding }
@@ -66,14 +68,14 @@ pub fn rank(
 }
 
 // Chooses the first evidence that's usable, and reports whatever disagrees with it.
-pub fn weigh(ranked: [Evidence], layout: Layout, aliases: Aliases) -> Finding {
+pub fn weigh(ranked: [Evidence], layout: Layout, aliases: Aliases, reached_limit: Bool) -> Finding {
   chosen: Evidence? = ranked.first_where(each => objection(each, layout, aliases) is none)
   conflicts = ranked.filter(each => not agrees(each, chosen)).map(each => Conflict {
     evidence: each,
     reason: objection(each, layout, aliases) else :outranked,
   })
 
-  Finding { chosen, skip: layout.mark_size(), conflicts }
+  Finding { chosen, skip: layout.mark_size(), conflicts, reached_limit }
 }
 
 fn agrees(evidence: Evidence, chosen: Evidence?) -> Bool {

@@ -6,6 +6,7 @@ import ./aliases
 import ./evidence
 import ./formats
 import ./layout { layout_of }
+import ./window { Window }
 
 must not panic
 
@@ -15,18 +16,63 @@ pub type Conflict = evidence.Conflict
 pub type Evidence = evidence.Evidence
 pub type Finding = evidence.Finding
 pub type Format = formats.Format
+pub type Limit = window.Limit
 pub type Reason = evidence.Reason
 pub type Source = evidence.Source
+
+// HTML requires a page to declare its encoding within this many bytes.
+pub const default_limit = 1024
 
 pub data Options {
   format: Format = :unknown,
   // Labels from outside the document, such as a Content-Type's charset, most trusted first.
   outside_labels: List<Text> = [],
+  // The most bytes to examine, counting any byte order mark.
+  limit: Limit = default_limit,
 }
 
-// Returns the answer for a whole document.
+// Returns the answer for a whole document. For one that's still arriving, use a Finder.
 pub fn find(document: [u8], table: Aliases, options: Options = Options {}) -> Finding {
-  layout = layout_of(document)
-  declarations = formats.declarations_in(layout.narrow(document), options.format, false)
-  evidence.weigh(evidence.rank(layout, options.outside_labels, declarations, table), layout, table)
+  var finder = Finder(table, options)
+  _ = finder.push(document)
+  finder.finish()
+}
+
+pub type Status = needs_more | settled(Finding)
+
+// Works out the answer for one document, as its chunks arrive.
+pub type Finder { table: Aliases, outside_labels: List<Text>, opening: Window, answer: Finding? }
+
+pub fn Finder.new(table: Aliases, options: Options = Options {}) -> Finder {
+  opening = Window(options.format, options.limit)
+  Finder { table, outside_labels: options.outside_labels, opening, answer: none }
+}
+
+// Reads the document's next bytes. Once the answer is settled, it ignores them and repeats that.
+pub fn Finder.push(edit self, chunk: [u8]) -> Status {
+  if @answer is some(finding) { return :settled(finding) }
+  @opening.fill(chunk)
+  if @opening.is_full() { :settled(@finish()) } else { :needs_more }
+}
+
+// Says that the document has ended, which settles the answer if it wasn't already.
+pub fn Finder.finish(edit self) -> Finding {
+  if @answer is some(finding) { return finding }
+  finding =
+    conclude(@opening.bytes, @opening.is_cut_off(), @opening.format, @outside_labels, @table)
+  @answer = finding
+  finding
+}
+
+fn conclude(
+  bytes: [u8],
+  is_cut_off: Bool,
+  format: Format,
+  outside_labels: [Text],
+  table: Aliases,
+) -> Finding {
+  layout = layout_of(bytes)
+  declarations = formats.declarations_in(layout.narrow(bytes), format, is_cut_off)
+  ranked = evidence.rank(layout, outside_labels, declarations, table)
+  evidence.weigh(ranked, layout, table, is_cut_off)
 }

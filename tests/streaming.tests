@@ -1,0 +1,96 @@
+import prescan { Finder, Format, Options }
+import ./helpers { Writing, answer, sample_aliases, summary }
+
+const samples: List<Text> = [
+  `<?xml version="1.0" encoding="koi8"?><html><meta charset="utf8"/>`,
+  "<!-- <meta charset=utf8> --><meta http-equiv=content-type content='a;charset=koi8'>",
+  "#!/bin/sh\r\n# coding: iso-8859-15\r\necho",
+  "# coding: koi8",
+  "",
+]
+
+test "chunks don't change the answer, and nor does anything after it's settled" {
+  writing = each(Writing.all)
+  document = writing.encode(each("", "\u{feff}") + samples[each(0..samples.size)])
+  for format in Format.all {
+    for limit in [4, 41, 1024] {
+      for chunk_size in [1, 3, 50] {
+        expect_as_whole(document, chunk_size, Options { format, limit })
+      }
+    }
+  }
+}
+
+fn expect_as_whole(document: [u8], chunk_size: Int, options: Options) {
+  whole = prescan.find(document, sample_aliases(), options)
+  var finder = Finder(sample_aliases(), options), pushed = 0, is_settled = false
+  for chunk in document.chunks(chunk_size) {
+    pushed += chunk.size
+    match finder.push(chunk) {
+      :needs_more => expect pushed < options.limit and not is_settled
+      :settled(finding) => {
+        expect finding == whole
+        is_settled = true
+      }
+    }
+  }
+
+  expect finder.finish() == whole
+  expect finder.push("<meta charset=latin1>") == :settled(whole)
+  expect finder.finish() == whole
+}
+
+test "UTF-32's mark isn't taken for UTF-16's while it arrives" {
+  var finder = Finder(sample_aliases(), Options { limit: 4 })
+  expect finder.push([0xff, 0xfe]) == :needs_more
+  expect finder.push([]) == :needs_more
+  expect finder.push([0, 0]) is :settled(finding) and finding.encoding() == "UTF-32LE"
+}
+
+test "an XML document is settled by the end of its declaration, in any layout" {
+  document = each(Writing.all).encode("\u{feff}<?xml encoding='koi8'?>")
+  var finder = Finder(sample_aliases(), Options { format: :xml })
+  expect finder.push(document[..document.size - 1]) == :needs_more
+  expect finder.push(document[document.size - 1..]) is :settled(finding)
+    and not finding.reached_limit
+}
+
+test "a page is read past its mark, for the conflicts" {
+  var finder = Finder(sample_aliases())
+  expect finder.push("\u{feff}<html>") == :needs_more
+  expect finder.push("<meta charset=koi8>") == :needs_more
+  expect summary(finder.finish()) == "UTF-8 by byte_order_mark; meta_tag koi8 outranked"
+}
+
+test "a declaration counts only if all of it is within the limit" {
+  (format, declaration) = each(
+    (Format.html, "<meta charset=iso-8859-15>"),
+    (Format.xml, "<?xml encoding='iso-8859-15'?>"),
+    (Format.source, "# coding: iso-8859-15\n"),
+  )
+  document = each(Writing.all).encode(declaration)
+  for limit in 4..=document.size {
+    options = Options { format, limit }
+    finding = prescan.find(document, sample_aliases(), options)
+    labels = finding.conflicts.map(conflict => conflict.evidence.label)
+    is_seen = labels == ["iso-8859-15"] or finding.encoding() == "ISO-8859-15"
+    if limit == document.size {
+      expect is_seen
+    } else {
+      expect finding.reached_limit and labels.is_empty()
+      expect finding.chosen?.source is none | some(:zero_spacing)
+    }
+  }
+}
+
+test "the default limit is 1024 bytes" {
+  tag = "<meta charset=koi8>"
+  expect answer(tag.pad_start(1024)) == "KOI8-R by meta_tag"
+  expect answer(tag.pad_start(1025)) == "none"
+  expect answer(tag.pad_start(1025), Options { limit: 2000 }) == "KOI8-R by meta_tag"
+}
+
+test "the end of the document isn't the limit" {
+  finding = prescan.find("# coding: koi8", sample_aliases())
+  expect finding.encoding() == "KOI8-R" and not finding.reached_limit
+}
