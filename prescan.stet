@@ -2,6 +2,8 @@
 
 pub module
 
+part laws
+
 import ./aliases
 import ./evidence
 import ./formats
@@ -33,6 +35,8 @@ pub data Options {
 
 // Returns the answer for a whole document. For one that's still arriving, use a Finder.
 pub fn find(document: [u8], table: Aliases, options: Options = Options {}) -> Finding {
+  claim terminates
+
   var finder = Finder(table, options)
   _ = finder.push(document)
   finder.finish()
@@ -42,6 +46,10 @@ pub type Status = needs_more | settled(Finding)
 
 // Works out the answer for one document, as its chunks arrive.
 pub type Finder { table: Aliases, outside_labels: List<Text>, opening: Window, answer: Finding? }
+  claim if @answer is some(finding) {
+    finding
+      == conclude(@opening.bytes, @opening.is_cut_off(), @opening.format, @outside_labels, @table)
+  }
 
 pub fn Finder.new(table: Aliases, options: Options = Options {}) -> Finder {
   opening = Window(options.format, options.limit)
@@ -50,18 +58,43 @@ pub fn Finder.new(table: Aliases, options: Options = Options {}) -> Finder {
 
 // Reads the document's next bytes. Once the answer is settled, it ignores them and repeats that.
 pub fn Finder.push(edit self, chunk: [u8]) -> Status {
+  claim terminates
+  claim if old @answer is some(finding) {
+    result == :settled(finding) and identical(self, old self)
+  }
+
+  claim @is_set_up_as(old self)
+  claim if old @answer is none {
+    @opening.is_opening_of(old @opening.bytes + chunk)
+      and (@answer is none) == not @opening.is_full()
+  }
+
+  claim if result is :settled(finding) { @answer == finding } else { @answer is none }
+
   if @answer is some(finding) { return :settled(finding) }
   @opening.fill(chunk)
-  if @opening.is_full() { :settled(@finish()) } else { :needs_more }
+  if not @opening.is_full() { return :needs_more }
+  :settled(@finish())
 }
 
 // Says that the document has ended, which settles the answer if it wasn't already.
 pub fn Finder.finish(edit self) -> Finding {
+  claim terminates
+  claim if old @answer is some(finding) { result == finding and identical(self, old self) }
+  claim identical(self, Finder { ..old self, answer: result })
+
   if @answer is some(finding) { return finding }
   finding =
     conclude(@opening.bytes, @opening.is_cut_off(), @opening.format, @outside_labels, @table)
   @answer = finding
   finding
+}
+
+spec fn Finder.is_set_up_as(self, other: Finder) -> Bool {
+  identical(@table, other.table)
+    and @outside_labels == other.outside_labels
+    and @opening.format == other.opening.format
+    and @opening.limit == other.opening.limit
 }
 
 fn conclude(

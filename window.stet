@@ -13,14 +13,28 @@ pub type Window {
   pub readonly bytes: List<u8>,
   progress: Progress,
 }
+  claim @bytes.size <= @limit
+  claim @progress == progress_after(@format, @bytes)
+
+  // It never takes a byte that it doesn't need.
+  claim every size in 0..@bytes.size { not progress_after(@format, @bytes[..size]).is_done() }
 
 pub fn Window.new(format: Format, limit: Limit) -> Window {
+  claim result.format == format and result.limit == limit and result.bytes.is_empty()
+
   Window { format, limit, bytes: [], progress: starting_progress(format) }
 }
 
 // Takes as much of the chunk as is needed.
 pub fn Window.fill(edit self, chunk: [u8]) {
-  for byte in chunk {
+  claim @format == old @format and @limit == old @limit
+  claim @is_opening_of(old @bytes + chunk)
+
+  for at, byte in chunk {
+    invariant @bytes == old @bytes + chunk[..at]
+    invariant @bytes.size <= @limit and @progress == progress_after(@format, @bytes)
+    invariant every size in 0..@bytes.size { not progress_after(@format, @bytes[..size]).is_done() }
+
     if @is_full() { break }
     @bytes.push(byte)
     @progress = advanced(@progress, @bytes)
@@ -34,6 +48,9 @@ pub fn Window.is_cut_off(self) -> Bool { @is_full() and not @progress.is_done() 
 
 // Accounts for the last of `bytes`. The first few have to wait until the layout is known.
 fn advanced(progress: Progress, bytes: [u8]) -> Progress {
+  claim never panics
+  claim terminates
+
   if bytes.size < signature_size { return progress }
   layout = layout_of(bytes)
   first_end = if bytes.size == signature_size { 1 } else { bytes.size }
@@ -43,4 +60,25 @@ fn advanced(progress: Progress, bytes: [u8]) -> Progress {
   }
 
   next
+}
+
+// The first line only concerns proofs, whose lists can be longer than any that a program can hold.
+spec fn progress_after(format: Format, bytes: [u8]) -> Progress {
+  if bytes.size > 1 << 48 { return :page }
+  if bytes.size == 0 { return starting_progress(format) }
+  advanced(progress_after(format, bytes[..bytes.size - 1]), bytes)
+}
+
+// Whether the window has all that it needs of a document.
+pub spec fn Window.is_opening_of(self, document: [u8]) -> Bool {
+  @bytes.is_prefix_of(document) and (@is_full() or @bytes.size == document.size)
+}
+
+pub proof fn opening_is_unique(a: Window, b: Window, document: [u8]) {
+  require a.format == b.format and a.limit == b.limit
+  require a.is_opening_of(document) and b.is_opening_of(document)
+  claim a.bytes == b.bytes and a.is_cut_off() == b.is_cut_off()
+
+  size = min(a.bytes.size, b.bytes.size)
+  prove a.bytes[..size] == b.bytes[..size]
 }

@@ -1,0 +1,35 @@
+// Rules about several calls. Each function makes those calls, and is only here to be proved.
+
+part of prescan
+
+// However a document is split, a Finder has settled by the time that the limit is reached, and its
+// answer is the one that `find` gives for the whole.
+fn chunks_dont_matter(chunks: [List<u8>], table: Aliases, options: Options) -> Bool {
+  claim result
+
+  var finder = Finder(table, options), document = List<u8>()
+  for chunk in chunks {
+    invariant finder.is_set_up_as(Finder(table, options)) and finder.opening.is_opening_of(document)
+    invariant (finder.answer is none) == not finder.opening.is_full()
+    invariant finder.opening.is_full() or finder.opening.bytes == document
+
+    document.extend(chunk)
+    if finder.push(chunk) is :needs_more and document.size >= options.limit { return false }
+  }
+
+  var whole = Finder(table, options)
+  _ = whole.push(document)
+  proof window.opening_is_unique(finder.opening, whole.opening, document)
+  finder.finish() == find(document, table, options)
+}
+
+fn bytes_past_the_limit_dont_matter(document: [u8], table: Aliases, options: Options) -> Bool {
+  claim result
+
+  within = document.first_items(options.limit)
+  var whole = Finder(table, options), cut = Finder(table, options)
+  _ = whole.push(document)
+  _ = cut.push(within)
+  proof window.opening_is_unique(whole.opening, cut.opening, within)
+  find(document, table, options) == find(within, table, options)
+}
