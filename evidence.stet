@@ -52,6 +52,23 @@ pub fn rank(
   declarations: [Declaration],
   aliases: Aliases,
 ) -> List<Evidence> {
+  claim if layout is :marked(form) {
+    result.size > 0 and result[0] == of_bytes(:byte_order_mark, form, aliases)
+  }
+
+  // Nothing is left out.
+  claim if layout is :spaced(_) {
+    any each in result { each.source is :zero_spacing }
+  }
+
+  claim every label in outside_labels {
+    any each in result { each.source is :outside_label and each.label == label }
+  }
+
+  claim every found in declarations {
+    any each in result { each.source == found.source and each.label == found.label }
+  }
+
   var ranked = List<Evidence>()
   if layout is :marked(form) { ranked.push(of_bytes(:byte_order_mark, form, aliases)) }
   for label in outside_labels {
@@ -69,6 +86,11 @@ pub fn rank(
 
 // Chooses the first evidence that's usable, and reports whatever disagrees with it.
 pub fn weigh(ranked: [Evidence], layout: Layout, aliases: Aliases, reached_limit: Bool) -> Finding {
+  claim result.chosen == ranked.first_where(each => objection(each, layout, aliases) is none)
+  claim if result.chosen is some(winner) { winner.encoding is not none }
+  claim result.conflicts.map(conflict => conflict.evidence)
+    == ranked.filter(each => result.chosen is none or each.encoding != result.chosen?.encoding)
+
   chosen: Evidence? = ranked.first_where(each => objection(each, layout, aliases) is none)
   conflicts = ranked.filter(each => not agrees(each, chosen)).map(each => Conflict {
     evidence: each,

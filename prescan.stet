@@ -36,6 +36,7 @@ pub data Options {
 // Returns the answer for a whole document. For one that's still arriving, use a Finder.
 pub fn find(document: [u8], table: Aliases, options: Options = Options {}) -> Finding {
   claim terminates
+  claim obeys_mark(result, document, table)
 
   var finder = Finder(table, options)
   _ = finder.push(document)
@@ -104,8 +105,33 @@ fn conclude(
   outside_labels: [Text],
   table: Aliases,
 ) -> Finding {
+  claim obeys_mark(result, bytes, table)
+
   layout = layout_of(bytes)
   declarations = formats.declarations_in(layout.narrow(bytes), format, is_cut_off)
   ranked = evidence.rank(layout, outside_labels, declarations, table)
   evidence.weigh(ranked, layout, table, is_cut_off)
+}
+
+// The marks are written out again here, so that a slip in layout.stet can't go unnoticed.
+spec fn obeys_mark(finding: Finding, document: [u8], table: Aliases) -> Bool {
+  if appears_at(document, [0xef, 0xbb, 0xbf], 0) { return is_by_mark(finding, "UTF-8", 3, table) }
+  if appears_at(document, [0xff, 0xfe, 0, 0], 0) {
+    return is_by_mark(finding, "UTF-32LE", 4, table)
+  }
+
+  if appears_at(document, [0, 0, 0xfe, 0xff], 0) {
+    return is_by_mark(finding, "UTF-32BE", 4, table)
+  }
+
+  if appears_at(document, [0xff, 0xfe], 0) { return is_by_mark(finding, "UTF-16LE", 2, table) }
+  if appears_at(document, [0xfe, 0xff], 0) { return is_by_mark(finding, "UTF-16BE", 2, table) }
+  finding.skip == 0
+}
+
+spec fn is_by_mark(finding: Finding, label: Str, size: Int, table: Aliases) -> Bool {
+  finding.skip == size
+    and finding.chosen is some(chosen)
+    and chosen.source is :byte_order_mark
+    and chosen.encoding == (table.resolve(label) else label)
 }
