@@ -14,11 +14,18 @@ data Attribute { name: [u8], value: [u8], end: Size }
 pub fn tag_end(text: [u8], from: Size) -> Size? {
   require from <= text.size
   claim if result is some(end) { from < end <= text.size }
+  claim (result else -1) == tokenized_end(text, from, :between)
 
   var at = text.skip(from, separators)
+  proof stays_put(text, from, at, :between)
   while at < text.size {
+    invariant from <= at <= text.size and (at == text.size or not separators.has(text[at]))
+    invariant tokenized_end(text, at, :between) == tokenized_end(text, from, :between)
+
     if text[at] == '>' { return at + 1 }
-    at = text.skip((try read_attribute(text, at)).end, separators)
+    attribute = try read_attribute(text, at)
+    at = text.skip(attribute.end, separators)
+    proof stays_put(text, attribute.end, at, :between)
   }
 
   none
@@ -59,19 +66,74 @@ pub fn closing_quote(text: [u8], opening: Size) -> Size? {
 fn read_attribute(text: [u8], start: Size) -> Attribute? {
   require start < text.size
   claim if result is some(attribute) { start < attribute.end <= text.size }
+  claim if not separators.has(text[start]) and text[start] != '>' {
+    tokenized_end(text, start, :between)
+      == if result is some(attribute) { tokenized_end(text, attribute.end, :between) } else { -1 }
+  }
 
   // A name's first character can be anything, even an equals sign.
   name_end = skip_to(text, start + 1, name_stops)
   name = text[start..name_end]
   equals = text.skip(name_end, spaces)
+  proof stays_put(text, start + 1, name_end, :name)
+  proof stays_put(text, name_end, equals, :after_name)
+  proof stays_put(text, name_end, equals, :between)
   if text.get(equals) != '=' { return Attribute { name, value: [], end: name_end } }
 
   value_start = text.skip(equals + 1, spaces)
+  proof stays_put(text, equals + 1, value_start, :before_value)
   if value_start < text.size and is_quote(text[value_start]) {
+    proof stays_put(
+      text,
+      value_start + 1,
+      closing_quote(text, value_start) else text.size,
+      :quoted(text[value_start]),
+    )
     closing = try closing_quote(text, value_start)
     return Attribute { name, value: text[value_start + 1..closing], end: closing + 1 }
   }
 
   end = skip_to(text, value_start, unquoted_stops)
+  proof stays_put(text, value_start, end, :unquoted)
   Attribute { name, value: text[value_start..end], end }
+}
+
+// The states of HTML's tokenizer after a tag's name, as the standard gives them. Only claims use
+// these.
+pub type Place = between | name | after_name | before_value | quoted(u8) | unquoted
+
+// Where that tokenizer ends the tag, if it's in `place` at `at`, or -1 if it never does.
+pub spec fn tokenized_end(text: [u8], at: Int, place: Place) -> Int {
+  decreases text.size - at
+
+  if at < 0 or at >= text.size { return -1 }
+  if text[at] == '>' and place is not :quoted(_) { return at + 1 }
+  tokenized_end(text, at + 1, next_place(place, text[at]))
+}
+
+spec fn next_place(place: Place, char: u8) -> Place {
+  is_space = char is ' ' | '\t' | '\n' | '\r' | 0x0c
+  match place {
+    :quoted(quote) => if char == quote { :between } else { place }
+    :unquoted => if is_space { :between } else { :unquoted }
+    :before_value if is_space => :before_value
+    :before_value => if char is '"' | '\'' { :quoted(char) } else { :unquoted }
+    :between => if is_space or char == '/' { :between } else { :name }
+    :name | :after_name if is_space => :after_name
+    :name | :after_name if char == '=' => :before_value
+    :name | :after_name => if char == '/' { :between } else { :name }
+  }
+}
+
+// The tokenizer can jump over a run of characters that leave it in the same place.
+proof fn stays_put(text: [u8], from: Int, to: Int, place: Place) {
+  require 0 <= from <= to <= text.size
+  require every at in from..to {
+    next_place(place, text[at]) == place and (text[at] != '>' or place is :quoted(_))
+  }
+
+  claim tokenized_end(text, from, place) == tokenized_end(text, to, place)
+  decreases to - from
+
+  if from < to { stays_put(text, from + 1, to, place) }
 }

@@ -32,6 +32,15 @@ fn piece_end(text: [u8], at: Size, dialect: Dialect) -> Size? {
   require at < text.size
   claim if result is some(end) { at < end <= text.size }
 
+  // A comment runs to its first closing mark, whatever else is in it.
+  spec is_comment = appears_at(text, "<!--", at)
+  claim if is_comment and result is some(end) { closes_comment(text, at, end, dialect) }
+  claim every end in at..=text.size {
+    if is_comment and closes_comment(text, at, end, dialect) {
+      result is some(first) and first <= end
+    }
+  }
+
   match text[at + 1..] {
     ['!', '-', '-', ..] => comment_end(text, at, dialect)
     [first, ..] if starts_name(first, dialect) => start_tag_end(text, at, dialect)
@@ -131,4 +140,13 @@ fn past(text: [u8], from: Size, closing: [u8]) -> Size? {
   claim if result is some(end) { from + closing.size <= end <= text.size }
 
   from + (try text[from..].find_bytes(closing)) + closing.size
+}
+
+// Whether the comment that opens at `at` has a closing mark just before `end`.
+spec fn closes_comment(text: [u8], at: Int, end: Int, dialect: Dialect) -> Bool {
+  match dialect {
+    :xml => end >= at + 7 and appears_at(text, "-->", end - 3)
+    :html => (end >= at + 5 and appears_at(text, "-->", end - 3))
+      or (end >= at + 8 and appears_at(text, "--!>", end - 4))
+  }
 }
