@@ -27,6 +27,8 @@ test "comments and attribute values hide a tag" {
 
 test "what's never closed hides all that follows" {
   expect attributes_in(each("<!--", `<a b="`, "<a b='") + " > <meta no>", each(Dialect.all)) == []
+  expect attributes_in(each("<![CDATA[ >", "<?php >", "<!DOCTYPE a '>") + "<meta no>", :xml) == []
+  expect attributes_in("<!DOCTYPE a", :xml) == []
   expect attributes_in(each("<script>", "<title>", "<plaintext>") + "<meta no>", :html) == []
 }
 

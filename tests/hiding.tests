@@ -1,0 +1,59 @@
+// Builds pages whose real meta tags are known, and fills their comments and attribute values with
+// whatever might fool a parser.
+
+import prescan { Aliases, Format, Options }
+import ./helpers { Writing }
+
+table Bait      | text: Str {
+  meta          | "<meta charset=hidden>"
+  open_tag      | "<a b="
+  close_tag     | ">"
+  single_quote  | "'"
+  double_quote  | `"`
+  open_comment  | "<!--"
+  close_comment | "-->"
+  hyphen        | "-"
+  slash         | "/"
+  space         | " "
+  letter        | "м"
+}
+
+type Baits = List<Bait> where it.size <= 8
+
+type Part =
+  | meta
+  | comment(Baits)
+  | single_quoted(Baits)
+  | double_quoted(Baits)
+  | inside_meta(Baits)
+  | text
+
+type Parts = List<Part> where it.size <= 12
+
+// Joins the baits, and breaks up each `closing` that would end the part early.
+fn without(baits: Baits, closing: Str) -> Text {
+  baits.map(bait => bait.text).join("").replace(closing, "_")
+}
+
+test "exactly the real meta tags count" (parts: Parts, writing: Writing, is_xhtml: Bool) {
+  var page: Text = if is_xhtml { `<?xml version="1.0"?>` } else { "<!doctype html>" }
+  var expected = List<(Text, Int?)>()
+  for index, part in parts {
+    match part {
+      :meta => {
+        expected.push(("real{index}", writing.encode(page).size))
+        page.add("<meta charset='real{index}'/>")
+      }
+      :comment(baits) => page.add("<!-- {without(baits, "-->")}-->")
+      :single_quoted(baits) => page.add("<p a='{without(baits, "'")}'>")
+      :double_quoted(baits) => page.add("</p a = \"{without(baits, `"`)}\">")
+      :inside_meta(baits) => page.add("<meta content='{without(baits, "'")}'>")
+      :text => page.add("it's < \"--> ")
+    }
+  }
+
+  // With an empty table, every declaration is reported as unknown.
+  options = Options { format: each(Format.unknown, :html), limit: 100_000 }
+  found = prescan.find(writing.encode(page), Aliases([]), options).conflicts
+  expect found.map(conflict => (conflict.evidence.label, conflict.evidence.offset)) == expected
+}
