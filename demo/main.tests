@@ -1,0 +1,15 @@
+import server/scenarios { run_command }
+
+test "the demo reports a page's conflicts" with scenarios {
+  scenarios.run(main, autostart: false, () => {
+    result = run_command("latin1", input: "\u{feff}<!-- <meta charset=sjis> --><meta charset=koi8>")
+    expect result.exit_code == 0
+    expect result.stdout.lines() == [
+      "encoding: UTF-8",
+      `because: byte_order_mark at byte 0 says "UTF-8"`,
+      "skip: 3",
+      `conflict: outside_label says "latin1" (outranked)`,
+      `conflict: meta_tag at byte 31 says "koi8" (outranked)`,
+    ]
+  })
+}
