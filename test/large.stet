@@ -1,0 +1,37 @@
+// Gives the package hostile documents, a byte at a time and with a limit far above the default.
+// Anything that took quadratic time would run for hours.
+
+import prescan { Aliases, Finder, Format, Options }
+
+const document_size = 4_000_000
+
+// Each document is an opening, a filler that's repeated, and an ending that declares KOI8-R.
+const documents: List<(Format, Text, Text, Text)> = [
+  (:unknown, "", " ", "<meta charset=koi8>"),
+  (:html, "", "<", "<meta charset=koi8>"),
+  (:html, "", "<!-- -->", "<meta charset=koi8>"),
+  (:html, "<!--", "->", "--><meta charset=koi8>"),
+  (:html, "<script>", "<!--<script></scrip", "--></script><meta charset=koi8>"),
+  (:html, "<title>", "</titl", "</title><meta charset=koi8>"),
+  (:html, "<meta ", "a='' ", "charset=koi8>"),
+  (:html, "<meta http-equiv=content-type content='", "charset ", "=koi8'>"),
+  (:html, "", "<meta charset=x>", "<meta charset=koi8>"),
+  (:unknown, "<?xml ?>", "<![CDATA[]]><!a[", "<meta charset=koi8>"),
+  (:xml, "<?xml ", "a ", "encoding='koi8'?>"),
+  (:source, "#", "coding: - ", "coding: koi8"),
+]
+
+fn main() -> u8 {
+  aliases = Aliases([("KOI8-R", ["koi8"])])
+  for (format, opening, filler, ending) in documents {
+    document = opening + filler.repeat(document_size / filler.size) + ending
+    started = Clock.monotonic()
+    var finder = Finder(aliases, Options { format, limit: 2 * document_size })
+    for chunk in document.bytes.chunks(1) { _ = finder.push(chunk) }
+    finding = finder.finish()
+    Console.print("{opening}{filler}…: {Clock.monotonic() - started}")
+    if finding.encoding() != "KOI8-R" { return 1 }
+  }
+
+  0
+}
