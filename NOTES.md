@@ -17,3 +17,24 @@
 5. I'm told of all the evidence that disagrees with the answer, and of none that agrees.
 6. Half a declaration never counts: `iso-8859-15` cut off by the limit isn't `iso-8859-1`.
 7. No document can crash or hang my program.
+
+## Other rules
+- Labels match without regard to ASCII case or surrounding whitespace. Any other spelling, such as
+  `utf_8` or Emacs's `utf-8-unix`, has to be in the table. A table can't give a label two meanings.
+- A mark or zeros name their encoding even if the table lacks it, as `UTF-8`, `UTF-16LE` and so on.
+- The labels `UTF-16` and `UTF-32` take their byte order from the mark or the zeros, if those are of
+  that width. Otherwise they mean what the table says.
+- `FF FE 00 00` is UTF-32's mark. Zeros aren't looked for after a mark.
+- Only the mark or the zeros decide how declarations are read, so none is found in EBCDIC, or in wide
+  text that has neither.
+- Nothing is settled before four bytes have arrived, unless the document ends.
+- A document that's exactly as long as the limit is treated as cut off there.
+- A meta tag or an XML declaration counts only if its `>` is within the limit. A coding comment needs
+  a character after its label, or the document's end.
+- Whitespace may come before an XML declaration, and its quotes and last `?` may be missing.
+- Markup is read as a browser reads HTML, so a tag in a script, a style or a title doesn't count. But
+  an unknown document that begins with an XML declaration is read as XML, where CDATA hides a tag.
+- A meta tag counts anywhere in a page. Its `content` needs `http-equiv="content-type"`, and ranks
+  below its `charset`. Character references in a label aren't decoded.
+- A coding comment begins its line with `#`, `//`, `/*`, `--`, `;` or `%`, and has `coding:` or
+  `coding=` and then the label. Only the first line of a `/*` comment is read.
