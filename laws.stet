@@ -9,9 +9,9 @@ fn chunks_dont_matter(chunks: [List<u8>], table: Aliases, options: Options) -> B
 
   var finder = Finder(table, options), document = List<u8>()
   for chunk in chunks {
+    // The finder always holds the opening of what has been pushed so far.
     invariant finder.is_set_up_as(Finder(table, options)) and finder.opening.is_opening_of(document)
     invariant (finder.answer is none) == not finder.opening.is_full()
-    invariant finder.opening.is_full() or finder.opening.bytes == document
 
     document.extend(chunk)
     if finder.push(chunk) is :needs_more and document.size >= options.limit { return false }

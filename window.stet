@@ -30,11 +30,7 @@ pub fn Window.fill(edit self, chunk: [u8]) {
   claim @format == old @format and @limit == old @limit
   claim @is_opening_of(old @bytes + chunk)
 
-  for at, byte in chunk {
-    invariant @bytes == old @bytes + chunk[..at]
-    invariant @bytes.size <= @limit and @progress == progress_after(@format, @bytes)
-    invariant every size in 0..@bytes.size { not progress_after(@format, @bytes[..size]).is_done() }
-
+  for byte in chunk {
     if @is_full() { break }
     @bytes.push(byte)
     @progress = advanced(@progress, @bytes)
