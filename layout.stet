@@ -53,9 +53,10 @@ pub fn Layout.narrow(self, bytes: [u8]) -> List<u8> {
   require @mark_size() <= bytes.size
 
   units = bytes[@mark_size()..]
-  size = @unit_size()
+  form = @form() else return copy units
+  size = form.unit_size
   if size == 1 { return copy units }
-  List.filled_by(units.size / size, index => @narrow_unit(units[index * size..][..size]))
+  List.filled_by(units.size / size, index => form.narrow_unit(units[index * size..][..size]))
 }
 
 // Returns the narrowed code unit that ends where the bytes do, or none if no unit ends there.
@@ -63,15 +64,15 @@ pub fn Layout.last_unit(self, bytes: [u8]) -> u8? {
   past_mark = bytes.size - @mark_size()
   size = @unit_size()
   if past_mark < size or past_mark % size != 0 { return none }
-  if size == 1 { bytes.last() } else { @narrow_unit(bytes[bytes.size - size..]) }
+  unit = bytes[bytes.size - size..]
+  if @form() is some(form) and size > 1 { form.narrow_unit(unit) } else { unit[0] }
 }
 
-fn Layout.narrow_unit(self, unit: [u8]) -> u8 {
+fn Form.narrow_unit(self, unit: [u8]) -> u8 {
   require unit.size > 0
 
   last = unit.size - 1
-  is_big_endian = @form()?.is_big_endian else false
-  (low, rest) = if is_big_endian { (unit[last], unit[..last]) } else { (unit[0], unit[1..]) }
+  (low, rest) = if @is_big_endian { (unit[last], unit[..last]) } else { (unit[0], unit[1..]) }
   if low < 0x80 and rest.all(byte => byte == 0) { low } else { not_ascii }
 }
 
