@@ -44,7 +44,8 @@ fn piece_end(text: [u8], at: Size, dialect: Dialect) -> Size? {
   match text[at + 1..] {
     ['!', '-', '-', ..] => comment_end(text, at, dialect)
     [first, ..] if starts_name(first, dialect) => start_tag_end(text, at, dialect)
-    ['/', first, ..] if starts_name(first, dialect) => tag_end(text, skip_to(text, at, name_stops))
+    ['/', first, ..] if starts_name(first, dialect) =>
+      tag_end(text, skip_to(text, at + 2, name_stops))
     ['?', ..] if dialect is :xml => past(text, at + 2, "?>")
     ['!', '[', ..] if dialect is :xml => past(text, at + 3, "]]>")
     ['!', ..] if dialect is :xml => doctype_part_end(text, at)

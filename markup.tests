@@ -25,6 +25,11 @@ test "comments and attribute values hide a tag" {
   expect attributes_in("{hidden}<meta yes>", each(Dialect.all)) == [" yes>"]
 }
 
+test "an end tag's name isn't read as an attribute" {
+  hidden = each(`</a=b/c="> <meta no>">`, `</a ="><!-- "> <meta no> -->`, `</a=">`)
+  expect attributes_in("{hidden}<meta yes>", each(Dialect.all)) == [" yes>"]
+}
+
 test "what's never closed hides all that follows" {
   expect attributes_in(each("<!--", `<a b="`, "<a b='") + " > <meta no>", each(Dialect.all)) == []
   expect attributes_in(each("<![CDATA[ >", "<?php >", "<!DOCTYPE a '>") + "<meta no>", :xml) == []
