@@ -46,6 +46,8 @@ fn piece_end(text: [u8], at: Size, dialect: Dialect) -> Size? {
     [first, ..] if starts_name(first, dialect) => start_tag_end(text, at, dialect)
     ['/', first, ..] if starts_name(first, dialect) =>
       tag_end(text, skip_to(text, at + 2, name_stops))
+    // An XML declaration may lack its last "?", so it ends as a tag does.
+    ['?', ..] if dialect is :xml and has_tag(text, at, "<?xml") => tag_end(text, at + 5)
     ['?', ..] if dialect is :xml => past(text, at + 2, "?>")
     ['!', '[', ..] if dialect is :xml => past(text, at + 3, "]]>")
     ['!', ..] if dialect is :xml => doctype_part_end(text, at)

@@ -49,6 +49,13 @@ test "a page that a feed quotes doesn't speak for the feed" {
   expect answer(`<?xml version="1.0"?><rss><![CDATA[<head><meta charset="koi8">]]>`) == "none"
 }
 
+test "an XML declaration without its last question mark ends at its bracket" {
+  expect answer(`<?xml version="1.0"><!-- ?> <meta charset=koi8> -->`) == "none"
+  expect answer(`<?xml version="> <meta charset=koi8>"?>`) == "none"
+  expect answer(`<?xml encoding="utf8"><meta charset="koi8"/>`)
+    == "UTF-8 by xml_declaration; meta_tag koi8 outranked"
+}
+
 test "the first usable meta tag governs, and the others are reported if they disagree" {
   document =
     ["x", "utf-16", "koi8", "KOI8-R", "utf8"].map(label => "<meta charset={label}>").join("")
