@@ -1,4 +1,5 @@
-import prescan { Aliases, Finding, Options }
+import prescan { Aliases, Finding, Options, Source }
+import random
 
 pub fn sample_aliases() -> Aliases {
   Aliases([
@@ -24,6 +25,39 @@ pub fn summary(finding: Finding) -> Text {
 
 pub fn answer(document: [u8], options: Options = Options {}) -> Text {
   summary(prescan.find(document, sample_aliases(), options))
+}
+
+// A declaration that was found, whatever became of it.
+pub data Sighting { source: Source, offset: Int?, label: Text }
+
+// With an empty table no declaration can govern, so each is reported as a conflict.
+pub fn sightings(document: [u8], options: Options) -> List<Sighting> {
+  prescan.find(document, Aliases([]), options).conflicts.map(conflict => {
+    evidence = conflict.evidence
+    Sighting { source: evidence.source, offset: evidence.offset, label: evidence.label }
+  })
+}
+
+// Returns each copy of a sample that has one byte removed, or one of `bytes` inserted or swapped
+// in.
+pub fn one_byte_edits(sample: [u8], bytes: [u8]) -> List<List<u8>> {
+  var edits = List<List<u8>>()
+  for at in 0..sample.size {
+    edits.push(concat([sample[..at], sample[at + 1..]]))
+    for byte in bytes {
+      edits.push(concat([sample[..at], [byte], sample[at..]]))
+      edits.push(concat([sample[..at], [byte], sample[at + 1..]]))
+    }
+  }
+
+  edits
+}
+
+// Random bytes seldom mean anything, so a random document is made of fragments that do.
+pub fn jumble(edit rng: random.Rng, fragments: [Text], most: Int) -> Text {
+  var document: Text = ""
+  for _ in 0..=rng.below(most) { document.add(fragments[rng.below(fragments.size)]) }
+  document
 }
 
 // The ways to write a document down.
