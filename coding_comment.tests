@@ -17,6 +17,15 @@ test "the usual spellings are read" {
   expect labels_in(text) == "koi8-r"
 }
 
+test "a label has letters, digits, hyphens, underscores and dots" {
+  label = each("utf_8", "ANSI_X3.4-1968", "azAZ09")
+  expect labels_in("# coding: {label}{each("", " x", ";x", ":x", "/x", "-*-")}") == label
+}
+
+test "a comment begins after its line's indentation" {
+  expect find_all("  # coding: a\r\n\t// coding: b", false).map(found => found.at) == [2, 16]
+}
+
 test "only the first two lines count, however they end" {
   end = each("\n", "\r\n", "\r")
   expect labels_in("#!/bin/sh{end}# coding: a{end}") == "a"

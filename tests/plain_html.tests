@@ -185,15 +185,27 @@ fn extract_label(content: [u8]) -> List<u8>? {
   copy value[..value.find_where(char => is_white(char) or char == ';') else value.size]
 }
 
-pub fn meta_declarations(page: [u8]) -> List<Sighting> {
+fn tokenize(page: [u8]) -> (Tokenizer, State) {
   var tokenizer = Tokenizer {}, state = State.data
   for at, char in page {
     tokenizer.at = at
     state = tokenizer.read(state, char)
   }
 
+  (tokenizer, state)
+}
+
+// Reads `attributes` as the inside of a tag. A value whose quote is never closed doesn't count.
+pub fn attribute_value(attributes: [u8], name: Str) -> List<u8>? {
+  (tokenizer, state) = tokenize(concat(["<a ", attributes]))
+  var tag = copy tokenizer.tag
+  if state is :quoted_value(_) { _ = tag.attributes.pop() }
+  tag.value(name)
+}
+
+pub fn meta_declarations(page: [u8]) -> List<Sighting> {
   var found = List<Sighting>()
-  for tag in tokenizer.start_tags {
+  for tag in tokenize(page).0.start_tags {
     if tag.name != "meta" { continue }
     var labels = [tag.value("charset"), none]
     if tag.value("http-equiv") is some(header) and header.lower_ascii() == "content-type" {

@@ -1,0 +1,80 @@
+// Compares the coding comments and XML declarations that `find` reports with a plain reading of the
+// whole document. That also shows whether it settled too early.
+
+import prescan { Options }
+import random
+import ./helpers { jumble, one_byte_edits, sightings }
+import ./plain_openings { coding_comments, xml_declarations }
+
+// The document is in each comparison so that a failure shows it.
+fn expect_as_source(source: [u8]) {
+  shown = source.utf8_lossy()
+  expect (shown, sightings(source, Options { format: :source })) == (shown, coding_comments(source))
+  if not source.trim_start().starts_with("<") {
+    expect (shown, sightings(source, Options {})) == (shown, coding_comments(source))
+  }
+}
+
+fn expect_as_xml(document: [u8]) {
+  shown = document.utf8_lossy()
+  expect (shown, sightings(document, Options { format: :xml }))
+    == (shown, xml_declarations(document))
+}
+
+// Zero and the bytes of a mark are left out, since they would change the layout.
+const any_byte: List<u8> = List.filled_by(0xee, index => u8(index + 1))
+
+test "source code with one byte wrong is read by the rules" {
+  sample = each(
+    " # coding: a-\r\n\t-- coding=b\n#coding:c",
+    "/* coding:a */ \n ;coding:b",
+    "// coding:- coding:a\r%coding:b",
+    "\n/**/coding:a",
+  )
+  for source in one_byte_edits(sample, any_byte) { expect_as_source(source) }
+}
+
+const source_fragments: List<Text> = [
+  "#",
+  "//",
+  "/*",
+  "*/",
+  "--",
+  ";",
+  "%",
+  "/",
+  "-",
+  " ",
+  "\t",
+  "\u{c}",
+  "\n",
+  "\r",
+  "coding",
+  "coding:",
+  "#coding=",
+  "/* coding: ",
+  "a",
+  "_.",
+  "é",
+]
+
+test "a jumble of comments is read by the rules" {
+  var rng = random.new(1)
+  for _ in 0..20_000 { expect_as_source(jumble(edit rng, source_fragments, 10)) }
+}
+
+test "an XML declaration with one byte wrong is read by the rules" {
+  sample = each(` <?xml a="b" encoding='c'?>`, "<?xml Encoding = a?>", "<?xml a> encoding=b>")
+  for document in one_byte_edits(sample, any_byte) { expect_as_xml(document) }
+}
+
+const xml_fragments: List<Text> = [
+  " ", "\n", "encoding", " encoding=", "=", "a", "'a'", "'", "\"", "/", "?", "?>", ">",
+]
+
+test "a jumbled XML declaration is read by the rules" {
+  var rng = random.new(1)
+  for _ in 0..10_000 {
+    expect_as_xml("<?xml" + jumble(edit rng, xml_fragments, 10) + ">")
+  }
+}
