@@ -22,6 +22,7 @@
 - Labels match without regard to ASCII case or surrounding whitespace. Any other spelling, such as
   `utf_8` or Emacs's `utf-8-unix`, has to be in the table. A table can't give a label two meanings.
 - A mark or zeros name their encoding even if the table lacks it, as `UTF-8`, `UTF-16LE` and so on.
+  A label that's spelled the same then agrees with them.
 - The labels `UTF-16` and `UTF-32` take their byte order from the mark or the zeros, if those are of
   that width. Otherwise they mean what the table says.
 - `FF FE 00 00` is UTF-32's mark. Zeros aren't looked for after a mark.

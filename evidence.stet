@@ -122,7 +122,7 @@ fn of_label(
   layout: Layout,
   aliases: Aliases,
 ) -> Evidence {
-  encoding: Text? = if layout.form() is some(form) and means_family(label, form, aliases) {
+  encoding: Text? = if layout.form() is some(form) and means_form(label, form, aliases) {
     name_of(form.label, aliases)
   } else {
     aliases.resolve(label)
@@ -131,10 +131,12 @@ fn of_label(
   Evidence { source, offset, label, encoding }
 }
 
-// Whether a label is one like "UTF-16", which leaves the byte order to the bytes. The spelling is
-// tested as well as the table, since the web's table makes "UTF-16" an alias of UTF-16LE.
-fn means_family(label: Str, form: Form, aliases: Aliases) -> Bool {
-  if label.trim().equals_no_case_ascii(form.family) { return true }
+// Whether a label is the form's own, or one like "UTF-16", which leaves the byte order to the
+// bytes. The spelling is tested as well as the table, which may lack the form, or like the web's
+// make "UTF-16" an alias of UTF-16LE.
+fn means_form(label: Str, form: Form, aliases: Aliases) -> Bool {
+  name = label.trim()
+  if name.equals_no_case_ascii(form.label) or name.equals_no_case_ascii(form.family) { return true }
   encoding = aliases.resolve(label) else return false
   is_named(encoding, form.family, aliases)
     and not Form.all.any(other => is_named(encoding, other.label, aliases))

@@ -27,6 +27,12 @@ test "a mark's encoding is spelled as the table spells it" {
   expect prescan.find("\u{feff}", Aliases([])).encoding() == "UTF-8"
 }
 
+test "a label that repeats the mark agrees with it, even if the table lacks both" {
+  writing = each(Writing.all)
+  document = writing.encode("\u{feff}<meta charset={writing.encoding.lower_ascii()}>")
+  expect summary(prescan.find(document, Aliases([]))) == "{writing.encoding} by byte_order_mark"
+}
+
 test "a mark outranks an outside label" {
   expect labeled("\u{feff}hi", ["latin1", "utf8"])
     == "UTF-8 by byte_order_mark; outside_label latin1 outranked"
