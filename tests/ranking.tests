@@ -101,6 +101,13 @@ test "a declaration of UTF-16 is only believed of wide text" {
   expect answer(Writing.big16.encode(document)) == "UTF-16BE by zero_spacing"
 }
 
+test "one-byte text is never believed to be wide, however it says so" {
+  label = each("UTF-16", "UTF-16LE", "UTF-16BE", "UTF-32", "UTF-32LE", "UTF-32BE")
+  document = each("<?xml encoding='{label}'?>", "<meta charset={label}>", "# coding: {label}")
+  finding = prescan.find(document, Aliases([(label, [])]))
+  expect finding.chosen is none and finding.conflicts.map(each => each.reason) == [:impossible]
+}
+
 test "a declaration's offset counts the document's bytes" {
   writing = each(Writing.all)
   finding = prescan.find(writing.encode("\u{feff}\n\n{says_koi8}"), sample_aliases())
