@@ -111,7 +111,7 @@ pub spec fn tokenized_end(text: [u8], at: Int, place: Place) -> Int {
   tokenized_end(text, at + 1, next_place(place, text[at]))
 }
 
-spec fn next_place(place: Place, char: u8) -> Place {
+pub spec fn next_place(place: Place, char: u8) -> Place {
   is_space = char is ' ' | '\t' | '\n' | '\r' | 0x0c
   match place {
     :quoted(quote) => if char == quote { :between } else { place }

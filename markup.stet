@@ -1,7 +1,10 @@
 // Finds the meta tags in markup, by stepping over everything that could hide one: comments, other
 // tags and their attribute values, scripts and the like.
 
-import ./attributes { closing_quote, is_quote, skip_to, tag_end }
+import ./attributes { closing_quote, is_quote, skip_to, tag_end, tokenized_end }
+import ./tokenizer {
+  closes_comment, ends_with, is_meta_tag, is_named, mode_at, opened, resumes_at, sees_markup,
+}
 
 pub type Dialect = html | xml
 
@@ -17,20 +20,56 @@ const raw_text_elements: List<Text> = [
 
 // A tag that the text ends in the middle of is left out.
 pub fn meta_tags(text: [u8], dialect: Dialect) -> List<MetaTag> {
+  // These are the tags that reading one character at a time finds, in order, and no others.
+  claim every tag in result { tag.is_in(text, dialect) }
+  claim every at in 0..text.size {
+    if is_meta_tag(text, at, dialect) {
+      any tag in result { tag.at == at }
+    }
+  }
+
+  claim every index in 1..result.size { result[index - 1].at < result[index].at }
+
   var tags = List<MetaTag>(), at = text.find_or_end('<')
+  proof tokenizer.stays_in_text(text, 0, at, dialect)
   while at < text.size {
+    invariant 0 <= at <= text.size and (at == text.size or text[at] == '<')
+    invariant sees_markup(text, at, mode_at(text, at, dialect))
+    invariant every tag in tags { tag.at < at and tag.is_in(text, dialect) }
+    invariant every before in 0..at {
+      if is_meta_tag(text, before, dialect) {
+        any tag in tags { tag.at == before }
+      }
+    }
+
+    invariant every index in 1..tags.size { tags[index - 1].at < tags[index].at }
+
+    prove mode_at(text, at + 1, dialect) == opened(text, at, dialect)
+    proof tokenizer.hides_until_resumed(text, at + 1, dialect)
+    proof tokenizer.leaves_meta_tag(text, at, dialect)
     end = piece_end(text, at, dialect) else break
     if has_tag(text, at, "<meta") { tags.push(MetaTag { at, attributes: text[at..end][5..] }) }
     at = end + text[end..].find_or_end('<')
+    proof tokenizer.stays_in_text(text, end, at, dialect)
   }
 
   tags
+}
+
+pub spec fn MetaTag.is_in(self, text: [u8], dialect: Dialect) -> Bool {
+  end = tokenized_end(text, @at + 5, :between)
+  is_meta_tag(text, @at, dialect)
+    and @at + 5 < end <= text.size
+    and @attributes == text[@at + 5..end]
 }
 
 // Returns the end of whatever the "<" at `at` opens, or none if the text ends first.
 fn piece_end(text: [u8], at: Size, dialect: Dialect) -> Size? {
   require at < text.size
   claim if result is some(end) { at < end <= text.size }
+  claim if text[at] == '<' {
+    (result else -1) == resumes_at(text, at + 1, opened(text, at, dialect), dialect)
+  }
 
   // A comment runs to its first closing mark, whatever else is in it.
   spec is_comment = appears_at(text, "<!--", at)
@@ -41,13 +80,24 @@ fn piece_end(text: [u8], at: Size, dialect: Dialect) -> Size? {
     }
   }
 
+  proof tokenizer.leaves_at_first_closing(text, at + 1, opened(text, at, dialect), dialect)
   match text[at + 1..] {
-    ['!', '-', '-', ..] => comment_end(text, at, dialect)
+    ['!', '-', '-', ..] => {
+      end = comment_end(text, at, dialect)
+      proof tokenizer.stays_in(text, at + 1, (end else text.size + 1) - 1, :comment(at), dialect)
+      end
+    }
     [first, ..] if starts_name(first, dialect) => start_tag_end(text, at, dialect)
-    ['/', first, ..] if starts_name(first, dialect) =>
-      tag_end(text, skip_to(text, at + 2, name_stops))
+    ['/', first, ..] if starts_name(first, dialect) => {
+      name_end = skip_to(text, at + 2, name_stops)
+      proof tokenizer.leaves_tag(text, at, name_end, dialect)
+      tag_end(text, name_end)
+    }
     // An XML declaration may lack its last "?", so it ends as a tag does.
-    ['?', ..] if dialect is :xml and has_tag(text, at, "<?xml") => tag_end(text, at + 5)
+    ['?', ..] if dialect is :xml and has_tag(text, at, "<?xml") => {
+      proof tokenizer.leaves_tag(text, at, at + 5, dialect)
+      tag_end(text, at + 5)
+    }
     ['?', ..] if dialect is :xml => past(text, at + 2, "?>")
     ['!', '[', ..] if dialect is :xml => past(text, at + 3, "]]>")
     ['!', ..] if dialect is :xml => doctype_part_end(text, at)
@@ -77,17 +127,23 @@ fn comment_end(text: [u8], at: Size, dialect: Dialect) -> Size? {
 
 // If the element holds plain text, this steps over that too, and stops at its end tag.
 fn start_tag_end(text: [u8], at: Size, dialect: Dialect) -> Size? {
-  require at < text.size
+  require at + 1 < text.size and starts_name(text[at + 1], dialect)
   claim if result is some(end) { at < end <= text.size }
+  claim (result else -1) == resumes_at(text, at + 1, :tag_name(at), dialect)
 
   name_end = skip_to(text, at + 1, name_stops)
+  proof tokenizer.leaves_tag(text, at, name_end, dialect)
   name = text[at + 1..name_end]
   end = try tag_end(text, name_end)
   if dialect is :xml { return end }
   if name.equals_no_case_ascii("script") { return script_end(text, end) }
+  proof tokenizer.stays_in(text, end, text.size, :plaintext, dialect)
   if name.equals_no_case_ascii("plaintext") { return none }
   if not raw_text_elements.any(element => name.equals_no_case_ascii(element)) { return end }
   for index in end..text.size {
+    invariant resumes_at(text, index, :raw_text(name), dialect)
+      == resumes_at(text, end, :raw_text(name), dialect)
+
     if text[index..].starts_with("</") and has_tag(text, index + 2, name) { return index }
   }
 
@@ -96,13 +152,18 @@ fn start_tag_end(text: [u8], at: Size, dialect: Dialect) -> Size? {
 
 // Old pages wrap a script in "<!--" and "-->". Between those, it can write out a whole script
 // element, whose end tag doesn't end the outer one.
-type ScriptPlace = plain | wrapped | inner_script
+pub type ScriptPlace = plain | wrapped | inner_script
 
 fn script_end(text: [u8], from: Size) -> Size? {
+  require from <= text.size
   claim if result is some(end) { from <= end < text.size }
+  claim (result else -1) == resumes_at(text, from, :script(from, :plain), :html)
 
   var place = ScriptPlace.plain
   for at in from..text.size {
+    invariant resumes_at(text, at, :script(from, place), :html)
+      == resumes_at(text, from, :script(from, :plain), :html)
+
     if text[at] == '>' and text[from..at].ends_with("--") { place = :plain }
     if text[at] != '<' { continue }
     if has_tag(text, at, "</script") {
@@ -122,10 +183,21 @@ fn script_end(text: [u8], from: Size) -> Size? {
 // brackets are read as pieces of their own.
 fn doctype_part_end(text: [u8], start: Size) -> Size? {
   claim if result is some(end) { start < end <= text.size }
+  claim (result else -1) == resumes_at(text, start, :doctype, :xml)
 
   var at = start
   while at < text.size {
+    invariant start <= at
+    invariant resumes_at(text, at, :doctype, :xml) == resumes_at(text, start, :doctype, :xml)
+
     if text[at] is '>' | '[' { return at + 1 }
+    proof tokenizer.stays_in(
+      text,
+      at + 1,
+      closing_quote(text, at) else text.size,
+      :doctype_string(text[at]),
+      :xml,
+    )
     at = 1 + if is_quote(text[at]) { try closing_quote(text, at) } else { at }
   }
 
@@ -134,6 +206,8 @@ fn doctype_part_end(text: [u8], start: Size) -> Size? {
 
 // Whether `opening` is at `at`, in either case, and the tag's name ends with it.
 fn has_tag(text: [u8], at: Size, opening: [u8]) -> Bool {
+  claim result == is_named(text, at, opening)
+
   next = text.get(at + opening.size) else return false
   name_stops.has(next) and text[at..at + opening.size].equals_no_case_ascii(opening)
 }
@@ -141,15 +215,8 @@ fn has_tag(text: [u8], at: Size, opening: [u8]) -> Bool {
 fn past(text: [u8], from: Size, closing: [u8]) -> Size? {
   require from <= text.size
   claim if result is some(end) { from + closing.size <= end <= text.size }
+  claim if result is some(end) { ends_with(text, from, end, closing) }
+  claim every end in 0..(result else text.size + 1) { not ends_with(text, from, end, closing) }
 
   from + (try text[from..].find_bytes(closing)) + closing.size
-}
-
-// Whether the comment that opens at `at` has a closing mark just before `end`.
-spec fn closes_comment(text: [u8], at: Int, end: Int, dialect: Dialect) -> Bool {
-  match dialect {
-    :xml => end >= at + 7 and appears_at(text, "-->", end - 3)
-    :html => (end >= at + 5 and appears_at(text, "-->", end - 3))
-      or (end >= at + 8 and appears_at(text, "--!>", end - 4))
-  }
 }

@@ -1,0 +1,106 @@
+// Lemmas that let markup.stet jump over what tokenizer.stet reads one character at a time.
+
+part of tokenizer
+
+// A run of characters that leave the mode as it is can be jumped over.
+pub proof fn stays_in(text: [u8], from: Int, to: Int, mode: Mode, dialect: Dialect) {
+  require 0 <= from <= to <= text.size
+  require every at in from..to {
+    not sees_markup(text, at, mode) and next_mode(text, at, mode, dialect) == mode
+  }
+
+  claim resumes_at(text, from, mode, dialect) == resumes_at(text, to, mode, dialect)
+  decreases to - from
+
+  if from < to { stays_in(text, from + 1, to, mode, dialect) }
+}
+
+// A tag's attributes end where `tokenized_end` says.
+pub proof fn leaves_attributes(text: [u8], at: Int, name: [u8], place: Place, dialect: Dialect) {
+  require 0 <= at <= text.size
+
+  spec end = tokenized_end(text, at, place)
+  claim resumes_at(text, at, :attributes(name, place), dialect)
+    == if end == -1 {
+      -1
+    } else {
+      resumes_at(text, end, content_of(name, end, dialect), dialect)
+    }
+
+  decreases text.size - at
+
+  if at < text.size {
+    leaves_attributes(text, at + 1, name, next_place(place, text[at]), dialect)
+  }
+}
+
+// So does the tag that opens at `start`, given where its name ends.
+pub proof fn leaves_tag(text: [u8], start: Int, name_end: Int, dialect: Dialect) {
+  require 0 <= start and start + 2 <= name_end <= text.size
+  require every at in start + 2..name_end { not ends_name(text[at]) }
+  require name_end == text.size or ends_name(text[name_end])
+
+  spec name = text[start + 1..name_end]
+  spec end = tokenized_end(text, name_end, :between)
+  claim resumes_at(text, start + 1, :tag_name(start), dialect)
+    == if end == -1 {
+      -1
+    } else {
+      resumes_at(text, end, content_of(name, end, dialect), dialect)
+    }
+
+  stays_in(text, start + 1, name_end, :tag_name(start), dialect)
+  leaves_attributes(text, name_end, name, :between, dialect)
+}
+
+// Reading from the start of the text sees no markup before `resumes_at`, and does see it there.
+pub proof fn hides_until_resumed(text: [u8], from: Int, dialect: Dialect) {
+  require 0 <= from <= text.size
+
+  spec end = resumes_at(text, from, mode_at(text, from, dialect), dialect)
+  claim end == -1 or sees_markup(text, end, mode_at(text, end, dialect))
+  claim every at in from..if end == -1 { text.size } else { end } {
+    mode_at(text, at, dialect) is not :text
+  }
+
+  decreases text.size - from
+
+  if from < text.size { hides_until_resumed(text, from + 1, dialect) }
+}
+
+// Text goes on until the next "<".
+pub proof fn stays_in_text(text: [u8], from: Int, to: Int, dialect: Dialect) {
+  require 0 <= from <= to <= text.size and sees_markup(text, from, mode_at(text, from, dialect))
+  require every at in from..to { text[at] != '<' }
+  claim sees_markup(text, to, mode_at(text, to, dialect))
+  decreases to - from
+
+  if from < to { stays_in_text(text, from + 1, to, dialect) }
+}
+
+// A meta tag is a tag like any other, and text follows it.
+pub proof fn leaves_meta_tag(text: [u8], at: Int, dialect: Dialect) {
+  claim if is_named(text, at, "<meta") {
+    resumes_at(text, at + 1, opened(text, at, dialect), dialect)
+      == tokenized_end(text, at + 5, :between)
+  }
+
+  if is_named(text, at, "<meta") { leaves_tag(text, at, at + 5, dialect) }
+}
+
+// A comment, or whatever else runs until a closing mark, ends at the first one.
+pub proof fn leaves_at_first_closing(text: [u8], at: Int, mode: Mode, dialect: Dialect) {
+  require 0 <= at <= text.size
+
+  spec resumed = resumes_at(text, at, mode, dialect)
+  claim if mode is :comment(_) | :until(_, _) {
+    (resumed == -1 or (at < resumed <= text.size and is_closed_at(text, resumed, mode, dialect)))
+      and every end in at + 1..=text.size {
+        if is_closed_at(text, end, mode, dialect) { 0 <= resumed <= end }
+      }
+  }
+
+  decreases text.size - at
+
+  if at < text.size { leaves_at_first_closing(text, at + 1, mode, dialect) }
+}

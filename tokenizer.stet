@@ -1,0 +1,156 @@
+// Says what each character of a page is part of, by reading them one at a time from the start. Only
+// claims use this. It spells out its own names and sets, so that a slip in the code can't change
+// it.
+
+part proofs/tokenizer
+
+import ./attributes { Place, next_place, tokenized_end }
+import ./markup { Dialect, ScriptPlace }
+
+// What a character is in. An Int is the position where that began.
+pub spec type Mode =
+  | text
+  | tag_name(Int)
+  | attributes([u8], Place)  // It has the tag's name, which for an end tag begins with "/".
+  | comment(Int)
+  | until(Int, [u8])  // A bogus comment, a processing instruction or CDATA, and what closes it.
+  | doctype
+  | doctype_string(u8)
+  | raw_text([u8])
+  | script(Int, ScriptPlace)
+  | plaintext
+
+// The mode that reading all the characters before `at` leads to.
+pub spec fn mode_at(text: [u8], at: Int, dialect: Dialect) -> Mode {
+  decreases at
+
+  if at <= 0 or at > text.size { return :text }
+  next_mode(text, at - 1, mode_at(text, at - 1, dialect), dialect)
+}
+
+// Whether a whole meta tag begins at `at`, in ordinary text and so outside every comment and tag.
+pub spec fn is_meta_tag(text: [u8], at: Int, dialect: Dialect) -> Bool {
+  mode_at(text, at, dialect) is :text
+    and is_named(text, at, "<meta")
+    and tokenized_end(text, at + 5, :between) != -1
+}
+
+pub spec fn next_mode(text: [u8], at: Int, mode: Mode, dialect: Dialect) -> Mode {
+  if at < 0 or at >= text.size { return mode }
+  char = text[at]
+  if sees_markup(text, at, mode) {
+    return if char == '<' { opened(text, at, dialect) } else { :text }
+  }
+
+  match mode {
+    :tag_name(start) if start >= 0 and at >= start + 2 and ends_name(char) =>
+      in_tag(text[start + 1..at], :between, char, at, dialect)
+    :attributes(name, place) => in_tag(name, place, char, at, dialect)
+    :comment(_) | :until(_, _) if is_closed_at(text, at + 1, mode, dialect) => :text
+    :doctype if char is '>' | '[' => :text
+    :doctype if char is '"' | '\'' => :doctype_string(char)
+    :doctype_string(quote) if char == quote => :doctype
+    :script(from, place) => :script(from, next_script_place(text, from, at, place))
+    else => mode
+  }
+}
+
+// Whether a "<" here would open something. In an element of plain text, only its end tag does.
+pub spec fn sees_markup(text: [u8], at: Int, mode: Mode) -> Bool {
+  match mode {
+    :text => true
+    :raw_text(name) => appears_at(text, "</", at) and is_named(text, at + 2, name)
+    :script(_, place) => place is not :inner_script and is_named(text, at, "</script")
+    else => false
+  }
+}
+
+// What the "<" at `at` opens.
+pub spec fn opened(text: [u8], at: Int, dialect: Dialect) -> Mode {
+  if appears_at(text, "<!--", at) { return :comment(at) }
+  is_end_tag = appears_at(text, "</", at)
+  if begins_name(text, if is_end_tag { at + 2 } else { at + 1 }, dialect) { return :tag_name(at) }
+  if dialect is :xml {
+    if is_named(text, at, "<?xml") { return :tag_name(at) }
+    if appears_at(text, "<?", at) { return :until(at + 2, "?>") }
+    if appears_at(text, "<![", at) { return :until(at + 3, "]]>") }
+    if appears_at(text, "<!", at) { return :doctype }
+  }
+
+  is_bogus = is_end_tag or appears_at(text, "<!", at) or appears_at(text, "<?", at)
+  if is_bogus { :until(at + 2, ">") } else { :text }
+}
+
+spec fn in_tag(name: [u8], place: Place, char: u8, at: Int, dialect: Dialect) -> Mode {
+  if char == '>' and place is not :quoted(_) { return content_of(name, at + 1, dialect) }
+  :attributes(name, next_place(place, char))
+}
+
+// What follows a tag that has this name and ends at `end`.
+pub spec fn content_of(name: [u8], end: Int, dialect: Dialect) -> Mode {
+  if dialect is :xml { return :text }
+  if name.equals_no_case_ascii("script") { return :script(end, :plain) }
+  if name.equals_no_case_ascii("plaintext") { return :plaintext }
+  is_raw = name.equals_no_case_ascii("title")
+    or name.equals_no_case_ascii("textarea")
+    or name.equals_no_case_ascii("style")
+    or name.equals_no_case_ascii("xmp")
+    or name.equals_no_case_ascii("iframe")
+    or name.equals_no_case_ascii("noembed")
+    or name.equals_no_case_ascii("noframes")
+  if is_raw { :raw_text(name) } else { :text }
+}
+
+spec fn next_script_place(text: [u8], from: Int, at: Int, place: ScriptPlace) -> ScriptPlace {
+  if ends_with(text, from, at + 1, "-->") { return :plain }
+  match place {
+    :plain if appears_at(text, "<!--", at) => :wrapped
+    :wrapped if is_named(text, at, "<script") => :inner_script
+    :inner_script if is_named(text, at, "</script") => :wrapped
+    else => place
+  }
+}
+
+pub spec fn is_closed_at(text: [u8], end: Int, mode: Mode, dialect: Dialect) -> Bool {
+  match mode {
+    :comment(start) => closes_comment(text, start, end, dialect)
+    :until(from, closing) => ends_with(text, from, end, closing)
+    else => false
+  }
+}
+
+// Whether the comment that opens at `at` has a closing mark just before `end`.
+pub spec fn closes_comment(text: [u8], at: Int, end: Int, dialect: Dialect) -> Bool {
+  match dialect {
+    :xml => end >= at + 7 and appears_at(text, "-->", end - 3)
+    :html => (end >= at + 5 and appears_at(text, "-->", end - 3))
+      or (end >= at + 8 and appears_at(text, "--!>", end - 4))
+  }
+}
+
+pub spec fn ends_with(text: [u8], from: Int, end: Int, closing: [u8]) -> Bool {
+  end - closing.size >= from and appears_at(text, closing, end - closing.size)
+}
+
+// Whether `name` is at `at`, in either case, and no more of a name follows it.
+pub spec fn is_named(text: [u8], at: Int, name: [u8]) -> Bool {
+  end = at + name.size
+  0 <= at and end < text.size and ends_name(text[end]) and text[at..end].equals_no_case_ascii(name)
+}
+
+pub spec fn ends_name(char: u8) -> Bool { char is ' ' | '\t' | '\n' | '\r' | 0x0c | '/' | '>' }
+
+spec fn begins_name(text: [u8], at: Int, dialect: Dialect) -> Bool {
+  if at < 0 or at >= text.size { return false }
+  text[at] is 'a'..='z' | 'A'..='Z' or (dialect is :xml and text[at] is '_' | ':' | 0x80..=0xff)
+}
+
+// Where markup is next seen, starting at `at` in `mode`, or -1 if it never is.
+pub spec fn resumes_at(text: [u8], at: Int, mode: Mode, dialect: Dialect) -> Int {
+  decreases text.size - at
+  claim result == -1 or at <= result
+
+  if sees_markup(text, at, mode) { return at }
+  if at < 0 or at >= text.size { return -1 }
+  resumes_at(text, at + 1, next_mode(text, at, mode, dialect), dialect)
+}
