@@ -12,6 +12,8 @@ const keyword = "coding"
 
 // `is_cut_off` says that the document may go on after `text`.
 pub fn find_all(text: [u8], is_cut_off: Bool) -> List<Declaration> {
+  claim every each in result { each.source is :coding_comment }
+
   // A label that runs up to the cut might be only the start of one.
   whole = if is_cut_off { text.trim_end_chars(label_chars) } else { text }
   var found = List<Declaration>(), start = 0

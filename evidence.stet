@@ -69,6 +69,15 @@ pub fn rank(
     any each in result { each.source == found.source and each.label == found.label }
   }
 
+  // No declaration is made up or moved.
+  claim every each in result {
+    if each.source is :meta_tag {
+      any found in declarations {
+        found.source is :meta_tag and each.offset == layout.offset_of(found.at)
+      }
+    }
+  }
+
   var ranked = List<Evidence>()
   if layout is :marked(form) { ranked.push(of_bytes(:byte_order_mark, form, aliases)) }
   for label in outside_labels {

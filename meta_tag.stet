@@ -3,12 +3,17 @@
 import ./attributes { closing_quote, is_quote, skip_to, spaces, value_of }
 import ./evidence { Declaration }
 import ./markup { Dialect }
+import ./tokenizer { is_meta_tag }
 
 const keyword = "charset"
 const parameter_stops = ascii_set(" \t\n\r\u{c};")
 
 // A tag that has both forms gives two declarations, and its charset attribute comes first.
 pub fn find_all(text: [u8], dialect: Dialect) -> List<Declaration> {
+  claim every each in result {
+    each.source is :meta_tag and is_meta_tag(text, each.at, dialect)
+  }
+
   var found = List<Declaration>()
   for tag in markup.meta_tags(text, dialect) {
     for form in [value_of(tag.attributes, "charset"), content_type_label(tag.attributes)] {

@@ -7,7 +7,7 @@ part laws
 import ./aliases
 import ./evidence
 import ./formats
-import ./layout { layout_of }
+import ./layout { Layout, layout_of }
 import ./window { Window }
 
 must not panic
@@ -37,9 +37,12 @@ pub data Options {
 pub fn find(document: [u8], table: Aliases, options: Options = Options {}) -> Finding {
   claim terminates
   claim obeys_mark(result, document, table)
+  claim cites_only_real_tags(result, document, layout_of(document), options.format)
 
   var finder = Finder(table, options)
   _ = finder.push(document)
+  prove layout_of(finder.opening.bytes) == layout_of(document)
+  proof cut_keeps_real_tags(finder.opening.bytes, document, layout_of(document), options.format)
   finder.finish()
 }
 
@@ -106,6 +109,7 @@ fn conclude(
   table: Aliases,
 ) -> Finding {
   claim obeys_mark(result, bytes, table)
+  claim cites_only_real_tags(result, bytes, layout_of(bytes), format)
 
   layout = layout_of(bytes)
   declarations = formats.declarations_in(layout.narrow(bytes), format, is_cut_off)
@@ -134,4 +138,40 @@ spec fn is_by_mark(finding: Finding, label: Str, size: Int, table: Aliases) -> B
     and finding.chosen is some(chosen)
     and chosen.source is :byte_order_mark
     and chosen.encoding == (table.resolve(label) else label)
+}
+
+// A tag inside a comment or an attribute value is neither chosen nor reported.
+spec fn cites_only_real_tags(
+  finding: Finding,
+  document: [u8],
+  layout: Layout,
+  format: Format,
+) -> Bool {
+  (finding.chosen is not some(chosen) or is_real(chosen, document, layout, format))
+    and every conflict in finding.conflicts { is_real(conflict.evidence, document, layout, format) }
+}
+
+spec fn is_real(cited: Evidence, document: [u8], layout: Layout, format: Format) -> Bool {
+  if cited.source is not :meta_tag { return true }
+  offset = cited.offset else return false
+  past_mark = offset - layout.mark_size()
+  past_mark % layout.unit_size() == 0
+    and formats.has_meta_tag(layout.characters(document), past_mark / layout.unit_size(), format)
+}
+
+proof fn cut_keeps_real_tags(cut: [u8], whole: [u8], layout: Layout, format: Format) {
+  require cut.is_prefix_of(whole)
+  claim every cited: Evidence {
+    if is_real(cited, cut, layout, format) { is_real(cited, whole, layout, format) }
+  } by {
+    if cited.source is :meta_tag and cited.offset is some(offset) {
+      layout.cut_keeps_characters(cut, whole)
+      formats.cut_keeps_meta_tag(
+        layout.characters(cut),
+        layout.characters(whole),
+        (offset - layout.mark_size()) / layout.unit_size(),
+        format,
+      )
+    }
+  }
 }

@@ -104,3 +104,81 @@ pub proof fn leaves_at_first_closing(text: [u8], at: Int, mode: Mode, dialect: D
 
   if at < text.size { leaves_at_first_closing(text, at + 1, mode, dialect) }
 }
+
+// A meta tag in the first part of a text is the same tag in all of it.
+pub proof fn cut_keeps_meta_tag(cut: [u8], whole: [u8], at: Int, dialect: Dialect) {
+  require cut.is_prefix_of(whole) and is_meta_tag(cut, at, dialect)
+
+  spec end = tokenized_end(cut, at + 5, :between)
+  claim is_meta_tag(whole, at, dialect) and tokenized_end(whole, at + 5, :between) == end
+  claim at + 5 < end <= cut.size
+
+  cut_keeps_tag_end(cut, whole, at + 5, :between)
+  cut_keeps_mode(cut, whole, at, end - 1, dialect)
+  cut_keeps_name(cut, whole, at, "<meta", end - 1)
+}
+
+proof fn cut_keeps_tag_end(cut: [u8], whole: [u8], at: Int, place: Place) {
+  spec end = tokenized_end(cut, at, place)
+
+  require cut.is_prefix_of(whole) and end != -1
+
+  claim tokenized_end(whole, at, place) == end and at < end <= cut.size and cut[end - 1] == '>'
+
+  decreases cut.size - at
+
+  if cut[at] != '>' or place is :quoted(_) {
+    cut_keeps_tag_end(cut, whole, at + 1, next_place(place, cut[at]))
+  }
+}
+
+// The tokenizer never looks ahead past a ">", such as the one at `bracket`.
+proof fn cut_keeps_mode(cut: [u8], whole: [u8], at: Int, bracket: Int, dialect: Dialect) {
+  require cut.is_prefix_of(whole) and 0 <= at <= bracket < cut.size and cut[bracket] == '>'
+  claim mode_at(cut, at, dialect) == mode_at(whole, at, dialect)
+  claim if mode_at(cut, at, dialect) is :raw_text(name) { not name.has('>') }
+  decreases at
+
+  if at > 0 {
+    cut_keeps_mode(cut, whole, at - 1, bracket, dialect)
+    cut_keeps_step(cut, whole, at - 1, mode_at(cut, at - 1, dialect), bracket, dialect)
+  }
+}
+
+proof fn cut_keeps_step(
+  cut: [u8],
+  whole: [u8],
+  at: Int,
+  mode: Mode,
+  bracket: Int,
+  dialect: Dialect,
+) {
+  require cut.is_prefix_of(whole) and 0 <= at < bracket < cut.size and cut[bracket] == '>'
+  require if mode is :raw_text(name) { not name.has('>') }
+  claim next_mode(cut, at, mode, dialect) == next_mode(whole, at, mode, dialect)
+  claim if next_mode(cut, at, mode, dialect) is :raw_text(name) { not name.has('>') }
+
+  cut_keeps_name(cut, whole, at, "<?xml", bracket)
+  cut_keeps_name(cut, whole, at, "<script", bracket)
+  cut_keeps_name(cut, whole, at, "</script", bracket)
+  if mode is :raw_text(name) and at + 2 <= bracket {
+    cut_keeps_name(cut, whole, at + 2, name, bracket)
+  }
+
+  prove sees_markup(cut, at, mode) == sees_markup(whole, at, mode)
+  prove if cut[at] == '<' { opened(cut, at, dialect) == opened(whole, at, dialect) }
+  prove is_closed_at(cut, at + 1, mode, dialect) == is_closed_at(whole, at + 1, mode, dialect)
+}
+
+proof fn cut_keeps_name(cut: [u8], whole: [u8], at: Int, name: [u8], bracket: Int) {
+  require cut.is_prefix_of(whole) and 0 <= at <= bracket < cut.size and cut[bracket] == '>'
+  require not name.has('>')
+  claim is_named(cut, at, name) == is_named(whole, at, name)
+
+  end = at + name.size
+  if end < cut.size {
+    prove cut[at..end] == whole[at..end]
+  } else if end < whole.size {
+    prove whole[at..end][bracket - at] == '>' and name[bracket - at] != '>'
+  }
+}
