@@ -69,6 +69,23 @@ pub fn rank(
     any each in result { each.source == found.source and each.label == found.label }
   }
 
+  // The sources are in the order that README.md gives, and each keeps its own.
+  spec first_label = if layout is :marked(_) { 1 } else { 0 }
+  spec first_declaration = outside_labels.size + if layout is :plain { 0 } else { 1 }
+  claim result.size == first_declaration + declarations.size
+  claim every index, label in outside_labels {
+    result[first_label + index] == of_label(:outside_label, none, label, layout, aliases)
+  }
+
+  claim if layout is :spaced(form) {
+    result[outside_labels.size] == of_bytes(:zero_spacing, form, aliases)
+  }
+
+  claim every index, found in declarations {
+    result[first_declaration + index]
+      == of_label(found.source, layout.offset_of(found.at), found.label, layout, aliases)
+  }
+
   // No declaration is made up or moved.
   claim every each in result {
     if each.source is :meta_tag {
@@ -152,10 +169,22 @@ fn means_form(label: Str, form: Form, aliases: Aliases) -> Bool {
 }
 
 fn is_wide(encoding: Str, aliases: Aliases) -> Bool {
+  claim result == is_utf_16_or_32(encoding, aliases)
+
   Form.all.any(form => {
     form.unit_size > 1
       and (is_named(encoding, form.label, aliases) or is_named(encoding, form.family, aliases))
   })
+}
+
+// The labels are written out again here, so that a slip in the table of forms can't go unnoticed.
+pub spec fn is_utf_16_or_32(encoding: Str, aliases: Aliases) -> Bool {
+  aliases.resolve("UTF-16") == encoding
+    or aliases.resolve("UTF-16LE") == encoding
+    or aliases.resolve("UTF-16BE") == encoding
+    or aliases.resolve("UTF-32") == encoding
+    or aliases.resolve("UTF-32LE") == encoding
+    or aliases.resolve("UTF-32BE") == encoding
 }
 
 fn is_named(encoding: Str, standard_label: Str, aliases: Aliases) -> Bool {

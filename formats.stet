@@ -14,6 +14,10 @@ pub type Format = unknown | html | xml | source
 // may go on after `text`.
 pub fn declarations_in(text: [u8], format: Format, is_cut_off: Bool) -> List<Declaration> {
   claim every found in result {
+    found.source is :xml_declaration | :meta_tag | :coding_comment
+  }
+
+  claim every found in result {
     if found.source is :meta_tag { has_meta_tag(text, found.at, format) }
   }
 

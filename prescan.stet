@@ -38,6 +38,8 @@ pub fn find(document: [u8], table: Aliases, options: Options = Options {}) -> Fi
   claim terminates
   claim obeys_mark(result, document, table)
   claim cites_only_real_tags(result, document, layout_of(document), options.format)
+  claim obeys_outside_labels(result, options.outside_labels, table)
+  claim is_readable_as_declared(result, layout_of(document), table)
 
   var finder = Finder(table, options)
   _ = finder.push(document)
@@ -110,10 +112,16 @@ fn conclude(
 ) -> Finding {
   claim obeys_mark(result, bytes, table)
   claim cites_only_real_tags(result, bytes, layout_of(bytes), format)
+  claim obeys_outside_labels(result, outside_labels, table)
+  claim is_readable_as_declared(result, layout_of(bytes), table)
 
   layout = layout_of(bytes)
   declarations = formats.declarations_in(layout.narrow(bytes), format, is_cut_off)
   ranked = evidence.rank(layout, outside_labels, declarations, table)
+  prove if layout is :plain {
+    every each in ranked { each.source is :outside_label or each.source.is_declaration }
+  }
+
   evidence.weigh(ranked, layout, table, is_cut_off)
 }
 
@@ -138,6 +146,19 @@ spec fn is_by_mark(finding: Finding, label: Str, size: Int, table: Aliases) -> B
     and finding.chosen is some(chosen)
     and chosen.source is :byte_order_mark
     and chosen.encoding == (table.resolve(label) else label)
+}
+
+// Only a mark lets a document override a known label that it's served with.
+spec fn obeys_outside_labels(finding: Finding, labels: [Text], table: Aliases) -> Bool {
+  labels.all(label => table.resolve(label) is none)
+    or finding.chosen?.source is some(:byte_order_mark | :outside_label)
+}
+
+// A declaration never has one-byte text decoded as UTF-16 or UTF-32.
+spec fn is_readable_as_declared(finding: Finding, layout: Layout, table: Aliases) -> Bool {
+  chosen = finding.chosen else return true
+  if layout is not :plain or chosen.source is :outside_label { return true }
+  chosen.encoding is some(encoding) and not evidence.is_utf_16_or_32(encoding, table)
 }
 
 // A tag inside a comment or an attribute value is neither chosen nor reported.
