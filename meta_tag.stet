@@ -2,7 +2,7 @@
 
 import ./attributes { closing_quote, is_quote, skip_to, spaces, value_of }
 import ./evidence { Declaration }
-import ./markup { Dialect }
+import ./markup { Dialect, MetaTag }
 import ./tokenizer { is_meta_tag }
 
 const keyword = "charset"
@@ -12,6 +12,16 @@ const parameter_stops = ascii_set(" \t\n\r\u{c};")
 pub fn find_all(text: [u8], dialect: Dialect) -> List<Declaration> {
   claim every each in result {
     each.source is :meta_tag and is_meta_tag(text, each.at, dialect)
+  }
+
+  // It gives what each tag says, and nothing else.
+  spec tags = markup.meta_tags(text, dialect)
+  claim every each in result {
+    any tag in tags { declares(tag, each) }
+  }
+
+  claim every each: Declaration {
+    if any tag in tags { declares(tag, each) } { result.has(each) }
   }
 
   var found = List<Declaration>()
@@ -46,4 +56,18 @@ fn charset_parameter(content: [u8]) -> [u8]? {
   }
 
   none
+}
+
+spec fn declares(tag: MetaTag, found: Declaration) -> Bool {
+  if found.source is not :meta_tag or found.at != tag.at { return false }
+  (value_of(tag.attributes, "charset") is some(label) and found.label == label.utf8_lossy())
+    or (content_type_label(tag.attributes) is some(other) and found.label == other.utf8_lossy())
+}
+
+// Cutting a text short can lose a declaration, but never changes one or makes one up.
+pub proof fn cut_only_loses(cut: [u8], whole: [u8], dialect: Dialect) {
+  require cut.is_prefix_of(whole)
+  claim every found in find_all(cut, dialect) { find_all(whole, dialect).has(found) } by {
+    tokenizer.cut_keeps_meta_tag(cut, whole, found.at, dialect)
+  }
 }

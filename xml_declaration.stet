@@ -23,6 +23,12 @@ pub fn find(text: [u8]) -> Declaration? {
   Declaration { source: :xml_declaration, at, label: label.utf8_lossy() }
 }
 
+// Cutting a text short can lose the declaration, but never changes it or makes one up.
+pub proof fn cut_only_loses(cut: [u8], whole: [u8]) {
+  require cut.is_prefix_of(whole)
+  claim if find(cut) is some(found) { find(whole) == found }
+}
+
 // Follows text as it arrives, to tell when no more of it could change what `find` returns.
 pub type Stage = before | after_bracket | inside | done
 
