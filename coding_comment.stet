@@ -1,5 +1,7 @@
 // Finds coding comments, as Python's PEP 263 defines them, in the first two lines of source code.
 
+part proofs/coding_comment
+
 import ./attributes { skip_to }
 import ./evidence { Declaration }
 
@@ -13,14 +15,25 @@ const keyword = "coding"
 // `is_cut_off` says that the document may go on after `text`.
 pub fn find_all(text: [u8], is_cut_off: Bool) -> List<Declaration> {
   claim every each in result { each.source is :coding_comment }
+  claim every each: Declaration { result.has(each) == is_declared(each, text, is_cut_off) }
 
   // A label that runs up to the cut might be only the start of one.
   whole = if is_cut_off { text.trim_end_chars(label_chars) } else { text }
   var found = List<Declaration>(), start = 0
-  for _ in 0..2 {
+  for line in 0..2 {
+    invariant 0 <= start <= whole.size
+    invariant if line == 0 { start == 0 and found.is_empty() }
+    invariant if line == 1 { second_line(whole) == start }
+    invariant every each: Declaration {
+      found.has(each)
+        == ((line >= 1 and is_on_line(each, whole, 0))
+          or (line >= 2 and is_on_first_lines(each, whole)))
+    }
+
     at = whole.skip(start, indentation)
     end = skip_to(whole, at, line_ends)
     (comment, code) = split_line(whole[at..end])
+    prove whole[at..end] == line_at(whole, start)
     if label_in(comment) is some(label) {
       found.push(Declaration { source: :coding_comment, at, label: label.utf8_lossy() })
     }
@@ -35,6 +48,8 @@ pub fn find_all(text: [u8], is_cut_off: Bool) -> List<Declaration> {
 
 // Returns the comment that a line begins with, and the rest of the line. Either may be empty.
 fn split_line(line: [u8]) -> ([u8], [u8]) {
+  claim result == parts_of(line)
+
   if line_comment_openings.any(opening => line.starts_with(opening)) { return (line, []) }
   inside = line.strip_prefix("/*") else return ([], line)
   (comment, code) = inside.cut_bytes("*/")
@@ -42,8 +57,16 @@ fn split_line(line: [u8]) -> ([u8], [u8]) {
 }
 
 fn label_in(comment: [u8]) -> [u8]? {
+  claim result == label_from(comment, 0)
+
   var rest = comment
   while rest.find_bytes(keyword) is some(at) {
+    invariant rest.size <= comment.size and rest == comment[comment.size - rest.size..]
+    invariant label_from(comment, comment.size - rest.size) == label_from(comment, 0)
+
+    spec from = comment.size - rest.size
+    proof skips_to_keyword(comment, from, from + at)
+    proof skips_to_keyword(comment, from + at + 1, from + at + keyword.size)
     rest = rest[at + keyword.size..]
     if rest.first() is some(':' | '=') {
       value = rest[rest.skip(1, indentation)..]
@@ -54,6 +77,7 @@ fn label_in(comment: [u8]) -> [u8]? {
     }
   }
 
+  proof skips_to_keyword(comment, comment.size - rest.size, comment.size)
   none
 }
 

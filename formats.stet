@@ -21,6 +21,13 @@ pub fn declarations_in(text: [u8], format: Format, is_cut_off: Bool) -> List<Dec
     if found.source is :meta_tag { has_meta_tag(text, found.at, format) }
   }
 
+  // They're all the declarations of the kinds that the format has.
+  claim every found: Declaration {
+    result.has(found) == is_declared(found, text, format, is_cut_off)
+  }
+
+  prove text.trim_start().starts_with("<") == (text.get(blank_end(text)) == '<')
+  prove (xml_declaration.start_of(text) is not none) == (dialect_of(text, :unknown) is :xml)
   match format {
     // Browsers only fall back on the XML declaration of a page that's served as HTML.
     :html => meta_tag.find_all(text, :html) + prolog_of(text)
@@ -37,8 +44,19 @@ pub spec fn has_meta_tag(text: [u8], at: Int, format: Format) -> Bool {
   is_meta_tag(text, at, dialect_of(text, format))
 }
 
+spec fn is_declared(found: Declaration, text: [u8], format: Format, is_cut_off: Bool) -> Bool {
+  if format is :source or (format is :unknown and text.get(blank_end(text)) != '<') {
+    return coding_comment.is_declared(found, text, is_cut_off)
+  }
+
+  (text.size <= 1 << 48 and xml_declaration.find(text) == found)
+    or (format is not :xml and meta_tag.is_declared(found, text, dialect_of(text, format)))
+}
+
+spec fn blank_end(text: [u8]) -> Int { text.skip(0, ascii_set(" \t\n\r\u{c}")) }
+
 spec fn dialect_of(text: [u8], format: Format) -> Dialect {
-  start = text.skip(0, ascii_set(" \t\n\r\u{c}"))
+  start = blank_end(text)
   is_xml =
     appears_at(text, "<?xml", start) and text.get(start + 5) is some(next) and next.is_space()
   if format is :unknown and is_xml { :xml } else { :html }
@@ -47,10 +65,30 @@ spec fn dialect_of(text: [u8], format: Format) -> Dialect {
 pub proof fn cut_keeps_meta_tag(cut: [u8], whole: [u8], at: Int, format: Format) {
   require cut.is_prefix_of(whole) and has_meta_tag(cut, at, format)
   claim has_meta_tag(whole, at, format)
+  claim blank_end(cut) < cut.size and dialect_of(cut, format) == dialect_of(whole, format)
 
   tokenizer.cut_keeps_meta_tag(cut, whole, at, dialect_of(cut, format))
   prove cut[at..at + 5][0] == '<'
-  prove dialect_of(cut, format) == dialect_of(whole, format)
+}
+
+// Half a declaration never counts: whatever is found in a text that's been cut off is also found,
+// in the same place and with the same label, in all of it.
+pub proof fn cut_only_loses(cut: [u8], whole: [u8], format: Format) {
+  require cut.is_prefix_of(whole)
+  claim every found in declarations_in(cut, format, true) {
+    declarations_in(whole, format, false).has(found)
+  }
+
+  coding_comment.cut_only_loses(cut, whole)
+  meta_tag.cut_only_loses(cut, whole, dialect_of(cut, format))
+  xml_declaration.cut_only_loses(cut, whole)
+  prove every found: Declaration {
+    if is_declared(found, cut, format, true) { is_declared(found, whole, format, false) }
+  } by {
+    prove blank_end(cut) < cut.size
+    prove blank_end(whole) == blank_end(cut)
+    if found.source is :meta_tag { cut_keeps_meta_tag(cut, whole, found.at, format) }
+  }
 }
 
 fn prolog_of(text: [u8]) -> List<Declaration> {

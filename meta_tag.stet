@@ -10,22 +10,16 @@ const parameter_stops = ascii_set(" \t\n\r\u{c};")
 
 // A tag that has both forms gives two declarations, and its charset attribute comes first.
 pub fn find_all(text: [u8], dialect: Dialect) -> List<Declaration> {
-  claim every each in result {
-    each.source is :meta_tag and is_meta_tag(text, each.at, dialect)
-  }
-
-  // It gives what each tag says, and nothing else.
-  spec tags = markup.meta_tags(text, dialect)
-  claim every each in result {
-    any tag in tags { declares(tag, each) }
-  }
-
-  claim every each: Declaration {
-    if any tag in tags { declares(tag, each) } { result.has(each) }
-  }
+  // It gives what each real tag says, and nothing else.
+  claim every each: Declaration { result.has(each) == is_declared(each, text, dialect) }
 
   var found = List<Declaration>()
-  for tag in markup.meta_tags(text, dialect) {
+  tags = markup.meta_tags(text, dialect)
+  for index, tag in tags {
+    invariant every each: Declaration {
+      found.has(each) == any done in 0..index { declares(tags[done], each) }
+    }
+
     for form in [value_of(tag.attributes, "charset"), content_type_label(tag.attributes)] {
       label = form else continue
       found.push(Declaration { source: :meta_tag, at: tag.at, label: label.utf8_lossy() })
@@ -58,6 +52,15 @@ fn charset_parameter(content: [u8]) -> [u8]? {
   none
 }
 
+// Whether this is what one of the text's meta tags says. The limit on its size only concerns
+// proofs, whose lists can be longer than any that a program can hold.
+pub spec fn is_declared(found: Declaration, text: [u8], dialect: Dialect) -> Bool {
+  if text.size > 1 << 48 or not is_meta_tag(text, found.at, dialect) { return false }
+  end = attributes.tokenized_end(text, found.at + 5, :between)
+  found.at + 5 < end <= text.size
+    and declares(MetaTag { at: found.at, attributes: text[found.at + 5..end] }, found)
+}
+
 spec fn declares(tag: MetaTag, found: Declaration) -> Bool {
   if found.source is not :meta_tag or found.at != tag.at { return false }
   (value_of(tag.attributes, "charset") is some(label) and found.label == label.utf8_lossy())
@@ -66,8 +69,10 @@ spec fn declares(tag: MetaTag, found: Declaration) -> Bool {
 
 // Cutting a text short can lose a declaration, but never changes one or makes one up.
 pub proof fn cut_only_loses(cut: [u8], whole: [u8], dialect: Dialect) {
-  require cut.is_prefix_of(whole)
-  claim every found in find_all(cut, dialect) { find_all(whole, dialect).has(found) } by {
+  require cut.is_prefix_of(whole) and whole.size <= 1 << 48
+  claim every found: Declaration {
+    if is_declared(found, cut, dialect) { is_declared(found, whole, dialect) }
+  } by {
     tokenizer.cut_keeps_meta_tag(cut, whole, found.at, dialect)
   }
 }

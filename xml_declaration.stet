@@ -25,7 +25,7 @@ pub fn find(text: [u8]) -> Declaration? {
 
 // Cutting a text short can lose the declaration, but never changes it or makes one up.
 pub proof fn cut_only_loses(cut: [u8], whole: [u8]) {
-  require cut.is_prefix_of(whole)
+  require cut.is_prefix_of(whole) and whole.size <= 1 << 48
   claim if find(cut) is some(found) { find(whole) == found }
 }
 
