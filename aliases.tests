@@ -24,6 +24,11 @@ test "a label can't mean two encodings" {
   expect Aliases([("cp1252", ["ascii"]), ("ASCII", [])]) fails AmbiguousLabel { .. }
 }
 
+test "an ambiguous label says what it clashed with" {
+  expect "{AmbiguousLabel { label: "l1", first: "a", second: "b" }}"
+    == "the label l1 means both a and b"
+}
+
 test "a label can be listed twice for one encoding" {
   aliases = Aliases([("UTF-8", ["utf-8", "utf8"]), ("UTF-8", ["UTF8"])])
   expect aliases.resolve("utf8") == "UTF-8"

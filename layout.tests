@@ -17,6 +17,19 @@ test layout_of {
   [0, 0, 0, 0]          => :plain
 }
 
+test "only where the zeros are matters, and not what's between them" {
+  bytes = List.filled_by(4, _ => u8(each(0, 1, 0x80, 0xff)))
+  expected: Layout = match bytes.map(byte => if byte == 0 { "0" } else { "x" }).join("") {
+    "x0x0" => :spaced(:utf_16le)
+    "0x0x" => :spaced(:utf_16be)
+    "x000" => :spaced(:utf_32le)
+    "000x" => :spaced(:utf_32be)
+    else => :plain
+  }
+
+  expect layout_of(bytes) == expected
+}
+
 fn narrowed(bytes: [u8]) -> List<u8> { layout_of(bytes).narrow(bytes) }
 
 test narrowed {

@@ -10,6 +10,7 @@ test kept {
   :xml, "\n\n\n<feed>"                   => "\n\n\n<f"
   :xml, "\u{feff}<feed>"                 => "\u{feff}<f"
   :source, "#!/bin/sh\r\n# a\nb"         => "#!/bin/sh\r\n# a\n"
+  :source, "# a\r# b\rc"                 => "# a\r# b\r"
   :source, "# a\n  import b"             => "# a\n  i"
   :source, "import a"                    => "impo"
   :source, "a\n"                         => none
@@ -19,6 +20,12 @@ test kept {
   :unknown, "\n\n\n\n\n<p>a"             => none
   :html, "<meta charset=koi8>"           => none
   :html, "<meta charset=koi8><p>one two" => "<meta charset=koi8><p>on"
+}
+
+test "source code is settled by a line's first character, unless that could begin a comment" {
+  char = Char(u8(each(1..0x80)))
+  could_go_on = " \t\u{c}\r\n#/-;%".contains("{char}")
+  expect (kept(:source, "    {char}") is none) == could_go_on
 }
 
 // Random bytes seldom mean anything, so a document is made of these.

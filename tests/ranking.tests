@@ -59,6 +59,7 @@ test "UTF-16 takes its byte order from the bytes" {
   expect labeled(Writing.big16.encode("hi"), ["UTF-16"]) == "UTF-16BE by outside_label"
   expect labeled(Writing.big16.encode("\u{feff}"), ["utf-16"]) == "UTF-16BE by byte_order_mark"
   expect labeled(Writing.big32.encode("\u{feff}"), ["utf-32"]) == "UTF-32BE by byte_order_mark"
+  expect labeled(Writing.big16.encode("hi"), [" utf-16\t"]) == "UTF-16BE by outside_label"
   expect labeled("hi", ["utf-16"]) == "UTF-16LE by outside_label"
 }
 
