@@ -13,10 +13,12 @@ const documents: List<(Format, Text, Text, Text)> = [
   (:html, "<!--", "->", "--><meta charset=koi8>"),
   (:html, "<script>", "<!--<script></scrip", "--></script><meta charset=koi8>"),
   (:html, "<title>", "</titl", "</title><meta charset=koi8>"),
+  (:html, "</a", "='", "><meta charset=koi8>"),
   (:html, "<meta ", "a='' ", "charset=koi8>"),
   (:html, "<meta http-equiv=content-type content='", "charset ", "=koi8'>"),
   (:html, "", "<meta charset=x>", "<meta charset=koi8>"),
   (:unknown, "<?xml ?>", "<![CDATA[]]><!a[", "<meta charset=koi8>"),
+  (:unknown, "", "<?xml a='>'>", "<meta charset=koi8>"),
   (:xml, "<?xml ", "a ", "encoding='koi8'?>"),
   (:source, "#", "coding: - ", "coding: koi8"),
 ]
