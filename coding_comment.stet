@@ -21,7 +21,6 @@ pub fn find_all(text: [u8], is_cut_off: Bool) -> List<Declaration> {
   whole = if is_cut_off { text.trim_end_chars(label_chars) } else { text }
   var found = List<Declaration>(), start = 0
   for line in 0..2 {
-    invariant 0 <= start <= whole.size
     invariant if line == 0 { start == 0 and found.is_empty() }
     invariant if line == 1 { second_line(whole) == start }
     invariant every each: Declaration {

@@ -98,8 +98,3 @@ spec fn Layout.character(self, bytes: [u8], at: Int) -> u8 {
 
   if 0 <= value < 0x80 { u8(value) } else { 0xff }
 }
-
-pub proof fn Layout.cut_keeps_characters(self, cut: [u8], whole: [u8]) {
-  require cut.is_prefix_of(whole)
-  claim @characters(cut).is_prefix_of(@characters(whole))
-}

@@ -42,8 +42,6 @@ pub fn meta_tags(text: [u8], dialect: Dialect) -> List<MetaTag> {
       }
     }
 
-    invariant every index in 1..tags.size { tags[index - 1].at < tags[index].at }
-
     prove mode_at(text, at + 1, dialect) == opened(text, at, dialect)
     proof tokenizer.hides_until_resumed(text, at + 1, dialect)
     proof tokenizer.leaves_meta_tag(text, at, dialect)
@@ -187,7 +185,6 @@ fn doctype_part_end(text: [u8], start: Size) -> Size? {
 
   var at = start
   while at < text.size {
-    invariant start <= at
     invariant resumes_at(text, at, :doctype, :xml) == resumes_at(text, start, :doctype, :xml)
 
     if text[at] is '>' | '[' { return at + 1 }

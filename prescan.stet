@@ -186,7 +186,6 @@ proof fn cut_keeps_real_tags(cut: [u8], whole: [u8], layout: Layout, format: For
     if is_real(cited, cut, layout, format) { is_real(cited, whole, layout, format) }
   } by {
     if cited.source is :meta_tag and cited.offset is some(offset) {
-      layout.cut_keeps_characters(cut, whole)
       formats.cut_keeps_meta_tag(
         layout.characters(cut),
         layout.characters(whole),

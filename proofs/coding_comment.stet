@@ -81,7 +81,6 @@ proof fn cut_keeps_line(cut: [u8], whole: [u8], start: Int) {
   }
 
   if cut.skip(start, indentation) < cut.size {
-    prove cut.skip(start, indentation) == whole.skip(start, indentation)
     cut_keeps_comment(line_at(cut, start), line_at(whole, start))
   }
 }

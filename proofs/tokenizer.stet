@@ -115,7 +115,6 @@ pub proof fn cut_keeps_meta_tag(cut: [u8], whole: [u8], at: Int, dialect: Dialec
 
   cut_keeps_tag_end(cut, whole, at + 5, :between)
   cut_keeps_mode(cut, whole, at, end - 1, dialect)
-  cut_keeps_name(cut, whole, at, "<meta", end - 1)
 }
 
 proof fn cut_keeps_tag_end(cut: [u8], whole: [u8], at: Int, place: Place) {
@@ -159,26 +158,12 @@ proof fn cut_keeps_step(
   claim if next_mode(cut, at, mode, dialect) is :raw_text(name) { not name.has('>') }
 
   cut_keeps_name(cut, whole, at, "<?xml", bracket)
-  cut_keeps_name(cut, whole, at, "<script", bracket)
-  cut_keeps_name(cut, whole, at, "</script", bracket)
-  if mode is :raw_text(name) and at + 2 <= bracket {
-    cut_keeps_name(cut, whole, at + 2, name, bracket)
-  }
 
-  prove sees_markup(cut, at, mode) == sees_markup(whole, at, mode)
   prove if cut[at] == '<' { opened(cut, at, dialect) == opened(whole, at, dialect) }
-  prove is_closed_at(cut, at + 1, mode, dialect) == is_closed_at(whole, at + 1, mode, dialect)
 }
 
 proof fn cut_keeps_name(cut: [u8], whole: [u8], at: Int, name: [u8], bracket: Int) {
   require cut.is_prefix_of(whole) and 0 <= at <= bracket < cut.size and cut[bracket] == '>'
   require not name.has('>')
   claim is_named(cut, at, name) == is_named(whole, at, name)
-
-  end = at + name.size
-  if end < cut.size {
-    prove cut[at..end] == whole[at..end]
-  } else if end < whole.size {
-    prove whole[at..end][bracket - at] == '>' and name[bracket - at] != '>'
-  }
 }
