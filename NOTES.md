@@ -7,6 +7,10 @@
 - **Is the answer settled as soon as the encoding is?** We take the answer to include its conflicts.
   So the search goes on after a byte order mark, and a web page is read to its end or the limit.
 - **What if nothing names a usable encoding?** We choose none, and leave the default to the caller.
+- **What's a comment inside inline SVG or MathML?** There a browser reads `<title>`, `<style>` and
+  `<script>` as ordinary elements, and knows CDATA, but it takes a tree of the page to tell. We build
+  none, and read them as anywhere else in HTML. So `<svg><title/>` hides the rest of a page, and
+  the tag in `<svg><title><!-- </title><meta charset=x> -->` counts.
 
 ## Rules that must always hold
 1. A byte order mark decides the encoding, whatever the document says, and exactly its bytes are
@@ -33,6 +37,7 @@
 - A meta tag or an XML declaration counts only if its `>` is within the limit. A coding comment needs
   a character after its label, or the document's end.
 - Whitespace may come before an XML declaration, and its quotes and last `?` may be missing.
+  The search for meta tags takes it to end as a tag does, at the first `>` outside a quoted value.
 - Markup is read as a browser reads HTML, so a tag in a script, a style or a title doesn't count. But
   an unknown document that begins with an XML declaration is read as XML, where CDATA hides a tag.
 - A meta tag counts anywhere in a page. Its `content` needs `http-equiv="content-type"`, and ranks
