@@ -49,6 +49,13 @@ test "a page that a feed quotes doesn't speak for the feed" {
   expect answer(`<?xml version="1.0"?><rss><![CDATA[<head><meta charset="koi8">]]>`) == "none"
 }
 
+test "a conditional comment's marker isn't CDATA" {
+  opening = `<?xml version="1.0"?><html><![if !IE]><link/><![endif]>`
+  expect answer("{opening}<meta charset=koi8>") == "KOI8-R by meta_tag"
+  expect answer("{opening}<!-- ]]> <meta charset=koi8> -->") == "none"
+  expect answer("{opening}<a b=']]> <meta charset=koi8>'>") == "none"
+}
+
 test "an XML declaration without its last question mark ends at its bracket" {
   expect answer(`<?xml version="1.0"><!-- ?> <meta charset=koi8> -->`) == "none"
   expect answer(`<?xml version="> <meta charset=koi8>"?>`) == "none"
