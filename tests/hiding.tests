@@ -12,6 +12,9 @@ table Bait      | text: Str {
   double_quote  | `"`
   open_comment  | "<!--"
   close_comment | "-->"
+  open_cdata    | "<![CDATA["
+  close_cdata   | "]]>"
+  question_mark | "?>"
   hyphen        | "-"
   slash         | "/"
   space         | " "
@@ -20,12 +23,25 @@ table Bait      | text: Str {
 
 type Baits = List<Bait> where it.size <= 8
 
+// Markup that isn't a tag or a comment, and hides nothing that follows it.
+table Marker  | text: Str {
+  condition   | "<![if !IE]>"
+  end_if      | "<![endif]>"
+  stray_end   | "<![endif]-->"
+  nameless    | "<![>"
+  doctype     | "<!DOCTYPE html>"
+  instruction | "<?a b?>"
+  empty_cdata | "<![CDATA[]]>"
+}
+
 type Part =
   | meta
   | comment(Baits)
   | single_quoted(Baits)
   | double_quoted(Baits)
   | inside_meta(Baits)
+  | marker(Marker)
+  | section(Baits)
   | text
 
 type Parts = List<Part> where it.size <= 12
@@ -36,6 +52,7 @@ fn without(baits: Baits, closing: Str) -> Text {
 }
 
 test "exactly the real meta tags count" (parts: Parts, writing: Writing, is_xhtml: Bool) {
+  format = each(Format.unknown, :html)
   var page: Text = if is_xhtml { `<?xml version="1.0"?>` } else { "<!doctype html>" }
   var expected = List<(Text, Int?)>()
   for index, part in parts {
@@ -48,12 +65,20 @@ test "exactly the real meta tags count" (parts: Parts, writing: Writing, is_xhtm
       :single_quoted(baits) => page.add("<p a='{without(baits, "'")}'>")
       :double_quoted(baits) => page.add("</p a = \"{without(baits, `"`)}\">")
       :inside_meta(baits) => page.add("<meta content='{without(baits, "'")}'>")
+      :marker(marker) => page.add(marker.text)
+      :section(baits) => {
+        // HTML has no sections, and takes one for a comment that ends at its first ">".
+        closing = if is_xhtml and format is :unknown { "]]>" } else { ">" }
+        page.add(
+          "<![{if index % 2 == 0 { "CDATA" } else { " IGNORE " }}[{without(baits, closing)}]]>"
+        )
+      }
       :text => page.add("it's < \"--> ")
     }
   }
 
   // With an empty table, every declaration is reported as unknown.
-  options = Options { format: each(Format.unknown, :html), limit: 100_000 }
+  options = Options { format, limit: 100_000 }
   found = prescan.find(writing.encode(page), Aliases([]), options).conflicts
   expect found.map(conflict => (conflict.evidence.label, conflict.evidence.offset)) == expected
 }
