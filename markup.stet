@@ -12,6 +12,7 @@ pub type Dialect = html | xml
 pub data MetaTag { at: Size, attributes: [u8] }
 
 const name_stops = ascii_set(" \t\n\r\u{c}/>")
+const section_stops = ascii_set("[>")
 
 // In HTML these hold plain text, up to their own end tag.
 const raw_text_elements: List<Text> = [
@@ -97,7 +98,7 @@ fn piece_end(text: [u8], at: Size, dialect: Dialect) -> Size? {
       tag_end(text, at + 5)
     }
     ['?', ..] if dialect is :xml => past(text, at + 2, "?>")
-    ['!', '[', ..] if dialect is :xml => past(text, at + 3, "]]>")
+    ['!', '[', ..] if dialect is :xml => section_end(text, at)
     ['!', ..] if dialect is :xml => doctype_part_end(text, at)
     ['!' | '?' | '/', ..] => past(text, at + 2, ">")
     else => at + 1
@@ -175,6 +176,19 @@ fn script_end(text: [u8], from: Size) -> Size? {
   }
 
   none
+}
+
+// A section such as CDATA has a second "[". Without one, this is a marker like "<![endif]>".
+fn section_end(text: [u8], at: Size) -> Size? {
+  require at + 3 <= text.size
+  claim if result is some(end) { at < end <= text.size }
+  claim (result else -1) == resumes_at(text, at + 1, :section_name(at + 3), :xml)
+
+  stop = skip_to(text, at + 3, section_stops)
+  proof tokenizer.stays_in(text, at + 1, stop, :section_name(at + 3), :xml)
+  if (try text.get(stop)) == '>' { return stop + 1 }
+  proof tokenizer.leaves_at_first_closing(text, stop + 1, :until(stop + 1, "]]>"), :xml)
+  past(text, stop + 1, "]]>")
 }
 
 // Stops after a "[" as well as a ">", so that the comments and definitions inside a DOCTYPE's

@@ -32,7 +32,10 @@ test "an end tag's name isn't read as an attribute" {
 
 test "what's never closed hides all that follows" {
   expect attributes_in(each("<!--", `<a b="`, "<a b='") + " > <meta no>", each(Dialect.all)) == []
-  expect attributes_in(each("<![CDATA[ >", "<?php >", "<!DOCTYPE a '>") + "<meta no>", :xml) == []
+  expect attributes_in(
+    each("<![CDATA[ >", "<![if ", "<?php >", "<!DOCTYPE a '>") + "<meta no>",
+    :xml,
+  ) == []
   expect attributes_in("<!DOCTYPE a", :xml) == []
   expect attributes_in(each("<script>", "<title>", "<plaintext>") + "<meta no>", :html) == []
 }
@@ -59,6 +62,7 @@ test "XML's own ways to hide a tag, and to stop hiding" {
   hidden = each(
     "<!--> <meta no> --!> <meta no> -->",
     "<![CDATA[ <p><meta no> ]]>",
+    "<![if <meta no>",
     "<?php > <meta no> ?>",
     `<!DOCTYPE a [ <!-- it's > <meta no> --> <!ENTITY b "<p><meta no>"> ]>`,
     `<é title="> <meta no>">`,

@@ -14,6 +14,7 @@ pub spec type Mode =
   | attributes([u8], Place)  // It has the tag's name, which for an end tag begins with "/".
   | comment(Int)
   | until(Int, [u8])  // A bogus comment, a processing instruction or CDATA, and what closes it.
+  | section_name(Int)
   | doctype
   | doctype_string(u8)
   | raw_text([u8])
@@ -47,6 +48,8 @@ pub spec fn next_mode(text: [u8], at: Int, mode: Mode, dialect: Dialect) -> Mode
       in_tag(text[start + 1..at], :between, char, at, dialect)
     :attributes(name, place) => in_tag(name, place, char, at, dialect)
     :comment(_) | :until(_, _) if is_closed_at(text, at + 1, mode, dialect) => :text
+    :section_name(from) if at >= from and char == '>' => :text
+    :section_name(from) if at >= from and char == '[' => :until(at + 1, "]]>")
     :doctype if char is '>' | '[' => :text
     :doctype if char is '"' | '\'' => :doctype_string(char)
     :doctype_string(quote) if char == quote => :doctype
@@ -73,7 +76,7 @@ pub spec fn opened(text: [u8], at: Int, dialect: Dialect) -> Mode {
   if dialect is :xml {
     if is_named(text, at, "<?xml") { return :tag_name(at) }
     if appears_at(text, "<?", at) { return :until(at + 2, "?>") }
-    if appears_at(text, "<![", at) { return :until(at + 3, "]]>") }
+    if appears_at(text, "<![", at) { return :section_name(at + 3) }
     if appears_at(text, "<!", at) { return :doctype }
   }
 
