@@ -26,6 +26,11 @@ test "the first of two coding comments governs" {
     == "KOI8-R by coding_comment; coding_comment utf8 outranked"
 }
 
+test "a second comment on the first line isn't code" {
+  first_line = each("/* a */ /* b */", "/* a */ // b")
+  expect answer("{first_line}\n// coding: koi8\n") == "KOI8-R by coding_comment"
+}
+
 test "a meta tag only counts in a web page" {
   document = "<!doctype html><meta charset=koi8>"
   expect read_as(each(Format.html, :unknown), document) == "KOI8-R by meta_tag"
