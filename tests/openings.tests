@@ -63,6 +63,24 @@ test "a jumble of comments is read by the rules" {
   for _ in 0..20_000 { expect_as_source(jumble(edit rng, source_fragments, 10)) }
 }
 
+// The parts that a first line is built from, so that it's known whether it has code.
+table LinePart  | text: Str    | is_code: Bool {
+  space         | " \t"        | false
+  block         | "/* a */"    | false
+  empty_block   | "/**/"       | false
+  starred_block | "/*/ // **/" | false
+  statement     | "a = `"      | true
+  division      | "/ "         | true
+}
+
+test "the second line counts just when the first has no code" {
+  parts = List.filled_by(3, _ => each(LinePart.all))
+  last_comment = each("", "// a", "# */ a", "-- a", "; a", "% a")
+  source = parts.map(part => part.text).join("") + last_comment + "\n// coding: b\n"
+  labels = sightings(source, Options {}).map(found => found.label).join(" ")
+  expect (source, labels) == (source, if parts.any(part => part.is_code) { "" } else { "b" })
+}
+
 test "an XML declaration with one byte wrong is read by the rules" {
   sample = each(` <?xml a="b" encoding='c'?>`, "<?xml Encoding = a?>", "<?xml a> encoding=b>")
   for document in one_byte_edits(sample, any_byte) { expect_as_xml(document) }
