@@ -31,18 +31,35 @@ pub fn find_all(text: [u8], is_cut_off: Bool) -> List<Declaration> {
 
     at = whole.skip(start, indentation)
     end = skip_to(whole, at, line_ends)
-    (comment, code) = split_line(whole[at..end])
+    (comment, _) = split_line(whole[at..end])
     prove whole[at..end] == line_at(whole, start)
     if label_in(comment) is some(label) {
       found.push(Declaration { source: :coding_comment, at, label: label.utf8_lossy() })
     }
 
     // After code, what looks like a comment could be the inside of a string.
-    if not code.trim().is_empty() or end == whole.size { break }
+    if has_code(whole[at..end]) or end == whole.size { break }
     start = if whole[end] == '\r' and whole.get(end + 1) == '\n' { end + 2 } else { end + 1 }
   }
 
   found
+}
+
+// Whether a line has anything but comments. It's given without its indentation.
+fn has_code(line: [u8]) -> Bool {
+  claim result == not is_only_comments(line)
+
+  var rest = line
+  while not rest.is_empty() {
+    invariant is_only_comments(rest) == is_only_comments(line)
+    decreases rest.size
+
+    (_, after) = split_line(rest)
+    if after.size == rest.size { return true }
+    rest = after[after.skip(0, indentation)..]
+  }
+
+  false
 }
 
 // Returns the comment that a line begins with, and the rest of the line. Either may be empty.

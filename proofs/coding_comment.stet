@@ -47,8 +47,16 @@ spec fn line_at(text: [u8], start: Int) -> [u8] {
 spec fn second_line(text: [u8]) -> Int? {
   line = line_at(text, 0)
   end = text.skip(0, indentation) + line.size
-  if end == text.size or parts_of(line).1.trim().size > 0 { return none }
+  if end == text.size or not is_only_comments(line) { return none }
   if appears_at(text, "\r\n", end) { end + 2 } else { end + 1 }
+}
+
+spec fn is_only_comments(line: [u8]) -> Bool {
+  decreases line.size
+
+  rest = parts_of(line).1
+  if rest.size >= line.size { return line.size == 0 }
+  is_only_comments(rest[rest.skip(0, indentation)..])
 }
 
 // The comment that a line begins with, and the rest of it.

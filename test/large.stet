@@ -21,6 +21,7 @@ const documents: List<(Format, Text, Text, Text)> = [
   (:unknown, "", "<?xml a='>'>", "<meta charset=koi8>"),
   (:xml, "<?xml ", "a ", "encoding='koi8'?>"),
   (:source, "#", "coding: - ", "coding: koi8"),
+  (:source, "", "/**/ ", "\n# coding: koi8"),
 ]
 
 fn main() -> u8 {

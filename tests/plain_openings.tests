@@ -28,26 +28,43 @@ fn coding_label(comment: [u8]) -> Text? {
   none
 }
 
+fn begins_line_comment(text: [u8]) -> Bool {
+  ["#", "//", "--", ";", "%"].any(opening => text.starts_with(opening))
+}
+
+fn has_code(line: [u8]) -> Bool {
+  var at = 0, is_in_block = false
+  while at < line.size {
+    if line[at..].starts_with(if is_in_block { "*/" } else { "/*" }) {
+      is_in_block = not is_in_block
+      at += 2
+    } else if is_in_block or is_indentation(line[at]) {
+      at += 1
+    } else {
+      return not begins_line_comment(line[at..])
+    }
+  }
+
+  false
+}
+
 pub fn coding_comments(source: [u8]) -> List<Sighting> {
   var found = List<Sighting>(), start = 0
   for _ in 0..2 {
     offset = start + leading(source[start..], is_indentation)
     line = source[offset..][..leading(source[offset..], char => char is not '\r' | '\n')]
-    var comment = line, code = line[..0]
+    var comment = line
     if line.starts_with("/*") {
-      if line[2..].find_bytes("*/") is some(size) {
-        comment = line[..size + 2]
-        code = line[size + 4..]
-      }
-    } else if not ["#", "//", "--", ";", "%"].any(opening => line.starts_with(opening)) {
-      swap(edit comment, edit code)
+      if line[2..].find_bytes("*/") is some(size) { comment = line[..size + 2] }
+    } else if not begins_line_comment(line) {
+      comment = []
     }
 
     if coding_label(comment) is some(label) {
       found.push(Sighting { source: :coding_comment, offset, label })
     }
 
-    if not code.all(is_indentation) { break }
+    if has_code(line) { break }
     end = offset + line.size
     start = min(end + if source[end..].starts_with("\r\n") { 2 } else { 1 }, source.size)
   }
