@@ -1,6 +1,10 @@
 // Inside inline SVG and MathML, a title, a style or a script holds markup and not plain text.
 
-import ./helpers { answer }
+import prescan { Options }
+import random
+import ./helpers { answer, jumble, one_byte_edits, sightings }
+import ./plain_html
+import ./plain_tree
 
 test "a comment, an attribute value or CDATA hides a tag in SVG and MathML too" {
   page = each(
@@ -15,4 +19,74 @@ test "a comment, an attribute value or CDATA hides a tag in SVG and MathML too" 
 test "an empty element in an icon doesn't hide the rest of the page" {
   element = each("<title/>", "<style />", "<script href='a.js'/>")
   expect answer("<svg>{element}</svg><meta charset=koi8>") == "KOI8-R by meta_tag"
+}
+
+// The page is in each comparison so that a failure shows it.
+fn expect_all_real_tags(page: Str) {
+  expect (page, sightings(page, Options {})) == (page, plain_html.meta_declarations(page))
+}
+
+// The search may end early in a page that isn't tidy, but it can't skip a tag or make one up.
+fn expect_only_real_tags(page: Str) {
+  found = sightings(page, Options {})
+  expect (page, found[..]) == (page, plain_html.meta_declarations(page).first_items(found.size))
+}
+
+// Each has tags that are real in HTML or in SVG, and hidden in the other.
+const probes: List<Text> = [
+  "<style><!-- </style><meta charset=a> --><meta charset=b>",
+  "<style><meta charset=a></style><meta charset=b>",
+  "<script><a b='</script><meta charset=a>'><meta charset=b>",
+  "<xmp/><!-- </xmp><a b='--><meta charset=a>'><meta charset=b>",
+  "<![CDATA[ > <meta charset=a> ]]><meta charset=b>",
+  "<![CDATA[ > <!-- ]]> <meta charset=a> --><meta charset=b>",
+  "<plaintext><meta charset=a>",
+]
+
+const tidy_fragments: List<Text> = [
+  "<svg>", "<svg>", "<SVG a=b/>", "<svg a/>", "<math>", "</svg>", "</Math>", "<g>", "</g>", "<g/>",
+  "<title>a</title>", "<title/>", "<style>", "</style>", "<p>", "<meta charset=c>", "<!-- ", " -->",
+  "<![CDATA[", "]]>", "<a b='", "'>",
+]
+
+const untidy_fragments: List<Text> = [
+  "<svg>", "<svg>", "<math>", "</svg>", "</math>", "<title>", "</title>", "<desc>", "</desc>",
+  "<mi>", "</mi>", "<a>", "</a>", "<b>", "</b>", "</p>", "<font>", "<font size>", "</font>",
+  "<style>", "</style>", "<![CDATA[]]>",
+]
+
+test "a jumble of SVG, MathML and HTML is read as HTML says" {
+  var rng = random.new(1)
+  for _ in 0..10_000 {
+    page = jumble(edit rng, tidy_fragments, 8) + probes[rng.below(probes.size)]
+    if plain_html.is_tidy(page) { expect_all_real_tags(page) } else { expect_only_real_tags(page) }
+  }
+}
+
+test "however they're misnested, no hidden tag counts" {
+  var rng = random.new(1)
+  for _ in 0..20_000 {
+    expect_only_real_tags(jumble(edit rng, untidy_fragments, 8) + probes[rng.below(probes.size)])
+  }
+}
+
+test "an SVG's opening with one byte wrong is read as HTML says" {
+  opening = each("<svg a='b'/>", "<svg a=b />", "<svg><![CDATA[ > <p> ]]>")
+  for edited in one_byte_edits(opening[1..], " />='a[]") {
+    page = "<{edited.utf8_lossy()}{probes[0]}"
+    if plain_html.is_tidy(page) { expect_all_real_tags(page) } else { expect_only_real_tags(page) }
+  }
+}
+
+test "just HTML's own elements end an SVG" {
+  for name in plain_tree.breakouts + "a button circle h7 input link section text".words().list() {
+    for probe in probes { expect_all_real_tags("<svg><g><{name}>{probe}") }
+  }
+}
+
+test "no hidden tag counts inside an element that may hold HTML" {
+  root = each("svg", "math")
+  for name in "foreignObject desc title mi mo mn ms mtext".words() {
+    for probe in probes { expect_only_real_tags("<{root}><{name}>{probe}") }
+  }
 }

@@ -3,6 +3,7 @@
 // references, and the states that only tell one parse error from another.
 
 import ./helpers { Sighting }
+import ./plain_tree { Tree }
 
 type State =
   | data
@@ -13,11 +14,14 @@ type State =
   | attribute_name
   | after_attribute_name
   | before_attribute_value
+  | self_closing
   | quoted_value(u8)
   | unquoted_value
   | bogus_comment
   | declaration_open
   | declaration_dash
+  | cdata_open
+  | cdata
   | comment_start
   | comment_start_dash
   | comment
@@ -46,11 +50,18 @@ data Attribute { name: List<u8> = [], value: List<u8> = [] }
 data Tag {
   start: Int = 0,
   is_end_tag: Bool = false,
+  is_self_closing: Bool = false,
   name: List<u8> = [],
   attributes: List<Attribute> = [],
 }
 
-type Tokenizer { at: Int = 0, tag: Tag = Tag {}, buffer: List<u8> = [], start_tags: List<Tag> = [] }
+type Tokenizer {
+  at: Int = 0,
+  tag: Tag = Tag {},
+  buffer: List<u8> = [],
+  start_tags: List<Tag> = [],
+  tree: Tree = Tree(),
+}
 
 fn is_white(char: u8) -> Bool { char is '\t' | '\n' | 0x0c | '\r' | ' ' }
 
@@ -76,6 +87,11 @@ fn Tokenizer.read(edit self, state: State, char: u8) -> State {
     :quoted_value(quote) if char == quote => :before_attribute_name
     :tag_name | :before_attribute_name | :attribute_name | :after_attribute_name
         | :before_attribute_value | :unquoted_value if char == '>' => @emit_tag()
+    :tag_name | :before_attribute_name if char == '/' => :self_closing
+    :self_closing => {
+      @tag.is_self_closing = char == '>'
+      @read(:before_attribute_name, char)
+    }
     :tag_name | :before_attribute_name if ends_name(char) => :before_attribute_name
     :tag_name => {
       @tag.name.push(char.lower_ascii())
@@ -104,6 +120,16 @@ fn Tokenizer.read(edit self, state: State, char: u8) -> State {
     // A DOCTYPE ends at its first ">", just as a bogus comment does.
     :bogus_comment => if char == '>' { :data } else { :bogus_comment }
     :declaration_open if char == '-' => :declaration_dash
+    :declaration_open if char == '[' and @tree.is_in_foreign_element() => @start_buffer(:cdata_open)
+    :cdata_open => {
+      @buffer.push(char)
+      if not "CDATA[".bytes.starts_with(@buffer) { return @read(:bogus_comment, char) }
+      if char == '[' { :cdata } else { :cdata_open }
+    }
+    :cdata => {
+      @buffer.push(char)
+      if @buffer.ends_with("]]>") { :data } else { :cdata }
+    }
     :declaration_dash if char == '-' => :comment_start
     :declaration_open | :declaration_dash => @read(:bogus_comment, char)
     :comment_start | :comment_start_dash | :comment_end | :comment_end_bang if char == '>' => :data
@@ -156,9 +182,16 @@ fn Tokenizer.start_buffer(edit self, take next: State) -> State {
 
 // Returns the state that the tree builder puts the tokenizer in after this tag.
 fn Tokenizer.emit_tag(edit self) -> State {
-  if @tag.is_end_tag { return :data }
+  name = @tag.name.utf8_lossy()
+  if @tag.is_end_tag {
+    @tree.end(name)
+    return :data
+  }
+
   @start_tags.push(@tag)
-  match @tag.name.utf8_lossy() {
+  has_color = ["color", "face", "size"].any(attribute => @tag.value(attribute) is not none)
+  if not @tree.start(name, @tag.is_self_closing, has_color) { return :data }
+  match name {
     "title" | "textarea" | "style" | "xmp" | "iframe" | "noembed" | "noframes" => :raw_text
     "script" => :script
     "plaintext" => :plaintext
@@ -202,6 +235,8 @@ pub fn attribute_value(attributes: [u8], name: Str) -> List<u8>? {
   if state is :quoted_value(_) { _ = tag.attributes.pop() }
   tag.value(name)
 }
+
+pub fn is_tidy(page: [u8]) -> Bool { tokenize(page).0.tree.is_tidy }
 
 pub fn meta_declarations(page: [u8]) -> List<Sighting> {
   var found = List<Sighting>()
