@@ -7,10 +7,11 @@
 - **Is the answer settled as soon as the encoding is?** We take the answer to include its conflicts.
   So the search goes on after a byte order mark, and a web page is read to its end or the limit.
 - **What if nothing names a usable encoding?** We choose none, and leave the default to the caller.
-- **What's a comment inside inline SVG or MathML?** There a browser reads `<title>`, `<style>` and
-  `<script>` as ordinary elements, and knows CDATA, but it takes a tree of the page to tell. We build
-  none, and read them as anywhere else in HTML. So `<svg><title/>` hides the rest of a page, and
-  the tag in `<svg><title><!-- </title><meta charset=x> -->` counts.
+- **Is it better to miss a tag than to count a hidden one?** We say so. After HTML inside an SVG or
+  MathML element, or an end tag there that closes none of theirs, it takes a tree of the page to tell
+  which rules apply. From then on, the search ends without notice at a script, a style or the like
+  that holds a `<`, or at CDATA that holds a `>`. So `<div><svg></div><script>a<b</script>` hides the
+  rest of a page.
 
 ## Rules that must always hold
 1. A byte order mark decides the encoding, whatever the document says, and exactly its bytes are
@@ -38,8 +39,10 @@
   a character after its label, or the document's end.
 - Whitespace may come before an XML declaration, and its quotes and last `?` may be missing.
   The search for meta tags takes it to end as a tag does, at the first `>` outside a quoted value.
-- Markup is read as a browser reads HTML, so a tag in a script, a style or a title doesn't count. But
-  an unknown document that begins with an XML declaration is read as XML, where CDATA hides a tag.
+- Markup is read as a browser reads HTML, so a tag in a script, a style or a title doesn't count.
+  In inline SVG and MathML those hold ordinary markup, and CDATA hides a tag.
+- An unknown document that begins with an XML declaration is read as XML, where CDATA hides a tag. A
+  marker such as `<![endif]>` ends at its `>`.
 - A meta tag counts anywhere in a page. Its `content` needs `http-equiv="content-type"`, and ranks
   below its `charset`. Character references in a label aren't decoded.
 - A coding comment begins its line with `#`, `//`, `/*`, `--`, `;` or `%`, and has `coding:` or

@@ -1,6 +1,7 @@
 // Reads the attributes of a tag, by the rules of HTML's tokenizer. Those also cover XML's.
 
 pub const spaces = ascii_set(" \t\n\r\u{c}")
+pub const tag_name_stops = ascii_set(" \t\n\r\u{c}/>")
 
 const separators = ascii_set(" \t\n\r\u{c}/")
 const name_stops = ascii_set(" \t\n\r\u{c}/>=")
@@ -41,6 +42,19 @@ pub fn value_of(attributes: [u8], name: Str) -> [u8]? {
   }
 
   none
+}
+
+// Whether the part of a tag after its name ends with "/>". A slash that ends a value doesn't count.
+pub fn is_self_closing(attributes: [u8]) -> Bool {
+  var end = 0
+  while end < attributes.size {
+    at = attributes.skip(end, separators)
+    if at == attributes.size { break }
+    if attributes[at] == '>' { return at > end and attributes[at - 1] == '/' }
+    end = (read_attribute(attributes, at) else break).end
+  }
+
+  false
 }
 
 // Returns the position of the first of `stops` at or after `from`, or the end of the text.

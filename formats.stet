@@ -2,8 +2,8 @@
 
 import ./coding_comment
 import ./evidence { Declaration }
-import ./markup { Dialect }
 import ./meta_tag
+import ./nesting { Dialect }
 import ./tokenizer { is_meta_tag }
 import ./xml_declaration
 

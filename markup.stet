@@ -1,25 +1,25 @@
 // Finds the meta tags in markup, by stepping over everything that could hide one: comments, other
 // tags and their attribute values, scripts and the like.
 
-import ./attributes { closing_quote, is_quote, skip_to, tag_end, tokenized_end }
+import ./attributes { closing_quote, is_quote, skip_to, tag_end, tag_name_stops, tokenized_end }
+import ./nesting { Dialect, Nesting }
 import ./tokenizer {
-  closes_comment, ends_with, is_meta_tag, is_named, mode_at, opened, resumes_at, sees_markup,
+  closes_comment, ends_with, is_meta_tag, is_named, mode_at, opened, reading_at, resumes_at,
+  sees_markup,
 }
-
-pub type Dialect = html | xml
 
 // `attributes` is the rest of the tag, after its name.
 pub data MetaTag { at: Size, attributes: [u8] }
 
-const name_stops = ascii_set(" \t\n\r\u{c}/>")
 const section_stops = ascii_set("[>")
+const cdata_opening = "<![CDATA["
 
 // In HTML these hold plain text, up to their own end tag.
 const raw_text_elements: List<Text> = [
   "style", "title", "textarea", "xmp", "iframe", "noembed", "noframes",
 ]
 
-// A tag that the text ends in the middle of is left out.
+// A tag that the text ends in the middle of is left out. `dialect` is the one that it begins in.
 pub fn meta_tags(text: [u8], dialect: Dialect) -> List<MetaTag> {
   // These are the tags that reading one character at a time finds, in order, and no others.
   claim every tag in result { tag.is_in(text, dialect) }
@@ -32,10 +32,13 @@ pub fn meta_tags(text: [u8], dialect: Dialect) -> List<MetaTag> {
   claim every index in 1..result.size { result[index - 1].at < result[index].at }
 
   var tags = List<MetaTag>(), at = text.find_or_end('<')
+  var nesting = Nesting(dialect), previous = 0
   proof tokenizer.stays_in_text(text, 0, at, dialect)
   while at < text.size {
     invariant 0 <= at <= text.size and (at == text.size or text[at] == '<')
     invariant sees_markup(text, at, mode_at(text, at, dialect))
+    invariant 0 <= previous <= at and reading_at(text, at, dialect).opened_at == previous
+    invariant reading_at(text, at, dialect).nesting == nesting
     invariant every tag in tags { tag.at < at and tag.is_in(text, dialect) }
     invariant every before in 0..at {
       if is_meta_tag(text, before, dialect) {
@@ -43,10 +46,12 @@ pub fn meta_tags(text: [u8], dialect: Dialect) -> List<MetaTag> {
       }
     }
 
-    prove mode_at(text, at + 1, dialect) == opened(text, at, dialect)
+    nesting = nesting.after(text[previous..at])
+    previous = at
+    prove mode_at(text, at + 1, dialect) == opened(text, at, nesting.dialect())
     proof tokenizer.hides_until_resumed(text, at + 1, dialect)
-    proof tokenizer.leaves_meta_tag(text, at, dialect)
-    end = piece_end(text, at, dialect) else break
+    proof tokenizer.leaves_meta_tag(text, at, nesting.dialect())
+    end = piece_end(text, at, nesting.dialect()) else break
     if has_tag(text, at, "<meta") { tags.push(MetaTag { at, attributes: text[at..end][5..] }) }
     at = end + text[end..].find_or_end('<')
     proof tokenizer.stays_in_text(text, end, at, dialect)
@@ -62,7 +67,9 @@ pub spec fn MetaTag.is_in(self, text: [u8], dialect: Dialect) -> Bool {
     and @attributes == text[@at + 5..end]
 }
 
-// Returns the end of whatever the "<" at `at` opens, or none if the text ends first.
+// Returns the end of whatever the "<" at `at` opens, or none if the text ends first. In unsure
+// markup, it's also none if HTML and SVG could end it in different places. What follows might then
+// be inside a comment or an attribute value.
 fn piece_end(text: [u8], at: Size, dialect: Dialect) -> Size? {
   require at < text.size
   claim if result is some(end) { at < end <= text.size }
@@ -88,7 +95,7 @@ fn piece_end(text: [u8], at: Size, dialect: Dialect) -> Size? {
     }
     [first, ..] if starts_name(first, dialect) => start_tag_end(text, at, dialect)
     ['/', first, ..] if starts_name(first, dialect) => {
-      name_end = skip_to(text, at + 2, name_stops)
+      name_end = skip_to(text, at + 2, tag_name_stops)
       proof tokenizer.leaves_tag(text, at, name_end, dialect)
       tag_end(text, name_end)
     }
@@ -100,6 +107,10 @@ fn piece_end(text: [u8], at: Size, dialect: Dialect) -> Size? {
     ['?', ..] if dialect is :xml => past(text, at + 2, "?>")
     ['!', '[', ..] if dialect is :xml => section_end(text, at)
     ['!', ..] if dialect is :xml => doctype_part_end(text, at)
+    ['!', ..] if dialect is :foreign and text[at..].starts_with(cdata_opening) =>
+      past(text, at + cdata_opening.size, "]]>")
+    ['!', ..] if dialect is :unsure and text[at..].starts_with(cdata_opening) =>
+      unsure_cdata_end(text, at)
     ['!' | '?' | '/', ..] => past(text, at + 2, ">")
     else => at + 1
   }
@@ -130,20 +141,28 @@ fn start_tag_end(text: [u8], at: Size, dialect: Dialect) -> Size? {
   claim if result is some(end) { at < end <= text.size }
   claim (result else -1) == resumes_at(text, at + 1, :tag_name(at), dialect)
 
-  name_end = skip_to(text, at + 1, name_stops)
+  name_end = skip_to(text, at + 1, tag_name_stops)
   proof tokenizer.leaves_tag(text, at, name_end, dialect)
   name = text[at + 1..name_end]
   end = try tag_end(text, name_end)
-  if dialect is :xml { return end }
-  if name.equals_no_case_ascii("script") { return script_end(text, end) }
+  if dialect is :xml | :foreign { return end }
+  is_script = name.equals_no_case_ascii("script")
+  if is_script and dialect is :html { return script_end(text, end) }
   proof tokenizer.stays_in(text, end, text.size, :plaintext, dialect)
   if name.equals_no_case_ascii("plaintext") { return none }
-  if not raw_text_elements.any(element => name.equals_no_case_ascii(element)) { return end }
+  if not is_script and not raw_text_elements.any(element => name.equals_no_case_ascii(element)) {
+    return end
+  }
+
   for index in end..text.size {
     invariant resumes_at(text, index, :raw_text(name), dialect)
       == resumes_at(text, end, :raw_text(name), dialect)
 
     if text[index..].starts_with("</") and has_tag(text, index + 2, name) { return index }
+    if dialect is :unsure and text[index] == '<' {
+      proof tokenizer.stays_in(text, index + 1, text.size, :plaintext, dialect)
+      return none
+    }
   }
 
   none
@@ -191,6 +210,19 @@ fn section_end(text: [u8], at: Size) -> Size? {
   past(text, stop + 1, "]]>")
 }
 
+// HTML takes CDATA for a comment, which ends at its first ">".
+fn unsure_cdata_end(text: [u8], at: Size) -> Size? {
+  require at < text.size
+  claim if result is some(end) { at < end <= text.size }
+  claim (result else -1) == resumes_at(text, at + 1, :unsure_cdata, :unsure)
+
+  bracket = skip_to(text, at + 1, ">")
+  proof tokenizer.stays_in(text, at + 1, bracket, :unsure_cdata, :unsure)
+  if bracket == text.size { return none }
+  proof tokenizer.stays_in(text, bracket + 1, text.size, :plaintext, :unsure)
+  if text[..bracket].ends_with("]]") { bracket + 1 } else { none }
+}
+
 // Stops after a "[" as well as a ">", so that the comments and definitions inside a DOCTYPE's
 // brackets are read as pieces of their own.
 fn doctype_part_end(text: [u8], start: Size) -> Size? {
@@ -220,7 +252,7 @@ fn has_tag(text: [u8], at: Size, opening: [u8]) -> Bool {
   claim result == is_named(text, at, opening)
 
   next = text.get(at + opening.size) else return false
-  name_stops.has(next) and text[at..at + opening.size].equals_no_case_ascii(opening)
+  tag_name_stops.has(next) and text[at..at + opening.size].equals_no_case_ascii(opening)
 }
 
 fn past(text: [u8], from: Size, closing: [u8]) -> Size? {

@@ -2,7 +2,8 @@
 
 import ./attributes { closing_quote, is_quote, skip_to, spaces, value_of }
 import ./evidence { Declaration }
-import ./markup { Dialect, MetaTag }
+import ./markup { MetaTag }
+import ./nesting { Dialect }
 import ./tokenizer { is_meta_tag }
 
 const keyword = "charset"

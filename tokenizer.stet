@@ -1,11 +1,12 @@
 // Says what each character of a page is part of, by reading them one at a time from the start. Only
 // claims use this. It spells out its own names and sets, so that a slip in the code can't change
-// it.
+// it. But it relies on nesting.stet to say where SVG and MathML begin and end.
 
 part proofs/tokenizer
 
 import ./attributes { Place, next_place, tokenized_end }
-import ./markup { Dialect, ScriptPlace }
+import ./markup { ScriptPlace }
+import ./nesting { Dialect, Nesting }
 
 // What a character is in. An Int is the position where that began.
 pub spec type Mode =
@@ -15,18 +16,38 @@ pub spec type Mode =
   | comment(Int)
   | until(Int, [u8])  // A bogus comment, a processing instruction or CDATA, and what closes it.
   | section_name(Int)
+  | unsure_cdata
   | doctype
   | doctype_string(u8)
   | raw_text([u8])
   | script(Int, ScriptPlace)
-  | plaintext
+  | plaintext  // Nothing more is markup, or can be known to be.
 
-// The mode that reading all the characters before `at` leads to.
-pub spec fn mode_at(text: [u8], at: Int, dialect: Dialect) -> Mode {
+// `nesting` accounts for all that's before `opened_at`, which is the last "<" seen as markup.
+pub spec data Reading { mode: Mode, opened_at: Int, nesting: Nesting }
+
+// What reading all the characters before `at` leads to, in a text that begins in `dialect`. The
+// limit on `at` only concerns proofs, whose lists can be longer than any that a program can hold.
+pub spec fn reading_at(text: [u8], at: Int, dialect: Dialect) -> Reading {
   decreases at
+  claim 0 <= result.opened_at <= max(at, 0)
 
-  if at <= 0 or at > text.size { return :text }
-  next_mode(text, at - 1, mode_at(text, at - 1, dialect), dialect)
+  if at <= 0 or at > text.size or at > 1 << 48 {
+    return Reading { mode: :text, opened_at: 0, nesting: Nesting(dialect) }
+  }
+
+  last = at - 1
+  before = reading_at(text, last, dialect)
+  if text[last] != '<' or not sees_markup(text, last, before.mode) {
+    return Reading { ..before, mode: next_mode(text, last, before.mode, before.nesting.dialect()) }
+  }
+
+  nesting = before.nesting.after(text[before.opened_at..last])
+  Reading { mode: opened(text, last, nesting.dialect()), opened_at: last, nesting }
+}
+
+pub spec fn mode_at(text: [u8], at: Int, dialect: Dialect) -> Mode {
+  reading_at(text, at, dialect).mode
 }
 
 // Whether a whole meta tag begins at `at`, in ordinary text and so outside every comment and tag.
@@ -50,6 +71,8 @@ pub spec fn next_mode(text: [u8], at: Int, mode: Mode, dialect: Dialect) -> Mode
     :comment(_) | :until(_, _) if is_closed_at(text, at + 1, mode, dialect) => :text
     :section_name(from) if at >= from and char == '>' => :text
     :section_name(from) if at >= from and char == '[' => :until(at + 1, "]]>")
+    :unsure_cdata if char == '>' => if ends_with(text, 0, at, "]]") { :text } else { :plaintext }
+    :raw_text(_) if dialect is :unsure and char == '<' => :plaintext
     :doctype if char is '>' | '[' => :text
     :doctype if char is '"' | '\'' => :doctype_string(char)
     :doctype_string(quote) if char == quote => :doctype
@@ -80,6 +103,11 @@ pub spec fn opened(text: [u8], at: Int, dialect: Dialect) -> Mode {
     if appears_at(text, "<!", at) { return :doctype }
   }
 
+  if appears_at(text, "<![CDATA[", at) {
+    if dialect is :foreign { return :until(at + 9, "]]>") }
+    if dialect is :unsure { return :unsure_cdata }
+  }
+
   is_bogus = is_end_tag or appears_at(text, "<!", at) or appears_at(text, "<?", at)
   if is_bogus { :until(at + 2, ">") } else { :text }
 }
@@ -91,8 +119,11 @@ spec fn in_tag(name: [u8], place: Place, char: u8, at: Int, dialect: Dialect) ->
 
 // What follows a tag that has this name and ends at `end`.
 pub spec fn content_of(name: [u8], end: Int, dialect: Dialect) -> Mode {
-  if dialect is :xml { return :text }
-  if name.equals_no_case_ascii("script") { return :script(end, :plain) }
+  if dialect is :xml | :foreign { return :text }
+  if name.equals_no_case_ascii("script") {
+    return if dialect is :unsure { :raw_text(name) } else { :script(end, :plain) }
+  }
+
   if name.equals_no_case_ascii("plaintext") { return :plaintext }
   is_raw = name.equals_no_case_ascii("title")
     or name.equals_no_case_ascii("textarea")
@@ -126,7 +157,7 @@ pub spec fn is_closed_at(text: [u8], end: Int, mode: Mode, dialect: Dialect) -> 
 pub spec fn closes_comment(text: [u8], at: Int, end: Int, dialect: Dialect) -> Bool {
   match dialect {
     :xml => end >= at + 7 and appears_at(text, "-->", end - 3)
-    :html => (end >= at + 5 and appears_at(text, "-->", end - 3))
+    :html | :foreign | :unsure => (end >= at + 5 and appears_at(text, "-->", end - 3))
       or (end >= at + 8 and appears_at(text, "--!>", end - 4))
   }
 }

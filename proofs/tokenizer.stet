@@ -55,10 +55,12 @@ pub proof fn leaves_tag(text: [u8], start: Int, name_end: Int, dialect: Dialect)
 
 // Reading from the start of the text sees no markup before `resumes_at`, and does see it there.
 pub proof fn hides_until_resumed(text: [u8], from: Int, dialect: Dialect) {
-  require 0 <= from <= text.size
+  require 0 <= from <= text.size <= 1 << 48
 
-  spec end = resumes_at(text, from, mode_at(text, from, dialect), dialect)
+  spec start = reading_at(text, from, dialect)
+  spec end = resumes_at(text, from, start.mode, start.nesting.dialect())
   claim end == -1 or sees_markup(text, end, mode_at(text, end, dialect))
+  claim end == -1 or opens_nothing(text, from, end, dialect)
   claim every at in from..if end == -1 { text.size } else { end } {
     mode_at(text, at, dialect) is not :text
   }
@@ -68,11 +70,17 @@ pub proof fn hides_until_resumed(text: [u8], from: Int, dialect: Dialect) {
   if from < text.size { hides_until_resumed(text, from + 1, dialect) }
 }
 
+spec fn opens_nothing(text: [u8], from: Int, to: Int, dialect: Dialect) -> Bool {
+  (before, after) = (reading_at(text, from, dialect), reading_at(text, to, dialect))
+  after.opened_at == before.opened_at and after.nesting == before.nesting
+}
+
 // Text goes on until the next "<".
 pub proof fn stays_in_text(text: [u8], from: Int, to: Int, dialect: Dialect) {
-  require 0 <= from <= to <= text.size and sees_markup(text, from, mode_at(text, from, dialect))
+  require 0 <= from <= to <= text.size <= 1 << 48
+  require sees_markup(text, from, mode_at(text, from, dialect))
   require every at in from..to { text[at] != '<' }
-  claim sees_markup(text, to, mode_at(text, to, dialect))
+  claim sees_markup(text, to, mode_at(text, to, dialect)) and opens_nothing(text, from, to, dialect)
   decreases to - from
 
   if from < to { stays_in_text(text, from + 1, to, dialect) }
@@ -134,13 +142,22 @@ proof fn cut_keeps_tag_end(cut: [u8], whole: [u8], at: Int, place: Place) {
 // The tokenizer never looks ahead past a ">", such as the one at `bracket`.
 proof fn cut_keeps_mode(cut: [u8], whole: [u8], at: Int, bracket: Int, dialect: Dialect) {
   require cut.is_prefix_of(whole) and 0 <= at <= bracket < cut.size and cut[bracket] == '>'
-  claim mode_at(cut, at, dialect) == mode_at(whole, at, dialect)
+  claim reading_at(cut, at, dialect) == reading_at(whole, at, dialect)
   claim if mode_at(cut, at, dialect) is :raw_text(name) { not name.has('>') }
   decreases at
 
   if at > 0 {
     cut_keeps_mode(cut, whole, at - 1, bracket, dialect)
-    cut_keeps_step(cut, whole, at - 1, mode_at(cut, at - 1, dialect), bracket, dialect)
+    before = reading_at(cut, at - 1, dialect)
+    cut_keeps_step(
+      cut,
+      whole,
+      at - 1,
+      before.mode,
+      bracket,
+      reading_at(cut, at, dialect).nesting.dialect(),
+    )
+    prove cut[before.opened_at..at - 1] == whole[before.opened_at..at - 1]
   }
 }
 
@@ -155,6 +172,7 @@ proof fn cut_keeps_step(
   require cut.is_prefix_of(whole) and 0 <= at < bracket < cut.size and cut[bracket] == '>'
   require if mode is :raw_text(name) { not name.has('>') }
   claim next_mode(cut, at, mode, dialect) == next_mode(whole, at, mode, dialect)
+  claim sees_markup(cut, at, mode) == sees_markup(whole, at, mode)
   claim if next_mode(cut, at, mode, dialect) is :raw_text(name) { not name.has('>') }
 
   cut_keeps_name(cut, whole, at, "<?xml", bracket)

@@ -13,6 +13,9 @@ const documents: List<(Format, Text, Text, Text)> = [
   (:html, "<!--", "->", "--><meta charset=koi8>"),
   (:html, "<script>", "<!--<script></scrip", "--></script><meta charset=koi8>"),
   (:html, "<title>", "</titl", "</title><meta charset=koi8>"),
+  (:html, "<svg>", "<g>", "</svg><meta charset=koi8>"),
+  (:html, "<svg>", "<g><g></g>", "</a><meta charset=koi8>"),
+  (:html, "<svg></a>", "<![CDATA[]]><xmp></xmp>", "<meta charset=koi8>"),
   (:html, "</a", "='", "><meta charset=koi8>"),
   (:html, "<meta ", "a='' ", "charset=koi8>"),
   (:html, "<meta http-equiv=content-type content='", "charset ", "=koi8'>"),

@@ -21,14 +21,37 @@ test "an empty element in an icon doesn't hide the rest of the page" {
   expect answer("<svg>{element}</svg><meta charset=koi8>") == "KOI8-R by meta_tag"
 }
 
+test "once it's unclear whether an SVG is open, the search only goes on while that can't matter" {
+  opening = each(
+    "<div><svg></div>",
+    "<svg><foreignObject><p>a</p></foreignObject></svg>",
+    "<math><annotation-xml encoding=text/html>",
+  )
+  harmless = each("<p>", "<script>a > b</script>", "<title>a</title>", "<![CDATA[ <p ]]>")
+  expect answer("{opening}{harmless}<meta charset=koi8>") == "KOI8-R by meta_tag"
+  unclear = each("<script>a<b</script>", "<title/>", "<![CDATA[ > ]]>", "<![CDATA[]>")
+  expect answer("{opening}{unclear}<meta charset=koi8>") == "none"
+}
+
+test "another SVG doesn't make it clear again" {
+  page = "<svg><desc><a></a><svg><p></p></desc><style><!-- </style><meta charset=koi8> -->"
+  expect answer(page) == "none"
+}
+
+test "in XML, an SVG is read like any other element" {
+  page = `<?xml version="1.0"?><svg><desc><p/></desc></svg><title/><meta charset="koi8"/>`
+  expect answer(page) == "KOI8-R by meta_tag"
+}
+
 // The page is in each comparison so that a failure shows it.
 fn expect_all_real_tags(page: Str) {
-  expect (page, sightings(page, Options {})) == (page, plain_html.meta_declarations(page))
+  expect (page, sightings(page, Options { format: :html }))
+    == (page, plain_html.meta_declarations(page))
 }
 
 // The search may end early in a page that isn't tidy, but it can't skip a tag or make one up.
 fn expect_only_real_tags(page: Str) {
-  found = sightings(page, Options {})
+  found = sightings(page, Options { format: :html })
   expect (page, found[..]) == (page, plain_html.meta_declarations(page).first_items(found.size))
 }
 
