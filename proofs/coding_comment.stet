@@ -13,9 +13,7 @@ pub proof fn cut_only_loses(cut: [u8], whole: [u8]) {
   cut_keeps_line(kept, whole, 0)
   if second_line(kept) is some(start) {
     cut_keeps_line(kept, whole, start)
-    prove if start < kept.size { second_line(whole) == start } by {
-      prove line_at(kept, 0) == line_at(whole, 0)
-    }
+    prove if start < kept.size { second_line(whole) == start }
   }
 }
 

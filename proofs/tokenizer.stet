@@ -148,16 +148,8 @@ proof fn cut_keeps_mode(cut: [u8], whole: [u8], at: Int, bracket: Int, dialect: 
 
   if at > 0 {
     cut_keeps_mode(cut, whole, at - 1, bracket, dialect)
-    before = reading_at(cut, at - 1, dialect)
-    cut_keeps_step(
-      cut,
-      whole,
-      at - 1,
-      before.mode,
-      bracket,
-      reading_at(cut, at, dialect).nesting.dialect(),
-    )
-    prove cut[before.opened_at..at - 1] == whole[before.opened_at..at - 1]
+    current = reading_at(cut, at, dialect).nesting.dialect()
+    cut_keeps_step(cut, whole, at - 1, mode_at(cut, at - 1, dialect), bracket, current)
   }
 }
 
