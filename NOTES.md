@@ -8,10 +8,23 @@
   So the search goes on after a byte order mark, and a web page is read to its end or the limit.
 - **What if nothing names a usable encoding?** We choose none, and leave the default to the caller.
 - **Is it better to miss a tag than to count a hidden one?** We say so. After HTML inside an SVG or
-  MathML element, or an end tag there that closes none of theirs, it takes a tree of the page to tell
-  which rules apply. From then on, the search ends without notice at a script, a style or the like
-  that holds a `<`, or at CDATA that holds a `>`. So `<div><svg></div><script>a<b</script>` hides the
-  rest of a page.
+  MathML element, or an end tag there that closes none of theirs, it takes a tree of the page to
+  tell which rules apply. From then on, the search ends without notice at a script, a style or the
+  like that holds a `<`, or at CDATA that holds a `>`. So `<div><svg></div><script>a<b</script>`
+  hides the rest of a page.
+- **Should a tag that a browser drops still open a script or a title?** It does here. A browser
+  drops the `<title>` in `<frameset><title><!-- </title><meta charset=x> -->`, and so sees a
+  comment, but we count the tag. Older browsers do the same in a `<select>`.
+- **Should a meta tag speak for XML that isn't a web page?** With the format `:unknown` it does. So
+  an XSLT stylesheet that names no encoding takes that of the page it writes, as does a feed that
+  has no XML declaration and quotes a page in CDATA. The alternative is to look at the root element.
+  The format `:xml` ignores meta tags.
+- **Should XHTML that isn't well formed be read as HTML?** After an XML declaration, `:unknown`
+  keeps to XML's rules. So Word's `<?xml:namespace … />` hides everything up to the next `?>`, and a
+  tag in a script counts. The format `:html` reads both as a browser does.
+- **Are four bytes enough for the zeros?** We use no more. But UTF-16 with no mark that begins with
+  two ideographic spaces, as Chinese prose may, gets the wrong byte order, and most other non-Latin
+  openings get no answer. The alternative is to count zeros up to the limit.
 
 ## Rules that must always hold
 1. A byte order mark decides the encoding, whatever the document says, and exactly its bytes are
@@ -31,19 +44,21 @@
 - The labels `UTF-16` and `UTF-32` take their byte order from the mark or the zeros, if those are of
   that width. Otherwise they mean what the table says.
 - `FF FE 00 00` is UTF-32's mark. Zeros aren't looked for after a mark.
-- Only the mark or the zeros decide how declarations are read, so none is found in EBCDIC, or in wide
-  text that has neither.
+- Only the mark or the zeros decide how declarations are read, so none is found in EBCDIC, or in
+  wide text that has neither.
 - Nothing is settled before four bytes have arrived, unless the document ends.
 - A document that's exactly as long as the limit is treated as cut off there.
-- A meta tag or an XML declaration counts only if its `>` is within the limit. A coding comment needs
-  a character after its label, or the document's end.
+- A meta tag or an XML declaration counts only if its `>` is within the limit. A coding comment
+  needs a character after its label, or the document's end.
 - Whitespace may come before an XML declaration, and its quotes and last `?` may be missing.
   The search for meta tags takes it to end as a tag does, at the first `>` outside a quoted value.
-- Markup is read as a browser reads HTML, so a tag in a script, a style or a title doesn't count.
-  In inline SVG and MathML those hold ordinary markup, and CDATA hides a tag.
+- Markup is read as a browser with scripts turned off reads HTML, so a tag in a script, a style or a
+  title doesn't count. In inline SVG and MathML those hold ordinary markup, and CDATA hides a tag.
 - An unknown document that begins with an XML declaration is read as XML, where CDATA hides a tag. A
   marker such as `<![endif]>` ends at its `>`.
 - A meta tag counts anywhere in a page. Its `content` needs `http-equiv="content-type"`, and ranks
   below its `charset`. Character references in a label aren't decoded.
 - A coding comment begins its line with `#`, `//`, `/*`, `--`, `;` or `%`, and has `coding:` or
-  `coding=` and then the label. Only the first line of a `/*` comment is read.
+  `coding=` and then the label. Only a line's first label is read. The second line needs such a
+  beginning of its own even inside a `/*` comment, so ` * coding: x` doesn't count there.
+- In wide text, each code unit of a label that isn't ASCII is reported as U+FFFD.
