@@ -1,4 +1,4 @@
-import prescan { Aliases, Finding, Options, Source }
+import prescan { Aliases, Finder, Finding, Format, Options, Source }
 import random
 
 pub fn sample_aliases() -> Aliases {
@@ -25,6 +25,17 @@ pub fn summary(finding: Finding) -> Text {
 
 pub fn answer(document: [u8], options: Options = Options {}) -> Text {
   summary(prescan.find(document, sample_aliases(), options))
+}
+
+// Like `answer`, but it begins with the offset of the evidence that was chosen, and expects the
+// same finding when the bytes are pushed one at a time.
+pub fn placed_answer(format: Format, document: [u8]) -> Text {
+  finding = prescan.find(document, sample_aliases(), Options { format })
+  var finder = Finder(sample_aliases(), Options { format })
+  for chunk in document.chunks(1) { _ = finder.push(chunk) }
+  expect finder.finish() == finding
+  offset = finding.chosen?.offset else return summary(finding)
+  "{offset}: {summary(finding)}"
 }
 
 // A declaration that was found, whatever became of it.
