@@ -4,7 +4,7 @@ import ./coding_comment
 import ./evidence { Declaration }
 import ./meta_tag
 import ./nesting { Dialect }
-import ./tokenizer { is_meta_tag }
+import ./tokenizer { is_meta_tag, is_named, next_start_tag }
 import ./xml_declaration
 
 // An unknown document is markup if it begins with "<", after any whitespace, and otherwise source.
@@ -39,9 +39,23 @@ pub fn declarations_in(text: [u8], format: Format, is_cut_off: Bool) -> List<Dec
   }
 }
 
-// Whether a whole meta tag begins at `at`, outside every comment and every other tag.
+// Whether the text is a page in which a whole meta tag begins at `at`, outside every comment and
+// every other tag.
 pub spec fn has_meta_tag(text: [u8], at: Int, format: Format) -> Bool {
-  is_meta_tag(text, at, dialect_of(text, format))
+  is_page(text, format) and is_meta_tag(text, at, dialect_of(text, format))
+}
+
+// The names are written out again here, so that a slip in the code's can't go unnoticed.
+spec fn is_page(text: [u8], format: Format) -> Bool {
+  if format is not :unknown { return format is :html }
+  if text.get(blank_end(text)) != '<' { return false }
+  first = next_start_tag(text, 0, dialect_of(text, format))
+  if dialect_of(text, format) is :xml { return is_named(text, first, "<html") }
+  not (is_named(text, first, "<rss")
+    or is_named(text, first, "<feed")
+    or is_named(text, first, "<rdf:RDF")
+    or is_named(text, first, "<xsl:stylesheet")
+    or is_named(text, first, "<xsl:transform"))
 }
 
 spec fn is_declared(found: Declaration, text: [u8], format: Format, is_cut_off: Bool) -> Bool {
@@ -50,7 +64,7 @@ spec fn is_declared(found: Declaration, text: [u8], format: Format, is_cut_off: 
   }
 
   (text.size <= 1 << 48 and xml_declaration.find(text) == found)
-    or (format is not :xml and meta_tag.is_declared(found, text, dialect_of(text, format)))
+    or (is_page(text, format) and meta_tag.is_declared(found, text, dialect_of(text, format)))
 }
 
 spec fn blank_end(text: [u8]) -> Int { text.skip(0, ascii_set(" \t\n\r\u{c}")) }

@@ -161,7 +161,8 @@ spec fn is_readable_as_declared(finding: Finding, layout: Layout, table: Aliases
   chosen.encoding is some(encoding) and not evidence.is_utf_16_or_32(encoding, table)
 }
 
-// A tag inside a comment or an attribute value is neither chosen nor reported.
+// A tag inside a comment or an attribute value is neither chosen nor reported, and nor is any in a
+// document that isn't a page.
 spec fn cites_only_real_tags(
   finding: Finding,
   document: [u8],

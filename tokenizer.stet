@@ -57,6 +57,21 @@ pub spec fn is_meta_tag(text: [u8], at: Int, dialect: Dialect) -> Bool {
     and tokenized_end(text, at + 5, :between) != -1
 }
 
+// Whether a start tag begins at `at`, in ordinary text.
+pub spec fn is_start_tag(text: [u8], at: Int, dialect: Dialect) -> Bool {
+  mode_at(text, at, dialect) is :text
+    and appears_at(text, "<", at)
+    and begins_name(text, at + 1, dialect)
+}
+
+// Where the first of those at or after `from` begins, or -1 if there's none.
+pub spec fn next_start_tag(text: [u8], from: Int, dialect: Dialect) -> Int {
+  decreases text.size - from
+
+  if from < 0 or from >= text.size { return -1 }
+  if is_start_tag(text, from, dialect) { from } else { next_start_tag(text, from + 1, dialect) }
+}
+
 pub spec fn next_mode(text: [u8], at: Int, mode: Mode, dialect: Dialect) -> Mode {
   if at < 0 or at >= text.size { return mode }
   char = text[at]
