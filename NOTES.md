@@ -15,10 +15,6 @@
 - **Should a tag that a browser drops still open a script or a title?** It does here. A browser
   drops the `<title>` in `<frameset><title><!-- </title><meta charset=x> -->`, and so sees a
   comment, but we count the tag. Older browsers do the same in a `<select>`.
-- **Should a meta tag speak for XML that isn't a web page?** With the format `:unknown` it does. So
-  an XSLT stylesheet that names no encoding takes that of the page it writes, as does a feed that
-  has no XML declaration and quotes a page in CDATA. The alternative is to look at the root element.
-  The format `:xml` ignores meta tags.
 - **Should XHTML that isn't well formed be read as HTML?** After an XML declaration, `:unknown`
   keeps to XML's rules. So Word's `<?xml:namespace … />` hides everything up to the next `?>`, and a
   tag in a script counts. The format `:html` reads both as a browser does.
@@ -35,6 +31,7 @@
 5. I'm told of all the evidence that disagrees with the answer, and of none that agrees.
 6. Half a declaration never counts: `iso-8859-15` cut off by the limit isn't `iso-8859-1`.
 7. No document can crash or hang my program.
+8. A document that isn't a page never takes its encoding from a meta tag.
 
 ## Other rules
 - Labels match without regard to ASCII case or surrounding whitespace. Any other spelling, such as
@@ -56,6 +53,8 @@
   title doesn't count. In inline SVG and MathML those hold ordinary markup, and CDATA hides a tag.
 - An unknown document that begins with an XML declaration is read as XML, where CDATA hides a tag. A
   marker such as `<![endif]>` ends at its `>`.
+- An unknown document's first start tag is found by the rules that the rest of it is read by. So
+  with no XML declaration, CDATA or a DOCTYPE only hides tags up to its first `>`.
 - A meta tag counts anywhere in a page. Its `content` needs `http-equiv="content-type"`, and ranks
   below its `charset`. Character references in a label aren't decoded.
 - A coding comment begins its line with `#`, `//`, `/*`, `--`, `;` or `%`, and has `coding:` or

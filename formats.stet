@@ -2,6 +2,7 @@
 
 import ./coding_comment
 import ./evidence { Declaration }
+import ./markup { first_start_tag, has_tag }
 import ./meta_tag
 import ./nesting { Dialect }
 import ./tokenizer { is_meta_tag, is_named, next_start_tag }
@@ -9,6 +10,9 @@ import ./xml_declaration
 
 // An unknown document is markup if it begins with "<", after any whitespace, and otherwise source.
 pub type Format = unknown | html | xml | source
+
+// Feeds and stylesheets begin with these. They quote pages, whose meta tags don't speak for them.
+const quoting_roots: List<Text> = ["<rss", "<feed", "<rdf:RDF", "<xsl:stylesheet", "<xsl:transform"]
 
 // Returns the declarations in narrowed text, strongest first. `is_cut_off` says that the document
 // may go on after `text`.
@@ -33,8 +37,8 @@ pub fn declarations_in(text: [u8], format: Format, is_cut_off: Bool) -> List<Dec
     :html => meta_tag.find_all(text, :html) + prolog_of(text)
     :xml => prolog_of(text)
     :unknown if xml_declaration.start_of(text) is not none =>
-      prolog_of(text) + meta_tag.find_all(text, :xml)
-    :unknown if text.trim_start().starts_with("<") => meta_tag.find_all(text, :html)
+      prolog_of(text) + meta_tags_if_page(text, :xml)
+    :unknown if text.trim_start().starts_with("<") => meta_tags_if_page(text, :html)
     :unknown | :source => coding_comment.find_all(text, is_cut_off)
   }
 }
@@ -47,6 +51,8 @@ pub spec fn has_meta_tag(text: [u8], at: Int, format: Format) -> Bool {
 
 // The names are written out again here, so that a slip in the code's can't go unnoticed.
 spec fn is_page(text: [u8], format: Format) -> Bool {
+  opaque
+
   if format is not :unknown { return format is :html }
   if text.get(blank_end(text)) != '<' { return false }
   first = next_start_tag(text, 0, dialect_of(text, format))
@@ -59,6 +65,8 @@ spec fn is_page(text: [u8], format: Format) -> Bool {
 }
 
 spec fn is_declared(found: Declaration, text: [u8], format: Format, is_cut_off: Bool) -> Bool {
+  opaque
+
   if format is :source or (format is :unknown and text.get(blank_end(text)) != '<') {
     return coding_comment.is_declared(found, text, is_cut_off)
   }
@@ -82,6 +90,7 @@ pub proof fn cut_keeps_meta_tag(cut: [u8], whole: [u8], at: Int, format: Format)
   claim blank_end(cut) < cut.size and dialect_of(cut, format) == dialect_of(whole, format)
 
   tokenizer.cut_keeps_meta_tag(cut, whole, at, dialect_of(cut, format))
+  tokenizer.cut_keeps_first_tag(cut, whole, at, dialect_of(cut, format))
   prove cut[at..at + 5][0] == '<'
 }
 
@@ -93,16 +102,43 @@ pub proof fn cut_only_loses(cut: [u8], whole: [u8], format: Format) {
     declarations_in(whole, format, false).has(found)
   }
 
+  prove every found in declarations_in(cut, format, true) {
+    declarations_in(whole, format, false).has(found)
+  } by {
+    prove declarations_in(cut, format, true).has(found)
+    prove is_declared(found, cut, format, true)
+    cut_keeps_declaration(cut, whole, found, format)
+    prove is_declared(found, whole, format, false)
+    prove declarations_in(whole, format, false).has(found)
+      == is_declared(found, whole, format, false)
+  }
+}
+
+proof fn cut_keeps_declaration(cut: [u8], whole: [u8], found: Declaration, format: Format) {
+  require cut.is_prefix_of(whole) and whole.size <= 1 << 48
+  require is_declared(found, cut, format, true)
+  claim is_declared(found, whole, format, false)
+
   coding_comment.cut_only_loses(cut, whole)
   meta_tag.cut_only_loses(cut, whole, dialect_of(cut, format))
   xml_declaration.cut_only_loses(cut, whole)
-  prove every found: Declaration {
-    if is_declared(found, cut, format, true) { is_declared(found, whole, format, false) }
-  } by {
-    prove blank_end(cut) < cut.size
-    prove blank_end(whole) == blank_end(cut)
-    if found.source is :meta_tag { cut_keeps_meta_tag(cut, whole, found.at, format) }
-  }
+  if found.source is :meta_tag { cut_keeps_meta_tag(cut, whole, found.at, format) }
+  prove if xml_declaration.find(cut) is not none { blank_end(cut) < cut.size }
+  prove if coding_comment.is_declared(found, cut, true) { blank_end(cut) < cut.size }
+  prove blank_end(cut) < cut.size
+  prove blank_end(whole) == blank_end(cut)
+}
+
+fn meta_tags_if_page(text: [u8], dialect: Dialect) -> List<Declaration> {
+  if looks_like_page(text, dialect) { meta_tag.find_all(text, dialect) } else { [] }
+}
+
+// Judges markup of an unknown format by its first start tag. Only HTML lets a page leave out its
+// html tag.
+fn looks_like_page(text: [u8], dialect: Dialect) -> Bool {
+  first = first_start_tag(text, dialect) else return dialect is not :xml
+  if dialect is :xml { return has_tag(text, first, "<html") }
+  not quoting_roots.any(root => has_tag(text, first, root))
 }
 
 fn prolog_of(text: [u8]) -> List<Declaration> {

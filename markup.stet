@@ -4,8 +4,8 @@
 import ./attributes { closing_quote, is_quote, skip_to, tag_end, tag_name_stops, tokenized_end }
 import ./nesting { Dialect, Nesting }
 import ./tokenizer {
-  closes_comment, ends_with, is_meta_tag, is_named, mode_at, opened, reading_at, resumes_at,
-  sees_markup,
+  closes_comment, ends_with, is_meta_tag, is_named, is_start_tag, mode_at, next_start_tag, opened,
+  reading_at, resumes_at, sees_markup,
 }
 
 // `attributes` is the rest of the tag, after its name.
@@ -65,6 +65,36 @@ pub spec fn MetaTag.is_in(self, text: [u8], dialect: Dialect) -> Bool {
   is_meta_tag(text, @at, dialect)
     and @at + 5 < end <= text.size
     and @attributes == text[@at + 5..end]
+}
+
+// Returns where the first start tag that isn't hidden begins. The text may end in the middle of it.
+pub fn first_start_tag(text: [u8], dialect: Dialect) -> Size? {
+  claim (result else -1) == next_start_tag(text, 0, dialect)
+
+  var at = text.find_or_end('<')
+  spec var previous = 0
+  proof tokenizer.stays_in_text(text, 0, at, dialect)
+  while at < text.size {
+    invariant 0 <= at <= text.size and (at == text.size or text[at] == '<')
+    invariant sees_markup(text, at, mode_at(text, at, dialect))
+    invariant reading_at(text, at, dialect).nesting == Nesting(dialect)
+    invariant 0 <= previous <= at and reading_at(text, at, dialect).opened_at == previous
+    invariant not text[previous..at].starts_with("<")
+      or not (text.get(previous + 1) is some(second) and second.is_letter())
+    invariant every before in 0..at { not is_start_tag(text, before, dialect) }
+
+    if text.get(at + 1) is some(next) and starts_name(next, dialect) { return at }
+    prove Nesting(dialect).after(text[previous..at]) == Nesting(dialect)
+    spec previous = at
+    prove reading_at(text, at + 1, dialect).nesting == Nesting(dialect)
+    prove mode_at(text, at + 1, dialect) == opened(text, at, dialect)
+    proof tokenizer.hides_until_resumed(text, at + 1, dialect)
+    end = try piece_end(text, at, dialect)
+    at = end + text[end..].find_or_end('<')
+    proof tokenizer.stays_in_text(text, end, at, dialect)
+  }
+
+  none
 }
 
 // Returns the end of whatever the "<" at `at` opens, or none if the text ends first. In unsure
@@ -248,7 +278,7 @@ fn doctype_part_end(text: [u8], start: Size) -> Size? {
 }
 
 // Whether `opening` is at `at`, in either case, and the tag's name ends with it.
-fn has_tag(text: [u8], at: Size, opening: [u8]) -> Bool {
+pub fn has_tag(text: [u8], at: Size, opening: [u8]) -> Bool {
   claim result == is_named(text, at, opening)
 
   next = text.get(at + opening.size) else return false

@@ -67,6 +67,10 @@ pub spec fn is_start_tag(text: [u8], at: Int, dialect: Dialect) -> Bool {
 // Where the first of those at or after `from` begins, or -1 if there's none.
 pub spec fn next_start_tag(text: [u8], from: Int, dialect: Dialect) -> Int {
   decreases text.size - from
+  claim result == -1 or (from <= result < text.size and is_start_tag(text, result, dialect))
+  claim from < 0 or every at in from..if result == -1 { text.size } else { result } {
+    not is_start_tag(text, at, dialect)
+  }
 
   if from < 0 or from >= text.size { return -1 }
   if is_start_tag(text, from, dialect) { from } else { next_start_tag(text, from + 1, dialect) }

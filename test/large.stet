@@ -20,8 +20,9 @@ const documents: List<(Format, Text, Text, Text)> = [
   (:html, "<meta ", "a='' ", "charset=koi8>"),
   (:html, "<meta http-equiv=content-type content='", "charset ", "=koi8'>"),
   (:html, "", "<meta charset=x>", "<meta charset=koi8>"),
-  (:unknown, "<?xml ?>", "<![CDATA[]]><!a[", "<meta charset=koi8>"),
-  (:unknown, "", "<?xml a='>'>", "<meta charset=koi8>"),
+  (:unknown, "<?xml ?>", "<![CDATA[]]><!a[", "<html><meta charset=koi8>"),
+  (:unknown, "", "<?xml a='>'>", "<html><meta charset=koi8>"),
+  (:unknown, "", "<!-- <rss> --></rss>", "<meta charset=koi8>"),
   (:xml, "<?xml ", "a ", "encoding='koi8'?>"),
   (:source, "#", "coding: - ", "coding: koi8"),
   (:source, "", "/**/ ", "\n# coding: koi8"),

@@ -9,8 +9,8 @@ table Spelling | source: Source   | opening: Str                     | closing: 
   bare         | :meta_tag        | "<meta charset="                 | ">"                          | ""
   quoted       | :meta_tag        | `<meta a=">" charset="`          | `" b='>'/>`                  | "<!-- > -->"
   content      | :meta_tag        | "<meta content='a;charset="      | "' http-equiv=content-type>" | "м"
-  xml          | :xml_declaration | `<?xml version="1.0" encoding="` | `" a="b"?>`                  | "\n"
-  bare_xml     | :xml_declaration | "<?xml encoding="                | "?>"                         | ""
+  xml          | :xml_declaration | `<?xml version="1.0" encoding="` | `" a="b"?>`                  | "\n<html>"
+  bare_xml     | :xml_declaration | "<?xml encoding="                | "?>"                         | "<html>"
   python       | :coding_comment  | "# coding: "                     | "\r"                         | "\n"
   emacs        | :coding_comment  | ";-*-coding:"                    | "-*"                         | "-\n"
   block        | :coding_comment  | "/* м coding="                   | "*"                          | "/\n"
@@ -57,8 +57,13 @@ const source_fragments: List<Text> = [
 ]
 
 test "a limit only ever leaves declarations out, and says when it may have" {
-  (opening, fragments) =
-    each(("", markup_fragments), ("<?xml ", markup_fragments), ("", source_fragments))
+  (opening, fragments) = each(
+    ("", markup_fragments),
+    ("<?xml ", markup_fragments),
+    ("<?xml ?><html ", markup_fragments),
+    ("<rss", markup_fragments),
+    ("", source_fragments),
+  )
   format = each(Format.all)
   var rng = random.new(1)
   for _ in 0..300 {

@@ -39,7 +39,7 @@ test "another SVG doesn't make it clear again" {
 }
 
 test "in XML, an SVG is read like any other element" {
-  page = `<?xml version="1.0"?><svg><desc><p/></desc></svg><title/><meta charset="koi8"/>`
+  page = `<?xml version="1.0"?><html><svg><desc><p/></desc></svg><title/><meta charset="koi8"/>`
   expect answer(page) == "KOI8-R by meta_tag"
 }
 

@@ -62,9 +62,9 @@ test "a conditional comment's marker isn't CDATA" {
 }
 
 test "an XML declaration without its last question mark ends at its bracket" {
-  expect answer(`<?xml version="1.0"><!-- ?> <meta charset=koi8> -->`) == "none"
-  expect answer(`<?xml version="> <meta charset=koi8>"?>`) == "none"
-  expect answer(`<?xml encoding="utf8"><meta charset="koi8"/>`)
+  expect answer(`<?xml version="1.0"><!-- ?> <html><meta charset=koi8> -->`) == "none"
+  expect answer(`<?xml version="> <html><meta charset=koi8>"?>`) == "none"
+  expect answer(`<?xml encoding="utf8"><html><meta charset="koi8"/>`)
     == "UTF-8 by xml_declaration; meta_tag koi8 outranked"
 }
 

@@ -53,7 +53,7 @@ fn without(baits: Baits, closing: Str) -> Text {
 
 test "exactly the real meta tags count" (parts: Parts, writing: Writing, is_xhtml: Bool) {
   format = each(Format.unknown, :html)
-  var page: Text = if is_xhtml { `<?xml version="1.0"?>` } else { "<!doctype html>" }
+  var page: Text = if is_xhtml { `<?xml version="1.0"?><html>` } else { "<!doctype html>" }
   var expected = List<(Text, Int?)>()
   for index, part in parts {
     match part {

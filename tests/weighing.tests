@@ -76,7 +76,7 @@ fn World.verdict(self, outside_labels: [Text], declared: [Evidence]) -> Finding 
 
 fn line_declaring(source: Source, label: Str) -> Text {
   match source {
-    :xml_declaration => "<?xml encoding='{label}'?>\n"
+    :xml_declaration => "<?xml encoding='{label}'?>\n<html>"
     :meta_tag => "<meta charset='{label}'/>\n"
     else => "# coding: {label}\n"
   }
