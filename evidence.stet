@@ -38,6 +38,9 @@ pub data Finding {
   conflicts: List<Conflict>,
   // Whether the limit ended the search, so that a later declaration may have been missed.
   reached_limit: Bool,
+  // Whether the search for meta tags stopped because it couldn't tell which rules apply, so that a
+  // later tag may have been missed.
+  gave_up: Bool,
 }
 
 pub fn Finding.encoding(self) -> Str? { try @chosen?.encoding }
@@ -123,7 +126,19 @@ pub fn weigh(ranked: [Evidence], layout: Layout, aliases: Aliases, reached_limit
     reason: objection(each, layout, aliases) else :outranked,
   })
 
-  Finding { chosen, skip: layout.mark_size(), conflicts, reached_limit }
+  Finding { chosen, skip: layout.mark_size(), conflicts, reached_limit, gave_up: false }
+}
+
+// Whether a declaration names the encoding that was chosen, or else is reported as a conflict.
+pub spec fn has_weighed(
+  finding: Finding,
+  found: Declaration,
+  layout: Layout,
+  aliases: Aliases,
+) -> Bool {
+  stated = of_label(found.source, layout.offset_of(found.at), found.label, layout, aliases)
+  (finding.chosen is some(winner) and winner.encoding == stated.encoding)
+    or any conflict in finding.conflicts { conflict.evidence == stated }
 }
 
 fn agrees(evidence: Evidence, chosen: Evidence?) -> Bool {

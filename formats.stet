@@ -49,6 +49,11 @@ pub spec fn has_meta_tag(text: [u8], at: Int, format: Format) -> Bool {
   is_page(text, format) and is_meta_tag(text, at, dialect_of(text, format))
 }
 
+// Whether the text is a page that can't be read to its end without knowing which rules apply.
+pub spec fn is_undecided_page(text: [u8], format: Format) -> Bool {
+  is_page(text, format) and tokenizer.is_undecided(text, dialect_of(text, format))
+}
+
 // The names are written out again here, so that a slip in the code's can't go unnoticed.
 spec fn is_page(text: [u8], format: Format) -> Bool {
   opaque
@@ -64,7 +69,7 @@ spec fn is_page(text: [u8], format: Format) -> Bool {
     or is_named(text, first, "<xsl:transform"))
 }
 
-spec fn is_declared(found: Declaration, text: [u8], format: Format, is_cut_off: Bool) -> Bool {
+pub spec fn is_declared(found: Declaration, text: [u8], format: Format, is_cut_off: Bool) -> Bool {
   opaque
 
   if format is :source or (format is :unknown and text.get(blank_end(text)) != '<') {

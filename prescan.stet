@@ -5,7 +5,7 @@ pub module
 part laws
 
 import ./aliases
-import ./evidence
+import ./evidence { Declaration }
 import ./formats
 import ./layout { Layout, layout_of }
 import ./window { Window }
@@ -114,6 +114,7 @@ fn conclude(
   claim cites_only_real_tags(result, bytes, layout_of(bytes), format)
   claim obeys_outside_labels(result, outside_labels, table)
   claim is_readable_as_declared(result, layout_of(bytes), table)
+  claim misses_no_tag_silently(result, bytes, layout_of(bytes), format, table)
 
   layout = layout_of(bytes)
   declarations = formats.declarations_in(layout.narrow(bytes), format, is_cut_off)
@@ -171,6 +172,23 @@ spec fn cites_only_real_tags(
 ) -> Bool {
   (finding.chosen is not some(chosen) or is_real(chosen, document, layout, format))
     and every conflict in finding.conflicts { is_real(conflict.evidence, document, layout, format) }
+}
+
+// Every meta tag is weighed up to the first place where it's unknown what's hidden, and the answer
+// says whether there is such a place.
+spec fn misses_no_tag_silently(
+  finding: Finding,
+  document: [u8],
+  layout: Layout,
+  format: Format,
+  table: Aliases,
+) -> Bool {
+  text = layout.characters(document)
+  finding.gave_up == formats.is_undecided_page(text, format) and every found: Declaration {
+    if found.source is :meta_tag and formats.is_declared(found, text, format, false) {
+      evidence.has_weighed(finding, found, layout, table)
+    }
+  }
 }
 
 spec fn is_real(cited: Evidence, document: [u8], layout: Layout, format: Format) -> Bool {

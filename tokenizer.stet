@@ -21,7 +21,8 @@ pub spec type Mode =
   | doctype_string(u8)
   | raw_text([u8])
   | script(Int, ScriptPlace)
-  | plaintext  // Nothing more is markup, or can be known to be.
+  | plaintext  // Nothing more is markup.
+  | undecided  // What follows may be markup or not, depending on which rules apply.
 
 // `nesting` accounts for all that's before `opened_at`, which is the last "<" seen as markup.
 pub spec data Reading { mode: Mode, opened_at: Int, nesting: Nesting }
@@ -57,6 +58,11 @@ pub spec fn is_meta_tag(text: [u8], at: Int, dialect: Dialect) -> Bool {
     and tokenized_end(text, at + 5, :between) != -1
 }
 
+// Whether the text has a place from which it's unknown what's hidden.
+pub spec fn is_undecided(text: [u8], dialect: Dialect) -> Bool {
+  mode_at(text, text.size, dialect) is :undecided
+}
+
 // Whether a start tag begins at `at`, in ordinary text.
 pub spec fn is_start_tag(text: [u8], at: Int, dialect: Dialect) -> Bool {
   mode_at(text, at, dialect) is :text
@@ -90,8 +96,9 @@ pub spec fn next_mode(text: [u8], at: Int, mode: Mode, dialect: Dialect) -> Mode
     :comment(_) | :until(_, _) if is_closed_at(text, at + 1, mode, dialect) => :text
     :section_name(from) if at >= from and char == '>' => :text
     :section_name(from) if at >= from and char == '[' => :until(at + 1, "]]>")
-    :unsure_cdata if char == '>' => if ends_with(text, 0, at, "]]") { :text } else { :plaintext }
-    :raw_text(_) if dialect is :unsure and char == '<' => :plaintext
+    :unsure_cdata if char == '>' => if ends_with(text, 0, at, "]]") { :text } else { :undecided }
+    :raw_text(name) if dialect is :unsure and char == '<' and not may_close(text, at, name) =>
+      :undecided
     :doctype if char is '>' | '[' => :text
     :doctype if char is '"' | '\'' => :doctype_string(char)
     :doctype_string(quote) if char == quote => :doctype
@@ -108,6 +115,14 @@ pub spec fn sees_markup(text: [u8], at: Int, mode: Mode) -> Bool {
     :script(_, place) => place is not :inner_script and is_named(text, at, "</script")
     else => false
   }
+}
+
+// Whether the text ends partway through what could be an end tag with this name, from its "<" at
+// `at`.
+pub spec fn may_close(text: [u8], at: Int, name: [u8]) -> Bool {
+  if at < 0 or at + 2 > text.size { return at + 1 == text.size }
+  seen = text[at + 2..]
+  text[at + 1] == '/' and seen.size <= name.size and seen.equals_no_case_ascii(name[..seen.size])
 }
 
 // What the "<" at `at` opens.
@@ -143,7 +158,10 @@ pub spec fn content_of(name: [u8], end: Int, dialect: Dialect) -> Mode {
     return if dialect is :unsure { :raw_text(name) } else { :script(end, :plain) }
   }
 
-  if name.equals_no_case_ascii("plaintext") { return :plaintext }
+  if name.equals_no_case_ascii("plaintext") {
+    return if dialect is :unsure { :undecided } else { :plaintext }
+  }
+
   is_raw = name.equals_no_case_ascii("title")
     or name.equals_no_case_ascii("textarea")
     or name.equals_no_case_ascii("style")

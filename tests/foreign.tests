@@ -2,7 +2,7 @@
 
 import prescan { Options }
 import random
-import ./helpers { answer, jumble, one_byte_edits, sightings }
+import ./helpers { answer, gives_up, jumble, one_byte_edits, sightings }
 import ./plain_html
 import ./plain_tree
 
@@ -30,12 +30,12 @@ test "once it's unclear whether an SVG is open, the search only goes on while th
   harmless = each("<p>", "<script>a > b</script>", "<title>a</title>", "<![CDATA[ <p ]]>")
   expect answer("{opening}{harmless}<meta charset=koi8>") == "KOI8-R by meta_tag"
   unclear = each("<script>a<b</script>", "<title/>", "<![CDATA[ > ]]>", "<![CDATA[]>")
-  expect answer("{opening}{unclear}<meta charset=koi8>") == "none"
+  expect answer("{opening}{unclear}<meta charset=koi8>") == "none; gave up"
 }
 
 test "another SVG doesn't make it clear again" {
   page = "<svg><desc><a></a><svg><p></p></desc><style><!-- </style><meta charset=koi8> -->"
-  expect answer(page) == "none"
+  expect answer(page) == "none; gave up"
 }
 
 test "in XML, an SVG is read like any other element" {
@@ -47,10 +47,13 @@ test "in XML, an SVG is read like any other element" {
 fn expect_all_real_tags(page: Str) {
   expect (page, sightings(page, Options { format: :html }))
     == (page, plain_html.meta_declarations(page))
+  expect (page, gives_up(page, Options { format: :html })) == (page, false)
 }
 
-// The search may end early in a page that isn't tidy, but it can't skip a tag or make one up.
+// The search may end early in a page that isn't tidy, if it says so. But it can't skip a tag or
+// make one up.
 fn expect_only_real_tags(page: Str) {
+  if not gives_up(page, Options { format: :html }) { return expect_all_real_tags(page) }
   found = sightings(page, Options { format: :html })
   expect (page, found[..]) == (page, plain_html.meta_declarations(page).first_items(found.size))
 }

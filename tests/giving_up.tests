@@ -1,11 +1,85 @@
 // The search for meta tags says so when it stops because it can't tell which rules apply.
 
-import prescan { Options }
-import ./helpers { sample_aliases }
+import prescan { Format, Options }
+import ./helpers { Writing, answer, gives_up, placed_answer, sample_aliases }
 
 test "a search that ends early doesn't look like a page that declares nothing" {
   options = Options { format: :html }
   page = "<div><svg></div><script>a<b</script><meta charset=koi8>"
   expect prescan.find(page, sample_aliases(), options)
     != prescan.find("<div></div>", sample_aliases(), options)
+}
+
+test "after misnested SVG, it gives up at a script that might hold markup" {
+  expect placed_answer(:html, "<div><svg></div><script>a<b</script><meta charset=koi8>")
+    == "none; gave up"
+  expect placed_answer(:html, "<div><svg></div><script>a>b</script><meta charset=koi8>")
+    == "36: KOI8-R by meta_tag"
+}
+
+test "running out of bytes isn't giving up" {
+  opening = each("<!-- ", "<plaintext>", "<script>", "<title>", "<svg><![CDATA[ >")
+  expect placed_answer(:html, "{opening}<meta charset=koi8>") == "none"
+}
+
+const misnested = "<div><svg></div>"
+
+test "earlier evidence still counts, and it says that it gave up whatever was chosen" {
+  page = "<meta charset=koi8>{misnested}<script>a<b</script>"
+  expect answer(page) == "KOI8-R by meta_tag; gave up"
+  expect answer("\u{feff}{page}") == "UTF-8 by byte_order_mark; meta_tag koi8 outranked; gave up"
+  expect answer(page, Options { outside_labels: ["koi8"] }) == "KOI8-R by outside_label; gave up"
+  expect answer("<?xml encoding='utf8'?>{page}", Options { format: :html })
+    == "KOI8-R by meta_tag; xml_declaration utf8 outranked; gave up"
+}
+
+test "it never gives up where meta tags don't count, or in XML" {
+  (format, opening) = each(
+    (Format.xml, ""),
+    (Format.source, ""),
+    (Format.unknown, "a"),
+    (Format.unknown, "<feed>"),
+    (Format.unknown, "<?xml ?><book>"),
+    (Format.unknown, "<?xml ?><html>"),
+  )
+  expect placed_answer(format, "{opening}{misnested}<script>a<b</script>") == "none"
+}
+
+// After each of these, it's unknown which rules apply.
+const doubtful_openings: List<Text> = [misnested, "<svg><desc>", "<math><mi><b>"]
+
+// A "|" follows the first character that makes it matter which rules apply, if any does.
+const continuations: List<Text> = [
+  "<script>a<b|</script>",
+  "<style><!|-- a -->",
+  "<title>a<<|/title>",
+  "<title>a</tix|le>",
+  "<title>a</titles|>",
+  "<xmp/></>|",
+  "<plaintext a='>'>|a",
+  "<![CDATA[ ]>| ]]>",
+  "<script>a > b</SCRIPT a='<b>'>",
+  "<textarea>a</textarea>",
+  "<![CDATA[ <a ]]>",
+  "<!-- <title><a> -->",
+  "<a b='<title><a>'>",
+]
+
+test "it gives up from the byte at which the rules matter, and not when it's cut off sooner" {
+  (writing, format) = (each(Writing.all), each(Format.html, :unknown))
+  for continuation in continuations {
+    (before, after) = continuation.cut('|')
+    for opening in doubtful_openings + ["<p>", "<svg>", "<svg></svg>"] {
+      document = writing.encode("{opening}{before}{after else ""}<p>")
+      is_unclear = after is not none and doubtful_openings.has(opening)
+      size = writing.encode(opening + before).size
+      for limit in 4..=document.size {
+        expected = (opening, continuation, limit, is_unclear and limit >= size)
+        expect (opening, continuation, limit, gives_up(document, Options { format, limit }))
+          == expected
+        expect (opening, continuation, limit, gives_up(document[..limit], Options { format }))
+          == expected
+      }
+    }
+  }
 }

@@ -12,7 +12,7 @@ pub fn sample_aliases() -> Aliases {
   ])
 }
 
-// Puts a finding on one line: the choice, and then each conflict.
+// Puts a finding on one line: the choice, each conflict, and whether it gave up.
 pub fn summary(finding: Finding) -> Text {
   var line: Text = "none"
   if finding.chosen is some(chosen) { line = "{chosen.encoding else "?"} by {chosen.source.name}" }
@@ -20,6 +20,7 @@ pub fn summary(finding: Finding) -> Text {
     line.add("; {conflict.evidence.source.name} {conflict.evidence.label} {conflict.reason.name}")
   }
 
+  if finding.gave_up { line.add("; gave up") }
   line
 }
 
@@ -47,6 +48,10 @@ pub fn sightings(document: [u8], options: Options) -> List<Sighting> {
     evidence = conflict.evidence
     Sighting { source: evidence.source, offset: evidence.offset, label: evidence.label }
   })
+}
+
+pub fn gives_up(document: [u8], options: Options) -> Bool {
+  prescan.find(document, Aliases([]), options).gave_up
 }
 
 // Returns each copy of a sample that has one byte removed, or one of `bytes` inserted or swapped

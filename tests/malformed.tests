@@ -2,7 +2,7 @@
 
 import prescan { Options }
 import random
-import ./helpers { jumble, one_byte_edits, sightings }
+import ./helpers { gives_up, jumble, one_byte_edits, sightings }
 import ./plain_html
 
 fn expect_as_html_says(page: [u8]) {
@@ -10,6 +10,7 @@ fn expect_as_html_says(page: [u8]) {
   shown = page.utf8_lossy()
   expect (shown, sightings(page, Options { format: :html, limit: 100_000 }))
     == (shown, plain_html.meta_declarations(page))
+  expect (shown, gives_up(page, Options { format: :html, limit: 100_000 })) == (shown, false)
 }
 
 // Each has a tag that a slip would hide or reveal.

@@ -71,7 +71,7 @@ fn World.verdict(self, outside_labels: [Text], declared: [Evidence]) -> Finding 
     .filter(each => chosen is none or each.encoding != chosen?.encoding)
     .map(evidence => Conflict { evidence, reason: @reason_against(evidence) })
   skip = if @has_mark { @writing.encode("\u{feff}").size } else { 0 }
-  Finding { chosen, skip, conflicts, reached_limit: false }
+  Finding { chosen, skip, conflicts, reached_limit: false, gave_up: false }
 }
 
 fn line_declaring(source: Source, label: Str) -> Text {
