@@ -7,11 +7,6 @@
 - **Is the answer settled as soon as the encoding is?** We take the answer to include its conflicts.
   So the search goes on after a byte order mark, and a web page is read to its end or the limit.
 - **What if nothing names a usable encoding?** We choose none, and leave the default to the caller.
-- **Is it better to miss a tag than to count a hidden one?** We say so. After HTML inside an SVG or
-  MathML element, or an end tag there that closes none of theirs, it takes a tree of the page to
-  tell which rules apply. From then on, the search ends without notice at a script, a style or the
-  like that holds a `<`, or at CDATA that holds a `>`. So `<div><svg></div><script>a<b</script>`
-  hides the rest of a page.
 - **Should a tag that a browser drops still open a script or a title?** It does here. A browser
   drops the `<title>` in `<frameset><title><!-- </title><meta charset=x> -->`, and so sees a
   comment, but we count the tag. Older browsers do the same in a `<select>`.
@@ -32,6 +27,8 @@
 6. Half a declaration never counts: `iso-8859-15` cut off by the limit isn't `iso-8859-1`.
 7. No document can crash or hang my program.
 8. A document that isn't a page never takes its encoding from a meta tag.
+9. Unless the answer says that it gave up, every meta tag of a page that's whole within the limit,
+   and isn't hidden, has been weighed.
 
 ## Other rules
 - Labels match without regard to ASCII case or surrounding whitespace. Any other spelling, such as
@@ -51,6 +48,12 @@
   The search for meta tags takes it to end as a tag does, at the first `>` outside a quoted value.
 - Markup is read as a browser with scripts turned off reads HTML, so a tag in a script, a style or a
   title doesn't count. In inline SVG and MathML those hold ordinary markup, and CDATA hides a tag.
+- It's better to miss a tag than to count a hidden one. After HTML inside an SVG or MathML element,
+  or an end tag there that closes none of theirs, it takes a tree of the page to tell which rules
+  apply. From then on, the search gives up at a `<` inside a script, a style or the like, at a `>`
+  inside CDATA, and at any `<plaintext>`.
+- Bytes that run out in what could still be such an element's end tag, as in `<title>a</ti`, don't
+  make the search give up. So if it gives up under one limit, it does under every larger one.
 - An unknown document that begins with an XML declaration is read as XML, where CDATA hides a tag. A
   marker such as `<![endif]>` ends at its `>`.
 - An unknown document's first start tag is found by the rules that the rest of it is read by. So

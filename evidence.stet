@@ -48,6 +48,9 @@ pub fn Finding.encoding(self) -> Str? { try @chosen?.encoding }
 // A label that a parser found. `at` is where its declaration begins in the narrowed text.
 pub data Declaration { source: Source, at: Size, label: Text }
 
+// What a search of the text found, strongest first. `gave_up` is as in a Finding.
+pub data Search { declarations: List<Declaration>, gave_up: Bool = false }
+
 // Lists all the evidence, strongest first. The labels and the declarations keep their own order.
 pub fn rank(
   layout: Layout,
@@ -114,11 +117,19 @@ pub fn rank(
 }
 
 // Chooses the first evidence that's usable, and reports whatever disagrees with it.
-pub fn weigh(ranked: [Evidence], layout: Layout, aliases: Aliases, reached_limit: Bool) -> Finding {
+pub fn weigh(
+  ranked: [Evidence],
+  layout: Layout,
+  aliases: Aliases,
+  reached_limit: Bool,
+  gave_up: Bool,
+) -> Finding {
   claim result.chosen == ranked.first_where(each => objection(each, layout, aliases) is none)
   claim if result.chosen is some(winner) { winner.encoding is not none }
   claim result.conflicts.map(conflict => conflict.evidence)
     == ranked.filter(each => result.chosen is none or each.encoding != result.chosen?.encoding)
+  claim every each in ranked { accounts_for(result, each) }
+  claim result.gave_up == gave_up
 
   chosen: Evidence? = ranked.first_where(each => objection(each, layout, aliases) is none)
   conflicts = ranked.filter(each => not agrees(each, chosen)).map(each => Conflict {
@@ -126,7 +137,7 @@ pub fn weigh(ranked: [Evidence], layout: Layout, aliases: Aliases, reached_limit
     reason: objection(each, layout, aliases) else :outranked,
   })
 
-  Finding { chosen, skip: layout.mark_size(), conflicts, reached_limit, gave_up: false }
+  Finding { chosen, skip: layout.mark_size(), conflicts, reached_limit, gave_up }
 }
 
 // Whether a declaration names the encoding that was chosen, or else is reported as a conflict.
@@ -136,9 +147,15 @@ pub spec fn has_weighed(
   layout: Layout,
   aliases: Aliases,
 ) -> Bool {
-  stated = of_label(found.source, layout.offset_of(found.at), found.label, layout, aliases)
-  (finding.chosen is some(winner) and winner.encoding == stated.encoding)
-    or any conflict in finding.conflicts { conflict.evidence == stated }
+  accounts_for(
+    finding,
+    of_label(found.source, layout.offset_of(found.at), found.label, layout, aliases),
+  )
+}
+
+spec fn accounts_for(finding: Finding, evidence: Evidence) -> Bool {
+  (finding.chosen is some(winner) and winner.encoding == evidence.encoding)
+    or any conflict in finding.conflicts { conflict.evidence == evidence }
 }
 
 fn agrees(evidence: Evidence, chosen: Evidence?) -> Bool {

@@ -1,7 +1,7 @@
 // Which declarations count in which kind of document.
 
 import ./coding_comment
-import ./evidence { Declaration }
+import ./evidence { Declaration, Search }
 import ./markup { first_start_tag, has_tag }
 import ./meta_tag
 import ./nesting { Dialect }
@@ -16,30 +16,37 @@ const quoting_roots: List<Text> = ["<rss", "<feed", "<rdf:RDF", "<xsl:stylesheet
 
 // Returns the declarations in narrowed text, strongest first. `is_cut_off` says that the document
 // may go on after `text`.
-pub fn declarations_in(text: [u8], format: Format, is_cut_off: Bool) -> List<Declaration> {
-  claim every found in result {
+pub fn declarations_in(text: [u8], format: Format, is_cut_off: Bool) -> Search {
+  claim every found in result.declarations {
     found.source is :xml_declaration | :meta_tag | :coding_comment
   }
 
-  claim every found in result {
+  claim every found in result.declarations {
     if found.source is :meta_tag { has_meta_tag(text, found.at, format) }
   }
 
   // They're all the declarations of the kinds that the format has.
   claim every found: Declaration {
-    result.has(found) == is_declared(found, text, format, is_cut_off)
+    result.declarations.has(found) == is_declared(found, text, format, is_cut_off)
   }
+
+  claim result.gave_up == is_undecided_page(text, format)
 
   prove text.trim_start().starts_with("<") == (text.get(blank_end(text)) == '<')
   prove (xml_declaration.start_of(text) is not none) == (dialect_of(text, :unknown) is :xml)
   match format {
     // Browsers only fall back on the XML declaration of a page that's served as HTML.
-    :html => meta_tag.find_all(text, :html) + prolog_of(text)
-    :xml => prolog_of(text)
-    :unknown if xml_declaration.start_of(text) is not none =>
-      prolog_of(text) + meta_tags_if_page(text, :xml)
+    :html => {
+      search = meta_tag.find_all(text, :html)
+      Search { ..search, declarations: search.declarations + prolog_of(text) }
+    }
+    :xml => Search { declarations: prolog_of(text) }
+    :unknown if xml_declaration.start_of(text) is not none => {
+      search = meta_tags_if_page(text, :xml)
+      Search { ..search, declarations: prolog_of(text) + search.declarations }
+    }
     :unknown if text.trim_start().starts_with("<") => meta_tags_if_page(text, :html)
-    :unknown | :source => coding_comment.find_all(text, is_cut_off)
+    :unknown | :source => Search { declarations: coding_comment.find_all(text, is_cut_off) }
   }
 }
 
@@ -103,18 +110,18 @@ pub proof fn cut_keeps_meta_tag(cut: [u8], whole: [u8], at: Int, format: Format)
 // in the same place and with the same label, in all of it.
 pub proof fn cut_only_loses(cut: [u8], whole: [u8], format: Format) {
   require cut.is_prefix_of(whole)
-  claim every found in declarations_in(cut, format, true) {
-    declarations_in(whole, format, false).has(found)
+  claim every found in declarations_in(cut, format, true).declarations {
+    declarations_in(whole, format, false).declarations.has(found)
   }
 
-  prove every found in declarations_in(cut, format, true) {
-    declarations_in(whole, format, false).has(found)
+  prove every found in declarations_in(cut, format, true).declarations {
+    declarations_in(whole, format, false).declarations.has(found)
   } by {
-    prove declarations_in(cut, format, true).has(found)
+    prove declarations_in(cut, format, true).declarations.has(found)
     prove is_declared(found, cut, format, true)
     cut_keeps_declaration(cut, whole, found, format)
     prove is_declared(found, whole, format, false)
-    prove declarations_in(whole, format, false).has(found)
+    prove declarations_in(whole, format, false).declarations.has(found)
       == is_declared(found, whole, format, false)
   }
 }
@@ -134,8 +141,12 @@ proof fn cut_keeps_declaration(cut: [u8], whole: [u8], found: Declaration, forma
   prove blank_end(whole) == blank_end(cut)
 }
 
-fn meta_tags_if_page(text: [u8], dialect: Dialect) -> List<Declaration> {
-  if looks_like_page(text, dialect) { meta_tag.find_all(text, dialect) } else { [] }
+fn meta_tags_if_page(text: [u8], dialect: Dialect) -> Search {
+  if looks_like_page(text, dialect) {
+    meta_tag.find_all(text, dialect)
+  } else {
+    Search { declarations: [] }
+  }
 }
 
 // Judges markup of an unknown format by its first start tag. Only HTML lets a page leave out its

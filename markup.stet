@@ -4,12 +4,19 @@
 import ./attributes { closing_quote, is_quote, skip_to, tag_end, tag_name_stops, tokenized_end }
 import ./nesting { Dialect, Nesting }
 import ./tokenizer {
-  closes_comment, ends_with, is_meta_tag, is_named, is_start_tag, mode_at, next_start_tag, opened,
-  reading_at, resumes_at, sees_markup,
+  closes_comment, ends_with, is_meta_tag, is_named, is_start_tag, is_undecided, mode_at,
+  next_start_tag, opened, reading_at, resumes_at, sees_markup, undecided,
 }
 
 // `attributes` is the rest of the tag, after its name.
 pub data MetaTag { at: Size, attributes: [u8] }
+
+// `gave_up` says that the scan stopped where it couldn't tell which rules apply.
+pub data Scan { tags: List<MetaTag>, gave_up: Bool }
+
+// HTML's rules and the others could end a piece of markup in different places. What follows might
+// then be inside a comment or an attribute value.
+type UnclearEnd {}
 
 const section_stops = ascii_set("[>")
 const cdata_opening = "<![CDATA["
@@ -20,16 +27,17 @@ const raw_text_elements: List<Text> = [
 ]
 
 // A tag that the text ends in the middle of is left out. `dialect` is the one that it begins in.
-pub fn meta_tags(text: [u8], dialect: Dialect) -> List<MetaTag> {
+pub fn meta_tags(text: [u8], dialect: Dialect) -> Scan {
   // These are the tags that reading one character at a time finds, in order, and no others.
-  claim every tag in result { tag.is_in(text, dialect) }
+  claim every tag in result.tags { tag.is_in(text, dialect) }
   claim every at in 0..text.size {
     if is_meta_tag(text, at, dialect) {
-      any tag in result { tag.at == at }
+      any tag in result.tags { tag.at == at }
     }
   }
 
-  claim every index in 1..result.size { result[index - 1].at < result[index].at }
+  claim every index in 1..result.tags.size { result.tags[index - 1].at < result.tags[index].at }
+  claim result.gave_up == is_undecided(text, dialect)
 
   var tags = List<MetaTag>(), at = text.find_or_end('<')
   var nesting = Nesting(dialect), previous = 0
@@ -51,13 +59,14 @@ pub fn meta_tags(text: [u8], dialect: Dialect) -> List<MetaTag> {
     prove mode_at(text, at + 1, dialect) == opened(text, at, nesting.dialect())
     proof tokenizer.hides_until_resumed(text, at + 1, dialect)
     proof tokenizer.leaves_meta_tag(text, at, nesting.dialect())
-    end = piece_end(text, at, nesting.dialect()) else break
+    next = piece_end(text, at, nesting.dialect()) catch _ { return Scan { tags, gave_up: true } }
+    end = next else break
     if has_tag(text, at, "<meta") { tags.push(MetaTag { at, attributes: text[at..end][5..] }) }
     at = end + text[end..].find_or_end('<')
     proof tokenizer.stays_in_text(text, end, at, dialect)
   }
 
-  tags
+  Scan { tags, gave_up: false }
 }
 
 pub spec fn MetaTag.is_in(self, text: [u8], dialect: Dialect) -> Bool {
@@ -89,7 +98,7 @@ pub fn first_start_tag(text: [u8], dialect: Dialect) -> Size? {
     prove reading_at(text, at + 1, dialect).nesting == Nesting(dialect)
     prove mode_at(text, at + 1, dialect) == opened(text, at, dialect)
     proof tokenizer.hides_until_resumed(text, at + 1, dialect)
-    end = try piece_end(text, at, dialect)
+    end = try (piece_end(text, at, dialect) catch _ { none })
     at = end + text[end..].find_or_end('<')
     proof tokenizer.stays_in_text(text, end, at, dialect)
   }
@@ -98,21 +107,24 @@ pub fn first_start_tag(text: [u8], dialect: Dialect) -> Size? {
 }
 
 // Returns the end of whatever the "<" at `at` opens, or none if the text ends first. In unsure
-// markup, it's also none if HTML and SVG could end it in different places. What follows might then
-// be inside a comment or an attribute value.
+// markup, it fails if that depends on which rules apply.
 fn piece_end(text: [u8], at: Size, dialect: Dialect) -> Size? {
   require at < text.size
-  claim if result is some(end) { at < end <= text.size }
+  claim if succeeds and result is some(end) { at < end <= text.size }
   claim if text[at] == '<' {
-    (result else -1) == resumes_at(text, at + 1, opened(text, at, dialect), dialect)
+    (if fails { undecided } else { result else -1 })
+      == resumes_at(text, at + 1, opened(text, at, dialect), dialect)
   }
 
   // A comment runs to its first closing mark, whatever else is in it.
   spec is_comment = appears_at(text, "<!--", at)
-  claim if is_comment and result is some(end) { closes_comment(text, at, end, dialect) }
+  claim if is_comment and succeeds and result is some(end) {
+    closes_comment(text, at, end, dialect)
+  }
+
   claim every end in at..=text.size {
     if is_comment and closes_comment(text, at, end, dialect) {
-      result is some(first) and first <= end
+      succeeds and result is some(first) and first <= end
     }
   }
 
@@ -168,8 +180,9 @@ fn comment_end(text: [u8], at: Size, dialect: Dialect) -> Size? {
 // If the element holds plain text, this steps over that too, and stops at its end tag.
 fn start_tag_end(text: [u8], at: Size, dialect: Dialect) -> Size? {
   require at + 1 < text.size and starts_name(text[at + 1], dialect)
-  claim if result is some(end) { at < end <= text.size }
-  claim (result else -1) == resumes_at(text, at + 1, :tag_name(at), dialect)
+  claim if succeeds and result is some(end) { at < end <= text.size }
+  claim (if fails { undecided } else { result else -1 })
+    == resumes_at(text, at + 1, :tag_name(at), dialect)
 
   name_end = skip_to(text, at + 1, tag_name_stops)
   proof tokenizer.leaves_tag(text, at, name_end, dialect)
@@ -179,7 +192,11 @@ fn start_tag_end(text: [u8], at: Size, dialect: Dialect) -> Size? {
   is_script = name.equals_no_case_ascii("script")
   if is_script and dialect is :html { return script_end(text, end) }
   proof tokenizer.stays_in(text, end, text.size, :plaintext, dialect)
-  if name.equals_no_case_ascii("plaintext") { return none }
+  if name.equals_no_case_ascii("plaintext") {
+    if dialect is :unsure { fail UnclearEnd {} }
+    return none
+  }
+
   if not is_script and not raw_text_elements.any(element => name.equals_no_case_ascii(element)) {
     return end
   }
@@ -189,13 +206,18 @@ fn start_tag_end(text: [u8], at: Size, dialect: Dialect) -> Size? {
       == resumes_at(text, end, :raw_text(name), dialect)
 
     if text[index..].starts_with("</") and has_tag(text, index + 2, name) { return index }
-    if dialect is :unsure and text[index] == '<' {
-      proof tokenizer.stays_in(text, index + 1, text.size, :plaintext, dialect)
-      return none
+    if dialect is :unsure and text[index] == '<' and not is_cut_end_tag(text[index + 1..], name) {
+      fail UnclearEnd {}
     }
   }
 
   none
+}
+
+// Whether `rest`, which is all the text after a "<", could yet become an end tag with this name.
+fn is_cut_end_tag(rest: [u8], name: [u8]) -> Bool {
+  seen = rest.strip_prefix("/") else return rest.is_empty()
+  seen.equals_no_case_ascii(name.first_items(seen.size))
 }
 
 // Old pages wrap a script in "<!--" and "-->". Between those, it can write out a whole script
@@ -243,14 +265,15 @@ fn section_end(text: [u8], at: Size) -> Size? {
 // HTML takes CDATA for a comment, which ends at its first ">".
 fn unsure_cdata_end(text: [u8], at: Size) -> Size? {
   require at < text.size
-  claim if result is some(end) { at < end <= text.size }
-  claim (result else -1) == resumes_at(text, at + 1, :unsure_cdata, :unsure)
+  claim if succeeds and result is some(end) { at < end <= text.size }
+  claim (if fails { undecided } else { result else -1 })
+    == resumes_at(text, at + 1, :unsure_cdata, :unsure)
 
   bracket = skip_to(text, at + 1, ">")
   proof tokenizer.stays_in(text, at + 1, bracket, :unsure_cdata, :unsure)
   if bracket == text.size { return none }
-  proof tokenizer.stays_in(text, bracket + 1, text.size, :plaintext, :unsure)
-  if text[..bracket].ends_with("]]") { bracket + 1 } else { none }
+  if not text[..bracket].ends_with("]]") { fail UnclearEnd {} }
+  bracket + 1
 }
 
 // Stops after a "[" as well as a ">", so that the comments and definitions inside a DOCTYPE's

@@ -1,6 +1,6 @@
 // Each sample marks the meta tags that should count with the attribute `yes`.
 fn attributes_in(text: Str, dialect: Dialect) -> List<Text> {
-  meta_tags(text, dialect).map(tag => tag.attributes.utf8_lossy())
+  meta_tags(text, dialect).tags.map(tag => tag.attributes.utf8_lossy())
 }
 
 test "a meta tag is found in either case, and only once it's closed" {

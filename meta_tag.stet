@@ -1,21 +1,25 @@
 // Reads the encoding in <meta charset="…">, or in a Content-Type that a meta tag gives.
 
 import ./attributes { closing_quote, is_quote, skip_to, spaces, value_of }
-import ./evidence { Declaration }
-import ./markup { MetaTag }
+import ./evidence { Declaration, Search }
+import ./markup { MetaTag, Scan }
 import ./nesting { Dialect }
-import ./tokenizer { is_meta_tag }
+import ./tokenizer { is_meta_tag, is_undecided }
 
 const keyword = "charset"
 const parameter_stops = ascii_set(" \t\n\r\u{c};")
 
 // A tag that has both forms gives two declarations, and its charset attribute comes first.
-pub fn find_all(text: [u8], dialect: Dialect) -> List<Declaration> {
+pub fn find_all(text: [u8], dialect: Dialect) -> Search {
   // It gives what each real tag says, and nothing else.
-  claim every each: Declaration { result.has(each) == is_declared(each, text, dialect) }
+  claim every each: Declaration {
+    result.declarations.has(each) == is_declared(each, text, dialect)
+  }
+
+  claim result.gave_up == is_undecided(text, dialect)
 
   var found = List<Declaration>()
-  tags = markup.meta_tags(text, dialect)
+  Scan { tags, gave_up } = markup.meta_tags(text, dialect)
   for index, tag in tags {
     invariant every each: Declaration {
       found.has(each) == any done in 0..index { declares(tags[done], each) }
@@ -27,7 +31,7 @@ pub fn find_all(text: [u8], dialect: Dialect) -> List<Declaration> {
     }
   }
 
-  found
+  Search { declarations: found, gave_up }
 }
 
 fn content_type_label(attributes: [u8]) -> [u8]? {

@@ -1,4 +1,6 @@
-fn labels_in(text: Str) -> List<Text> { find_all(text, :html).map(found => found.label) }
+fn labels_in(text: Str) -> List<Text> {
+  find_all(text, :html).declarations.map(found => found.label)
+}
 
 test "the usual spellings are read" {
   text = each(

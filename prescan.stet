@@ -117,13 +117,20 @@ fn conclude(
   claim misses_no_tag_silently(result, bytes, layout_of(bytes), format, table)
 
   layout = layout_of(bytes)
-  declarations = formats.declarations_in(layout.narrow(bytes), format, is_cut_off)
-  ranked = evidence.rank(layout, outside_labels, declarations, table)
+  search = formats.declarations_in(layout.narrow(bytes), format, is_cut_off)
+  ranked = evidence.rank(layout, outside_labels, search.declarations, table)
   prove if layout is :plain {
     every each in ranked { each.source is :outside_label or each.source.is_declaration }
   }
 
-  evidence.weigh(ranked, layout, table, is_cut_off)
+  finding = evidence.weigh(ranked, layout, table, is_cut_off, search.gave_up)
+  prove every index, found in search.declarations {
+    evidence.has_weighed(finding, found, layout, table)
+  } by {
+    prove ranked.has(ranked[ranked.size - search.declarations.size + index])
+  }
+
+  finding
 }
 
 // The marks are written out again here, so that a slip in layout.stet can't go unnoticed.

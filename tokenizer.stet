@@ -216,11 +216,16 @@ spec fn begins_name(text: [u8], at: Int, dialect: Dialect) -> Bool {
   text[at] is 'a'..='z' | 'A'..='Z' or (dialect is :xml and text[at] is '_' | ':' | 0x80..=0xff)
 }
 
-// Where markup is next seen, starting at `at` in `mode`, or -1 if it never is.
+// Stands for a position that depends on which rules apply.
+pub const undecided = -2
+
+// Where markup is next seen, starting at `at` in `mode`. It's -1 if the text ends first, and it may
+// be `undecided`.
 pub spec fn resumes_at(text: [u8], at: Int, mode: Mode, dialect: Dialect) -> Int {
   decreases text.size - at
-  claim result == -1 or at <= result
+  claim result == -1 or result == undecided or at <= result
 
+  if mode is :undecided { return undecided }
   if sees_markup(text, at, mode) { return at }
   if at < 0 or at >= text.size { return -1 }
   resumes_at(text, at + 1, next_mode(text, at, mode, dialect), dialect)

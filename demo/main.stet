@@ -43,4 +43,7 @@ fn main() {
   }
 
   if finding.reached_limit { Console.print("stopped after {prescan.default_limit} bytes") }
+  if finding.gave_up {
+    Console.print("gave up on unclear markup, so a meta tag may have been missed")
+  }
 }

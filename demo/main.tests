@@ -13,3 +13,15 @@ test "the demo reports a page's conflicts" with scenarios {
     ]
   })
 }
+
+test "the demo says when the search gave up" with scenarios {
+  scenarios.run(main, autostart: false, () => {
+    result = run_command("", input: "<div><svg></div><script>a<b</script><meta charset=koi8>")
+    expect result.exit_code == 0
+    expect result.stdout.lines() == [
+      "encoding: not declared",
+      "skip: 0",
+      "gave up on unclear markup, so a meta tag may have been missed",
+    ]
+  })
+}

@@ -59,9 +59,10 @@ pub proof fn hides_until_resumed(text: [u8], from: Int, dialect: Dialect) {
 
   spec start = reading_at(text, from, dialect)
   spec end = resumes_at(text, from, start.mode, start.nesting.dialect())
-  claim end == -1 or sees_markup(text, end, mode_at(text, end, dialect))
-  claim end == -1 or opens_nothing(text, from, end, dialect)
-  claim every at in from..if end == -1 { text.size } else { end } {
+  claim end < 0 or sees_markup(text, end, mode_at(text, end, dialect))
+  claim end < 0 or opens_nothing(text, from, end, dialect)
+  claim end >= 0 or is_undecided(text, dialect) == (end == undecided)
+  claim every at in from..if end < 0 { text.size } else { end } {
     mode_at(text, at, dialect) is not :text
   }
 
