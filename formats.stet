@@ -62,7 +62,7 @@ pub spec fn is_undecided_page(text: [u8], format: Format) -> Bool {
 }
 
 // The names are written out again here, so that a slip in the code's can't go unnoticed.
-spec fn is_page(text: [u8], format: Format) -> Bool {
+pub spec fn is_page(text: [u8], format: Format) -> Bool {
   opaque
 
   if format is not :unknown { return format is :html }
@@ -187,3 +187,24 @@ pub fn Progress.after(self, char: u8) -> Progress {
 }
 
 pub fn Progress.is_done(self) -> Bool { self is :source(:done) | :xml(:done) }
+
+// Whether this is where following a text of an unknown format could have led.
+pub spec fn Progress.fits(self, text: [u8]) -> Bool {
+  match self {
+    :blank(_) => blank_end(text) == text.size
+    :source(_) => blank_end(text) < text.size and text[blank_end(text)] != '<'
+    :xml(_) => false
+    :page => true
+  }
+}
+
+pub proof fn still_fits(progress: Progress, text: [u8], char: u8) {
+  claim if progress.fits(text) { progress.after(char).fits(text + [char]) }
+}
+
+pub proof fn source_is_no_page(progress: Progress, cut: [u8], whole: [u8]) {
+  require cut.is_prefix_of(whole) and progress.is_done() and progress.fits(cut)
+  claim not is_page(cut, :unknown) and not is_page(whole, :unknown)
+
+  prove blank_end(whole) == blank_end(cut)
+}

@@ -33,3 +33,16 @@ fn bytes_past_the_limit_dont_matter(document: [u8], table: Aliases, options: Opt
   proof window.opening_is_unique(whole.opening, cut.opening, within)
   find(document, table, options) == find(within, table, options)
 }
+
+// Unless the answer says that it gave up, every meta tag of a page that's whole within the limit,
+// and isn't hidden, has been weighed.
+fn no_tag_is_missed_silently(document: [u8], table: Aliases, options: Options) -> Finding {
+  spec within = document.first_items(options.limit)
+  claim misses_no_tag_silently(result, within, layout_of(within), options.format, table)
+
+  var finder = Finder(table, options)
+  _ = finder.push(document)
+  proof window.holds_all_of_page(finder.opening, within)
+  proof window.keeps_layout(finder.opening, within)
+  find(document, table, options)
+}

@@ -62,6 +62,11 @@ pub fn Layout.narrow(self, bytes: [u8]) -> List<u8> {
 
 // Returns the narrowed code unit that ends where the bytes do, or none if no unit ends there.
 pub fn Layout.last_unit(self, bytes: [u8]) -> u8? {
+  claim if bytes.size > 0 {
+    @characters(bytes)
+      == @characters(bytes[..bytes.size - 1]) + if result is some(char) { [char] } else { [] }
+  }
+
   past_mark = bytes.size - @mark_size()
   size = @unit_size()
   if past_mark < size or past_mark % size != 0 { return none }

@@ -1,7 +1,9 @@
 // Collects a document's opening bytes, and stops at the first one after which no more are needed.
 // It stops at the same byte however the document is split into chunks.
 
-import ./formats { Format, Progress, starting_progress }
+part proofs/window
+
+import ./formats { Format, Progress, is_page, starting_progress }
 import ./layout { layout_of, signature_size }
 
 // A smaller limit could cut a byte order mark in two.
@@ -46,13 +48,27 @@ pub fn Window.is_cut_off(self) -> Bool { @is_full() and not @progress.is_done() 
 fn advanced(progress: Progress, bytes: [u8]) -> Progress {
   claim never panics
   claim terminates
+  claim if progress is :page or bytes.size < signature_size { result == progress }
+  claim if bytes.size > 0 and progress.fits(followed(bytes[..bytes.size - 1])) {
+    result.fits(followed(bytes))
+  }
 
   if bytes.size < signature_size { return progress }
   layout = layout_of(bytes)
   first_end = if bytes.size == signature_size { 1 } else { bytes.size }
   var next = progress
+  prove followed(bytes[..bytes.size - 1]) == layout.characters(bytes[..first_end - 1])
   for end in first_end..=bytes.size {
-    if layout.last_unit(bytes[..end]) is some(char) { next = next.after(char) }
+    invariant if progress is :page { next is :page }
+    invariant if progress.fits(followed(bytes[..bytes.size - 1])) {
+      next.fits(layout.characters(bytes[..end - 1]))
+    }
+
+    prove bytes[..end][..end - 1] == bytes[..end - 1]
+    if layout.last_unit(bytes[..end]) is some(char) {
+      proof formats.still_fits(next, layout.characters(bytes[..end - 1]), char)
+      next = next.after(char)
+    }
   }
 
   next
