@@ -1,7 +1,11 @@
 // In a frameset, or among a template's columns, a browser drops most tags. A title or a script that
 // it drops holds markup and not plain text.
 
-import ./helpers { placed_answer }
+import prescan { Format, Options }
+import random
+import ./foreign { expect_all_real_tags, expect_only_real_tags, probes }
+import ./helpers { answer, jumble, placed_answer }
+import ./plain_html
 
 test "a title that's dropped doesn't expose a tag in a comment or an attribute value" {
   page = each(
@@ -23,4 +27,46 @@ test "a tag before a frameset still counts" {
   page = "<meta charset=koi8><frameset><noframes><p>Hi</p></noframes></frameset>"
   expect placed_answer(:xml, page) == "none"
   expect placed_answer(:html, page) == "0: KOI8-R by meta_tag; gave up"
+}
+
+const fragments: List<Text> = [
+  "<frameset>", "<FrameSet a=b/>", "</frameset>", "<template>", "<TEMPLATE/>", "</template>",
+  "<col>", "<Col/>", "</col>", "<colgroup>", "<frame>", "<body>", "<p>", "</p>", "<svg>", "</svg>",
+  "<desc>", "<select>", "<noframes>", "</noframes>", "<!-- ", " -->", "<meta charset=c>",
+]
+
+test "whatever is dropped, no hidden tag counts, and no other is missed in silence" {
+  var rng = random.new(1)
+  for _ in 0..20_000 {
+    page = jumble(edit rng, fragments, 6) + probes[rng.below(probes.size)]
+    if plain_html.is_tidy(page) { expect_all_real_tags(page) } else { expect_only_real_tags(page) }
+  }
+}
+
+const unclear_ending = "<script>a<b</script><meta charset=koi8>"
+
+test "nothing ends the doubt, or makes a template's start tag be forgotten" {
+  between = each("", "</template>", "</frameset>", "<svg></svg>", "<svg><p>", "<math>", "<table>")
+  page = each(
+    "<frameset>{between}",
+    "<template>{between}<col>",
+    "<template><col>{between}",
+    "<svg><frameset></svg>{between}",
+    "<svg><template></svg>{between}<col>",
+  )
+  expect answer(page + unclear_ending, Options { format: each(Format.html, :unknown) })
+    == "none; gave up"
+}
+
+test "a tag that's hidden or out of order raises no doubt, and nor does a select or XML" {
+  page = each(
+    "<!-- <frameset> -->",
+    "<title><template></title><col>",
+    "</frameset></template><col>",
+    "<col><template></col><colgroup>",
+    "<select>",
+  )
+  expect answer(page + unclear_ending) == "KOI8-R by meta_tag"
+  expect answer("<?xml ?><html><frameset><template><col><title><b/></title><meta charset='koi8'/>")
+    == "KOI8-R by meta_tag"
 }

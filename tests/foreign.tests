@@ -44,7 +44,7 @@ test "in XML, an SVG is read like any other element" {
 }
 
 // The page is in each comparison so that a failure shows it.
-fn expect_all_real_tags(page: Str) {
+pub fn expect_all_real_tags(page: Str) {
   expect (page, sightings(page, Options { format: :html }))
     == (page, plain_html.meta_declarations(page))
   expect (page, gives_up(page, Options { format: :html })) == (page, false)
@@ -52,14 +52,14 @@ fn expect_all_real_tags(page: Str) {
 
 // The search may end early in a page that isn't tidy, if it says so. But it can't skip a tag or
 // make one up.
-fn expect_only_real_tags(page: Str) {
+pub fn expect_only_real_tags(page: Str) {
   if not gives_up(page, Options { format: :html }) { return expect_all_real_tags(page) }
   found = sightings(page, Options { format: :html })
   expect (page, found[..]) == (page, plain_html.meta_declarations(page).first_items(found.size))
 }
 
-// Each has tags that are real in HTML or in SVG, and hidden in the other.
-const probes: List<Text> = [
+// Each has tags that are real by one set of rules, and hidden by another.
+pub const probes: List<Text> = [
   "<style><!-- </style><meta charset=a> --><meta charset=b>",
   "<style><meta charset=a></style><meta charset=b>",
   "<script><a b='</script><meta charset=a>'><meta charset=b>",

@@ -46,7 +46,13 @@ test "it never gives up where meta tags don't count, or in XML" {
 }
 
 // After each of these, it's unknown which rules apply.
-const doubtful_openings: List<Text> = [misnested, "<svg><desc>", "<math><mi><b>"]
+const doubtful_openings: List<Text> = [
+  misnested,
+  "<svg><desc>",
+  "<math><mi><b>",
+  "<frameset>",
+  "<template><col>",
+]
 
 // A "|" follows the first character that makes it matter which rules apply, if any does.
 const continuations: List<Text> = [
@@ -69,7 +75,8 @@ test "it gives up from the byte at which the rules matter, and not when it's cut
   (writing, format) = (each(Writing.all), each(Format.html, :unknown))
   for continuation in continuations {
     (before, after) = continuation.cut('|')
-    for opening in doubtful_openings + ["<p>", "<svg>", "<svg></svg>"] {
+    for opening in doubtful_openings
+        + ["<p>", "<svg>", "<svg></svg>", "<col><template>", "<select>"] {
       document = writing.encode("{opening}{before}{after else ""}<p>")
       is_unclear = after is not none and doubtful_openings.has(opening)
       size = writing.encode(opening + before).size

@@ -1,14 +1,19 @@
 // Enough of HTML's tree builder to say whether an element is HTML, SVG or MathML, for the plain
 // tokenizer. It has the standard's rules for foreign content. Of those for the body, it only has
-// that an end tag closes the nearest element of its name.
+// that an end tag closes the nearest element of its name. It also drops the tags that the standard
+// drops in a frameset and among a template's columns, but knows fewer ways to stop those beginning.
 
 type Namespace = html | svg | math
 
-data Element { name: Text, namespace: Namespace }
+data Element { name: Text, namespace: Namespace, holds_columns: Bool = false }
 
 pub type Tree {
   open: List<Element> = [],
-  // Whether SVG and MathML have so far held only their own elements, and closed only those.
+  has_body: Bool = false,
+  has_template: Bool = false,
+  has_frameset: Bool = false,
+  // Whether SVG and MathML have so far held only their own elements, and closed only those, and
+  // there's been no frameset tag, nor a col tag after a template tag.
   pub readonly is_tidy: Bool = true,
 }
 
@@ -35,8 +40,16 @@ fn Tree.takes_html(self) -> Bool {
   current.namespace is :html or current.is_integration_point()
 }
 
-// Returns whether the element is HTML's. `has_color` says that it has a color, a face or a size.
+fn Tree.is_among_columns(self) -> Bool { @open.last()?.holds_columns == true }
+
+// Returns whether the tag opens an element of HTML's. `has_color` says that it has a color, a face
+// or a size.
 pub fn Tree.start(edit self, name: Str, is_self_closing: Bool, has_color: Bool) -> Bool {
+  if name == "frameset" or (name == "col" and @has_template) { @is_tidy = false }
+  if name == "template" { @has_template = true }
+  if name == "body" { @has_body = true }
+  if @has_frameset { return name == "noframes" }
+  if @is_among_columns() and name != "template" { return false }
   if @is_in_foreign_element() and (@takes_html() or name == "font") { @is_tidy = false }
   if breakouts.has(name) or (name == "font" and has_color) { @break_out() }
   namespace: Namespace = match name {
@@ -46,12 +59,22 @@ pub fn Tree.start(edit self, name: Str, is_self_closing: Bool, has_color: Bool) 
     else => :html
   }
 
-  is_empty = if namespace is :html { name == "meta" } else { is_self_closing }
+  if namespace is :html and name == "frameset" and not @has_body and not @has_template {
+    @has_frameset = true
+    @open.clear()
+  }
+
+  if name == "col" and @open.last() == Element { name: "template", namespace: :html } {
+    @open[@open.size - 1].holds_columns = true
+  }
+
+  is_empty = if namespace is :html { name is "meta" | "col" } else { is_self_closing }
   if not is_empty { @open.push(Element { name, namespace }) }
   namespace is :html
 }
 
 pub fn Tree.end(edit self, name: Str) {
+  if @is_among_columns() and name != "template" { return }
   var at = @open.size
   while at > 0 and @open[at - 1].namespace is not :html {
     at -= 1
