@@ -1,15 +1,17 @@
 # Notes
 
 ## Open questions about the spec
+- **Does a `<frameset>`, `<template>` or `<col>` inside an SVG or MathML element make it unclear
+  which rules apply?** We say so, since the rule is about the tags. A browser takes them there for
+  foreign elements, so this can only make the search give up when it needn't.
+- **Should the search give up at a doubtful `<plaintext>` that no `<` follows?** It does, since it
+  stops at that tag, whatever follows. A doubtful script that has no `<` merely runs out.
 - **Where do outside labels rank?** The spec only puts a byte order mark above a declaration. We
   follow HTML and RFC 7303: the mark, then outside labels, then the spacing of zeros, then
   declarations.
 - **Is the answer settled as soon as the encoding is?** We take the answer to include its conflicts.
   So the search goes on after a byte order mark, and a web page is read to its end or the limit.
 - **What if nothing names a usable encoding?** We choose none, and leave the default to the caller.
-- **Should a tag that a browser drops still open a script or a title?** It does here. A browser
-  drops the `<title>` in `<frameset><title><!-- </title><meta charset=x> -->`, and so sees a
-  comment, but we count the tag. Older browsers do the same in a `<select>`.
 - **Should XHTML that isn't well formed be read as HTML?** After an XML declaration, `:unknown`
   keeps to XML's rules. So Word's `<?xml:namespace … />` hides everything up to the next `?>`, and a
   tag in a script counts. The format `:html` reads both as a browser does.
@@ -48,10 +50,11 @@
   The search for meta tags takes it to end as a tag does, at the first `>` outside a quoted value.
 - Markup is read as a browser with scripts turned off reads HTML, so a tag in a script, a style or a
   title doesn't count. In inline SVG and MathML those hold ordinary markup, and CDATA hides a tag.
-- It's better to miss a tag than to count a hidden one. After HTML inside an SVG or MathML element,
-  or an end tag there that closes none of theirs, it takes a tree of the page to tell which rules
-  apply. From then on, the search gives up at a `<` inside a script, a style or the like, at a `>`
-  inside CDATA, and at any `<plaintext>`.
+- It's better to miss a tag than to count a hidden one. It's unclear which rules apply after HTML
+  inside an SVG or MathML element, an end tag there that closes none of theirs, a `<frameset>`, or a
+  `<col>` that comes anywhere after a `<template>`. From then on, the search gives up at a `<` inside
+  a script, a style or the like, at a `>` inside CDATA, and at any `<plaintext>`. It never gives up
+  in markup that's read as XML.
 - Bytes that run out in what could still be such an element's end tag, as in `<title>a</ti`, don't
   make the search give up. So if it gives up under one limit, it does under every larger one.
 - An unknown document that begins with an XML declaration is read as XML, where CDATA hides a tag. A

@@ -1,14 +1,17 @@
 // Follows a page into and out of inline SVG and MathML, where markup is read by other rules.
 // It keeps no tree of the HTML around them, so where that would matter it becomes unsure for good.
+// It does the same where a browser may have begun to drop tags.
 
 import ./attributes { is_self_closing, skip_to, tag_name_stops }
 
 // `foreign` is the standard's word for SVG and MathML in a page. They have CDATA, and no element of
-// theirs holds plain text. `unsure` markup could be either that or HTML.
+// theirs holds plain text. `unsure` markup could be that, or HTML, or HTML whose tags are dropped,
+// so that a title or a script holds markup.
 pub type Dialect = html | xml | foreign | unsure
 
-// `open` has the names of the foreign elements that are open, outermost first.
-pub type Nesting { outside: Dialect, open: List<List<u8>> }
+// `open` has the names of the foreign elements that are open, outermost first. `has_template` says
+// that a template's start tag has been seen, even if it's since been closed.
+pub type Nesting { outside: Dialect, open: List<List<u8>>, has_template: Bool = false }
 
 // A browser closes every foreign element when it meets one of these.
 const html_elements: List<Text> = [
@@ -49,17 +52,24 @@ pub fn Nesting.after(take self, markup: [u8]) -> Nesting {
 }
 
 fn Nesting.after_start_tag(take self, name: [u8], is_empty: Bool) -> Nesting {
+  if @may_start_dropping(name) { return Nesting(:unsure) }
+  if name.equals_no_case_ascii("template") { @has_template = true }
   if @open.is_empty() {
     if not is_among(name, ["svg", "math"]) { return self }
   } else if @dialect() is :unsure or name.equals_no_case_ascii("font") {
     // A font is HTML's or SVG's, depending on its attributes.
     return Nesting(:unsure)
   } else if is_among(name, html_elements) {
-    return Nesting(:html)
+    return Nesting { ..self, open: [] }
   }
 
   if not is_empty { @open.push(copy name) }
   self
+}
+
+// A browser drops most tags after a frameset, and after a col that begins a template's contents.
+fn Nesting.may_start_dropping(self, name: [u8]) -> Bool {
+  name.equals_no_case_ascii("frameset") or (@has_template and name.equals_no_case_ascii("col"))
 }
 
 fn Nesting.after_end_tag(take self, name: [u8]) -> Nesting {

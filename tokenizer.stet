@@ -1,6 +1,6 @@
 // Says what each character of a page is part of, by reading them one at a time from the start. Only
 // claims use this. It spells out its own names and sets, so that a slip in the code can't change
-// it. But it relies on nesting.stet to say where SVG and MathML begin and end.
+// it. But it relies on nesting.stet to say which rules apply where.
 
 part proofs/tokenizer
 

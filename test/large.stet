@@ -5,7 +5,7 @@ import prescan { Aliases, Finder, Format, Options }
 
 const document_size = 4_000_000
 
-// Each document is an opening, a filler that's repeated, and an ending that declares KOI8-R.
+// Each document is an opening, a filler that's repeated, and an ending. It declares KOI8-R.
 const documents: List<(Format, Text, Text, Text)> = [
   (:unknown, "", " ", "<meta charset=koi8>"),
   (:html, "", "<", "<meta charset=koi8>"),
@@ -16,6 +16,9 @@ const documents: List<(Format, Text, Text, Text)> = [
   (:html, "<svg>", "<g>", "</svg><meta charset=koi8>"),
   (:html, "<svg>", "<g><g></g>", "</a><meta charset=koi8>"),
   (:html, "<svg></a>", "<![CDATA[]]><xmp></xmp>", "<meta charset=koi8>"),
+  (:html, "<template>", "<svg><p>", "<col><meta charset=koi8>"),
+  (:html, "<frameset>", "<title>a</title>", "<meta charset=koi8>"),
+  (:html, "<meta charset=koi8><frameset><title>", "</titl", ""),
   (:html, "</a", "='", "><meta charset=koi8>"),
   (:html, "<meta ", "a='' ", "charset=koi8>"),
   (:html, "<meta http-equiv=content-type content='", "charset ", "=koi8'>"),
