@@ -6,18 +6,6 @@
   foreign elements, so this can only make the search give up when it needn't.
 - **Should the search give up at a doubtful `<plaintext>` that no `<` follows?** It does, since it
   stops at that tag, whatever follows. A doubtful script that has no `<` merely runs out.
-- **Where do outside labels rank?** The spec only puts a byte order mark above a declaration. We
-  follow HTML and RFC 7303: the mark, then outside labels, then the spacing of zeros, then
-  declarations.
-- **Is the answer settled as soon as the encoding is?** We take the answer to include its conflicts.
-  So the search goes on after a byte order mark, and a web page is read to its end or the limit.
-- **What if nothing names a usable encoding?** We choose none, and leave the default to the caller.
-- **Should XHTML that isn't well formed be read as HTML?** After an XML declaration, `:unknown`
-  keeps to XML's rules. So Word's `<?xml:namespace … />` hides everything up to the next `?>`, and a
-  tag in a script counts. The format `:html` reads both as a browser does.
-- **Are four bytes enough for the zeros?** We use no more. But UTF-16 with no mark that begins with
-  two ideographic spaces, as Chinese prose may, gets the wrong byte order, and most other non-Latin
-  openings get no answer. The alternative is to count zeros up to the limit.
 
 ## Rules that must always hold
 1. A byte order mark decides the encoding, whatever the document says, and exactly its bytes are
@@ -33,6 +21,11 @@
    and isn't hidden, has been weighed.
 
 ## Other rules
+- Outside labels rank below a byte order mark and above the zeros.
+- An answer includes its conflicts. So the search goes on after a mark, and a page is read to its
+  end or the limit. So is markup of an unknown format that turns out not to be a page.
+- With no usable evidence, none is chosen, and the default is left to the caller.
+- The zeros are judged on the first four bytes.
 - Labels match without regard to ASCII case or surrounding whitespace. Any other spelling, such as
   `utf_8` or Emacs's `utf-8-unix`, has to be in the table. A table can't give a label two meanings.
 - A mark or zeros name their encoding even if the table lacks it, as `UTF-8`, `UTF-16LE` and so on.
@@ -57,8 +50,8 @@
   in markup that's read as XML.
 - Bytes that run out in what could still be such an element's end tag, as in `<title>a</ti`, don't
   make the search give up. So if it gives up under one limit, it does under every larger one.
-- An unknown document that begins with an XML declaration is read as XML, where CDATA hides a tag. A
-  marker such as `<![endif]>` ends at its `>`.
+- An unknown document that begins with an XML declaration keeps to XML's rules, even if it isn't
+  well formed. There CDATA hides a tag, and a marker such as `<![endif]>` ends at its `>`.
 - An unknown document's first start tag is found by the rules that the rest of it is read by. So
   with no XML declaration, CDATA or a DOCTYPE only hides tags up to its first `>`.
 - A meta tag counts anywhere in a page. Its `content` needs `http-equiv="content-type"`, and ranks

@@ -1,7 +1,7 @@
 // With the format `:unknown`, a document's first start tag says whether it's a page.
 
-import prescan { Format, Options }
-import ./helpers { Writing, placed_answer, sightings }
+import prescan { Finder, Format, Options }
+import ./helpers { Writing, placed_answer, sample_aliases, sightings }
 
 const prolog = `<?xml version="1.0"?>`
 
@@ -25,6 +25,12 @@ test "only the first start tag that isn't hidden decides" {
   expect placed_answer(:unknown, prolog + page) == "56: KOI8-R by meta_tag"
   expect placed_answer(:unknown, "<head><rss><meta charset=koi8>") == "11: KOI8-R by meta_tag"
   expect placed_answer(:unknown, prolog + `<book><html><meta charset="koi8"/>`) == "none"
+}
+
+test "markup that isn't a page is still read to the limit" {
+  var finder = Finder(sample_aliases(), Options { limit: 12 })
+  expect finder.push("<rss><item>") == :needs_more
+  expect finder.push("a") is :settled(finding) and finding.reached_limit
 }
 
 // What a document whose first start tag has this name is taken for.
