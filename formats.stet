@@ -117,12 +117,7 @@ pub proof fn cut_only_loses(cut: [u8], whole: [u8], format: Format) {
   prove every found in declarations_in(cut, format, true).declarations {
     declarations_in(whole, format, false).declarations.has(found)
   } by {
-    prove declarations_in(cut, format, true).declarations.has(found)
-    prove is_declared(found, cut, format, true)
     cut_keeps_declaration(cut, whole, found, format)
-    prove is_declared(found, whole, format, false)
-    prove declarations_in(whole, format, false).declarations.has(found)
-      == is_declared(found, whole, format, false)
   }
 }
 
@@ -205,6 +200,4 @@ pub proof fn still_fits(progress: Progress, text: [u8], char: u8) {
 pub proof fn source_is_no_page(progress: Progress, cut: [u8], whole: [u8]) {
   require cut.is_prefix_of(whole) and progress.is_done() and progress.fits(cut)
   claim not is_page(cut, :unknown) and not is_page(whole, :unknown)
-
-  prove blank_end(whole) == blank_end(cut)
 }

@@ -57,14 +57,11 @@ fn advanced(progress: Progress, bytes: [u8]) -> Progress {
   layout = layout_of(bytes)
   first_end = if bytes.size == signature_size { 1 } else { bytes.size }
   var next = progress
-  prove followed(bytes[..bytes.size - 1]) == layout.characters(bytes[..first_end - 1])
   for end in first_end..=bytes.size {
-    invariant if progress is :page { next is :page }
     invariant if progress.fits(followed(bytes[..bytes.size - 1])) {
       next.fits(layout.characters(bytes[..end - 1]))
     }
 
-    prove bytes[..end][..end - 1] == bytes[..end - 1]
     if layout.last_unit(bytes[..end]) is some(char) {
       proof formats.still_fits(next, layout.characters(bytes[..end - 1]), char)
       next = next.after(char)

@@ -134,16 +134,10 @@ pub proof fn cut_keeps_first_tag(cut: [u8], whole: [u8], at: Int, dialect: Diale
   claim next_start_tag(whole, 0, dialect) == first
   claim every name: List<u8> {
     name.has('>') or is_named(cut, first, name) == is_named(whole, first, name)
-  } by {
-    if not name.has('>') {
-      cut_keeps_name(cut, whole, first, name, tokenized_end(cut, at + 5, :between) - 1)
-    }
   }
 
   spec bracket = tokenized_end(cut, at + 5, :between) - 1
   cut_keeps_tag_end(cut, whole, at + 5, :between)
-  prove cut[at..at + 5][0] == '<' and cut[at..at + 5][1].lower_ascii() == 'm'
-  prove is_start_tag(cut, at, dialect)
   prove every before in 0..=at {
     is_start_tag(cut, before, dialect) == is_start_tag(whole, before, dialect)
   } by {

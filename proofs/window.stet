@@ -18,7 +18,6 @@ pub proof fn holds_all_of_page(opening: Window, within: [u8]) {
 
   follows_text(opening.format, opening.bytes)
   if opening.progress.is_done() and opening.format is :unknown {
-    prove opening.bytes.size >= signature_size and layout_of(opening.bytes) == layout
     formats.source_is_no_page(
       opening.progress,
       layout.characters(opening.bytes),
@@ -43,6 +42,4 @@ proof fn follows_text(format: Format, bytes: [u8]) {
 pub proof fn keeps_layout(opening: Window, document: [u8]) {
   require opening.is_opening_of(document)
   claim layout_of(opening.bytes) == layout_of(document)
-
-  follows_text(opening.format, opening.bytes)
 }
