@@ -119,6 +119,7 @@ pub type Place = between | name | after_name | before_value | quoted(u8) | unquo
 // Where that tokenizer ends the tag, if it's in `place` at `at`, or -1 if it never does.
 pub spec fn tokenized_end(text: [u8], at: Int, place: Place) -> Int {
   decreases text.size - at
+  claim result == -1 or 0 <= at < result
 
   if at < 0 or at >= text.size { return -1 }
   if text[at] == '>' and place is not :quoted(_) { return at + 1 }

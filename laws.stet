@@ -43,6 +43,6 @@ fn no_tag_is_missed_silently(document: [u8], table: Aliases, options: Options) -
   var finder = Finder(table, options)
   _ = finder.push(document)
   proof window.holds_all_of_page(finder.opening, within)
-  proof window.keeps_layout(finder.opening, within)
+  prove layout_of(finder.opening.bytes) == layout_of(within)
   find(document, table, options)
 }

@@ -86,6 +86,8 @@ pub fn first_start_tag(text: [u8], dialect: Dialect) -> Size? {
   while at < text.size {
     invariant 0 <= at <= text.size and (at == text.size or text[at] == '<')
     invariant sees_markup(text, at, mode_at(text, at, dialect))
+
+    // The dialect can't change before a start tag, and the previous piece wasn't one.
     invariant reading_at(text, at, dialect).nesting == Nesting(dialect)
     invariant 0 <= previous <= at and reading_at(text, at, dialect).opened_at == previous
     invariant not text[previous..at].starts_with("<")

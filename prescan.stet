@@ -43,7 +43,7 @@ pub fn find(document: [u8], table: Aliases, options: Options = Options {}) -> Fi
 
   var finder = Finder(table, options)
   _ = finder.push(document)
-  proof window.keeps_layout(finder.opening, document)
+  prove layout_of(finder.opening.bytes) == layout_of(document)
   proof cut_keeps_real_tags(finder.opening.bytes, document, layout_of(document), options.format)
   finder.finish()
 }

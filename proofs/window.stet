@@ -29,17 +29,7 @@ pub proof fn holds_all_of_page(opening: Window, within: [u8]) {
 proof fn follows_text(format: Format, bytes: [u8]) {
   claim if format is :html { progress_after(format, bytes) is :page }
   claim if format is :unknown { progress_after(format, bytes).fits(followed(bytes)) }
-  claim if bytes.size < signature_size {
-    progress_after(format, bytes) == starting_progress(format)
-  }
-
   decreases bytes.size
 
   if bytes.size > 0 { follows_text(format, bytes[..bytes.size - 1]) }
-}
-
-// A window never stops before the layout is known.
-pub proof fn keeps_layout(opening: Window, document: [u8]) {
-  require opening.is_opening_of(document)
-  claim layout_of(opening.bytes) == layout_of(document)
 }
