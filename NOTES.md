@@ -1,11 +1,7 @@
 # Notes
 
 ## Open questions about the spec
-- **Does a `<frameset>`, `<template>` or `<col>` inside an SVG or MathML element make it unclear
-  which rules apply?** We say so, since the rule is about the tags. A browser takes them there for
-  foreign elements, so this can only make the search give up when it needn't.
-- **Should the search give up at a doubtful `<plaintext>` that no `<` follows?** It does, since it
-  stops at that tag, whatever follows. A doubtful script that has no `<` merely runs out.
+None.
 
 ## Rules that must always hold
 1. A byte order mark decides the encoding, whatever the document says, and exactly its bytes are
@@ -19,9 +15,15 @@
 8. A document that isn't a page never takes its encoding from a meta tag.
 9. Unless the answer says that it gave up, every meta tag of a page that's whole within the limit,
    and isn't hidden, has been weighed.
+10. Nothing inside another parameter's quoted value ever gives the encoding or the media type.
+11. If my table knows the header's charset, only a byte order mark or my own outside label can
+    override it.
+12. A document served as XML, CSS or text never takes its encoding from a meta tag, unless I name
+    the format `:html`.
 
 ## Other rules
-- Outside labels rank below a byte order mark and above the zeros.
+- Outside labels rank below a byte order mark. The Content-Type's charsets come next, above the
+  zeros, and are otherwise treated as outside labels are.
 - An answer includes its conflicts. So the search goes on after a mark, and a page is read to its
   end or the limit. So is markup of an unknown format that turns out not to be a page.
 - With no usable evidence, none is chosen, and the default is left to the caller.
@@ -48,6 +50,8 @@
   `<col>` that comes anywhere after a `<template>`. From then on, the search gives up at a `<` inside
   a script, a style or the like, at a `>` inside CDATA, and at any `<plaintext>`. It never gives up
   in markup that's read as XML.
+- A `<frameset>`, `<template>` or `<col>` counts for that rule even inside an SVG or MathML element,
+  and the search gives up at a doubtful `<plaintext>` even if no `<` follows.
 - Bytes that run out in what could still be such an element's end tag, as in `<title>a</ti`, don't
   make the search give up. So if it gives up under one limit, it does under every larger one.
 - An unknown document that begins with an XML declaration keeps to XML's rules, even if it isn't
@@ -60,3 +64,23 @@
   `coding=` and then the label. Only a line's first label is read. The second line needs such a
   beginning of its own even inside a `/*` comment, so ` * coding: x` doesn't count there.
 - In wide text, each code unit of a label that isn't ASCII is reported as U+FFFD.
+- `:text` has no declarations, and settles at the fourth byte, even if that only ends a mark.
+- A stylesheet's one declaration is exactly `@charset "`, a label up to the next `"`, and at once
+  `;`. It begins the document, after any mark, and counts only if its `;` is within the limit. The
+  label can hold anything but a `"`, has no escapes, and is reported even if it's empty.
+- A stylesheet settles at the character that completes its rule or rules it out. An unknown document
+  is one if its very first character after any mark is `@`.
+- A Content-Type is a media type, and then parameters, each after a `;`, as `name=value`. Spaces and
+  tabs around those three are ignored, unless they're inside quotes, and other whitespace is kept. A
+  parameter with no `=` is ignored. Media types and names match in any ASCII case.
+- A value that begins with `"` runs to the closing quote, and a backslash in it escapes the next
+  character. What follows, up to the next `;` or `,`, is dropped. A quote that's never closed hides
+  the rest and gives no value, but what came before it still counts. Anywhere else, a quote or a
+  backslash is an ordinary character.
+- A comma outside a quoted value begins another header. A header is sound if its media type is two
+  names joined by `/`, each of one or more ASCII letters, digits or `!#$&^_.+-`. The last sound one
+  gives the media type, and headers that are unsound or have another are ignored.
+- Each `charset` that isn't empty is evidence. A later header's come first, and within a header they
+  keep their order.
+- The media type sets the format only if that's `:unknown`. The charset counts whatever the format.
+- The demo joins repeated `--content-type` arguments with commas, as repeated headers are joined.
