@@ -9,7 +9,7 @@ import ./tokenizer { is_meta_tag, is_named, next_start_tag }
 import ./xml_declaration
 
 // An unknown document is markup if it begins with "<", after any whitespace, and otherwise source.
-pub type Format = unknown | html | xml | source
+pub type Format = unknown | html | xml | source | text
 
 // Feeds and stylesheets begin with these. They quote pages, whose meta tags don't speak for them.
 const quoting_roots: List<Text> = ["<rss", "<feed", "<rdf:RDF", "<xsl:stylesheet", "<xsl:transform"]
@@ -41,6 +41,7 @@ pub fn declarations_in(text: [u8], format: Format, is_cut_off: Bool) -> Search {
       Search { ..search, declarations: search.declarations + prolog_of(text) }
     }
     :xml => Search { declarations: prolog_of(text) }
+    :text => Search { declarations: [] }
     :unknown if xml_declaration.start_of(text) is not none => {
       search = meta_tags_if_page(text, :xml)
       Search { ..search, declarations: prolog_of(text) + search.declarations }
@@ -79,6 +80,7 @@ pub spec fn is_page(text: [u8], format: Format) -> Bool {
 pub spec fn is_declared(found: Declaration, text: [u8], format: Format, is_cut_off: Bool) -> Bool {
   opaque
 
+  if format is :text { return false }
   if format is :source or (format is :unknown and text.get(blank_end(text)) != '<') {
     return coding_comment.is_declared(found, text, is_cut_off)
   }
@@ -163,12 +165,14 @@ pub type Progress =
   | source(coding_comment.Stage)
   | xml(xml_declaration.Stage)
   | page
+  | text
 
 pub table starting_progress(format: Format) -> Progress {
   :unknown => :blank(:first_line)
   :html    => :page
   :xml     => :xml(:before)
   :source  => :source(:first_line)
+  :text    => :text
 }
 
 pub fn Progress.after(self, char: u8) -> Progress {
@@ -177,18 +181,18 @@ pub fn Progress.after(self, char: u8) -> Progress {
     :blank(stage) if char.is_space() => :blank(stage.after(char))
     :blank(stage) | :source(stage) => :source(stage.after(char))
     :xml(stage) => :xml(stage.after(char))
-    :page => :page
+    :page | :text => self
   }
 }
 
-pub fn Progress.is_done(self) -> Bool { self is :source(:done) | :xml(:done) }
+pub fn Progress.is_done(self) -> Bool { self is :source(:done) | :xml(:done) | :text }
 
 // Whether this is where following a text of an unknown format could have led.
 pub spec fn Progress.fits(self, text: [u8]) -> Bool {
   match self {
     :blank(_) => blank_end(text) == text.size
     :source(_) => blank_end(text) < text.size and text[blank_end(text)] != '<'
-    :xml(_) => false
+    :xml(_) | :text => false
     :page => true
   }
 }

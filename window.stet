@@ -19,7 +19,9 @@ pub type Window {
   claim @progress == progress_after(@format, @bytes)
 
   // It never takes a byte that it doesn't need.
-  claim every size in 0..@bytes.size { not progress_after(@format, @bytes[..size]).is_done() }
+  claim every size in signature_size..@bytes.size {
+    not progress_after(@format, @bytes[..size]).is_done()
+  }
 
 pub fn Window.new(format: Format, limit: Limit) -> Window {
   claim result.format == format and result.limit == limit and result.bytes.is_empty()
@@ -39,10 +41,13 @@ pub fn Window.fill(edit self, chunk: [u8]) {
   }
 }
 
-pub fn Window.is_full(self) -> Bool { @progress.is_done() or @bytes.size >= @limit }
+pub fn Window.is_full(self) -> Bool { @has_enough() or @bytes.size >= @limit }
 
 // Whether the limit was reached while more bytes could still have mattered.
-pub fn Window.is_cut_off(self) -> Bool { @is_full() and not @progress.is_done() }
+pub fn Window.is_cut_off(self) -> Bool { @is_full() and not @has_enough() }
+
+// Even a format with no declarations needs the bytes that tell its layout.
+fn Window.has_enough(self) -> Bool { @progress.is_done() and @bytes.size >= signature_size }
 
 // Accounts for the last of `bytes`. The first few have to wait until the layout is known.
 fn advanced(progress: Progress, bytes: [u8]) -> Progress {

@@ -18,6 +18,8 @@ test kept {
   :unknown, "\n\n\n\n\n"                 => none
   :unknown, "\n\n\n\n\n# a"              => "\n\n\n\n\n#"
   :unknown, "\n\n\n\n\n<p>a"             => none
+  :text, "<me"                           => none
+  :text, "<meta charset=koi8>"           => "<met"
   :html, "<meta charset=koi8>"           => none
   :html, "<meta charset=koi8><p>one two" => "<meta charset=koi8><p>on"
 }

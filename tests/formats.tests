@@ -15,6 +15,11 @@ test "an XML declaration only counts in markup" {
   expect read_as(:source, document) == "none"
 }
 
+test "plain text has no declarations" {
+  document = each("<meta charset=koi8>", "<?xml encoding='koi8'?>", "# coding: koi8\n")
+  expect read_as(:text, document) == "none"
+}
+
 test "a coding comment is read in every layout" {
   writing = each(Writing.all)
   expect answer(writing.encode("\u{feff}# привет, coding: koi8"))

@@ -55,6 +55,17 @@ test "an XML document is settled by the end of its declaration, in any layout" {
     and not finding.reached_limit
 }
 
+test "plain text is settled by its fourth byte, in any layout" {
+  writing = each(Writing.all)
+  document = writing.encode("\u{feff}<meta charset=koi8>")
+  var finder = Finder(sample_aliases(), Options { format: :text, limit: each(4, 1024) })
+  expect finder.push([]) == :needs_more
+  expect finder.push(document[..3]) == :needs_more
+  expect finder.push(document[3..4]) is :settled(finding)
+    and summary(finding) == "{writing.encoding} by byte_order_mark"
+    and not finding.reached_limit
+}
+
 test "a page is read past its mark, for the conflicts" {
   var finder = Finder(sample_aliases())
   expect finder.push("\u{feff}<html>") == :needs_more
