@@ -10,6 +10,7 @@ pub table Source  | is_declaration: Bool {
   xml_declaration | true
   meta_tag        | true
   coding_comment  | true
+  charset_rule    | true
 }
 
 // One statement of a document's encoding.

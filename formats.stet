@@ -1,5 +1,6 @@
 // Which declarations count in which kind of document.
 
+import ./charset_rule
 import ./coding_comment
 import ./evidence { Declaration, Search }
 import ./markup { first_start_tag, has_tag }
@@ -8,8 +9,9 @@ import ./nesting { Dialect }
 import ./tokenizer { is_meta_tag, is_named, next_start_tag }
 import ./xml_declaration
 
-// An unknown document is markup if it begins with "<", after any whitespace, and otherwise source.
-pub type Format = unknown | html | xml | source | text
+// An unknown document is markup if it begins with "<", after any whitespace, a stylesheet if its
+// very first character is "@", and otherwise source.
+pub type Format = unknown | html | xml | source | css | text
 
 // Feeds and stylesheets begin with these. They quote pages, whose meta tags don't speak for them.
 const quoting_roots: List<Text> = ["<rss", "<feed", "<rdf:RDF", "<xsl:stylesheet", "<xsl:transform"]
@@ -18,7 +20,7 @@ const quoting_roots: List<Text> = ["<rss", "<feed", "<rdf:RDF", "<xsl:stylesheet
 // may go on after `text`.
 pub fn declarations_in(text: [u8], format: Format, is_cut_off: Bool) -> Search {
   claim every found in result.declarations {
-    found.source is :xml_declaration | :meta_tag | :coding_comment
+    found.source is :xml_declaration | :meta_tag | :coding_comment | :charset_rule
   }
 
   claim every found in result.declarations {
@@ -41,7 +43,9 @@ pub fn declarations_in(text: [u8], format: Format, is_cut_off: Bool) -> Search {
       Search { ..search, declarations: search.declarations + prolog_of(text) }
     }
     :xml => Search { declarations: prolog_of(text) }
+    :css => Search { declarations: rule_of(text) }
     :text => Search { declarations: [] }
+    :unknown if text.starts_with("@") => Search { declarations: rule_of(text) }
     :unknown if xml_declaration.start_of(text) is not none => {
       search = meta_tags_if_page(text, :xml)
       Search { ..search, declarations: prolog_of(text) + search.declarations }
@@ -81,6 +85,10 @@ pub spec fn is_declared(found: Declaration, text: [u8], format: Format, is_cut_o
   opaque
 
   if format is :text { return false }
+  if format is :css or (format is :unknown and text.get(0) == '@') {
+    return text.size <= 1 << 48 and charset_rule.find(text) == found
+  }
+
   if format is :source or (format is :unknown and text.get(blank_end(text)) != '<') {
     return coding_comment.is_declared(found, text, is_cut_off)
   }
@@ -158,40 +166,52 @@ fn prolog_of(text: [u8]) -> List<Declaration> {
   if xml_declaration.find(text) is some(found) { [found] } else { [] }
 }
 
+fn rule_of(text: [u8]) -> List<Declaration> {
+  if charset_rule.find(text) is some(found) { [found] } else { [] }
+}
+
 // Follows text as it arrives, to tell when no more of it could change what `declarations_in`
 // returns. That's never so of a page, where another meta tag can always follow.
 pub type Progress =
+  | start
   | blank(coding_comment.Stage)
   | source(coding_comment.Stage)
   | xml(xml_declaration.Stage)
+  | css(charset_rule.Stage)
   | page
   | text
 
 pub table starting_progress(format: Format) -> Progress {
-  :unknown => :blank(:first_line)
+  :unknown => :start
   :html    => :page
   :xml     => :xml(:before)
   :source  => :source(:first_line)
+  :css     => :css(:opening(0))
   :text    => :text
 }
 
 pub fn Progress.after(self, char: u8) -> Progress {
   match self {
-    :blank(_) if char == '<' => :page
+    :start | :blank(_) if char == '<' => :page
+    :start if char == '@' => :css(:opening(1))
+    :start if char.is_space() => :blank(coding_comment.Stage.first_line.after(char))
+    :start => :source(coding_comment.Stage.first_line.after(char))
     :blank(stage) if char.is_space() => :blank(stage.after(char))
     :blank(stage) | :source(stage) => :source(stage.after(char))
     :xml(stage) => :xml(stage.after(char))
+    :css(stage) => :css(stage.after(char))
     :page | :text => self
   }
 }
 
-pub fn Progress.is_done(self) -> Bool { self is :source(:done) | :xml(:done) | :text }
+pub fn Progress.is_done(self) -> Bool { self is :source(:done) | :xml(:done) | :css(:done) | :text }
 
 // Whether this is where following a text of an unknown format could have led.
 pub spec fn Progress.fits(self, text: [u8]) -> Bool {
   match self {
+    :start => text.size == 0
     :blank(_) => blank_end(text) == text.size
-    :source(_) => blank_end(text) < text.size and text[blank_end(text)] != '<'
+    :source(_) | :css(_) => blank_end(text) < text.size and text[blank_end(text)] != '<'
     :xml(_) | :text => false
     :page => true
   }

@@ -54,6 +54,9 @@ const fragments: List<Text> = [
   "?>",
   ">",
   "<meta charset=a>",
+  "@",
+  `@charset "`,
+  `";`,
 ]
 
 test "the bytes that a window leaves out couldn't have mattered" (format: Format, picks: List<u8>) {

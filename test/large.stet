@@ -29,6 +29,7 @@ const documents: List<(Format, Text, Text, Text)> = [
   (:xml, "<?xml ", "a ", "encoding='koi8'?>"),
   (:source, "#", "coding: - ", "coding: koi8"),
   (:source, "", "/**/ ", "\n# coding: koi8"),
+  (:unknown, `@charset "`, " ", `koi8";`),
 ]
 
 fn main() -> u8 {

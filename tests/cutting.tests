@@ -56,6 +56,8 @@ const source_fragments: List<Text> = [
   "# coding:", "/*coding=", "coding=", "--", "*/", "a", "-", "_.", " ", "\r", "\n", "м",
 ]
 
+const rule_fragments: List<Text> = ["ab", "м", " ", ";", `"`, `";`]
+
 test "a limit only ever leaves declarations out, and says when it may have" {
   (opening, fragments) = each(
     ("", markup_fragments),
@@ -63,6 +65,7 @@ test "a limit only ever leaves declarations out, and says when it may have" {
     ("<?xml ?><html ", markup_fragments),
     ("<rss", markup_fragments),
     ("", source_fragments),
+    (`@charset "`, rule_fragments),
   )
   format = each(Format.all)
   var rng = random.new(1)

@@ -39,6 +39,16 @@ pub fn placed_answer(format: Format, document: [u8]) -> Text {
   "{offset}: {summary(finding)}"
 }
 
+// Returns how many bytes it takes to settle the answer, or none if only the document's end does.
+pub fn settled_at(document: [u8], options: Options) -> Int? {
+  var finder = Finder(sample_aliases(), options)
+  for index, byte in document {
+    if finder.push([byte]) is :settled(_) { return index + 1 }
+  }
+
+  none
+}
+
 // A declaration that was found, whatever became of it.
 pub data Sighting { source: Source, offset: Int?, label: Text }
 

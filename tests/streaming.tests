@@ -6,6 +6,7 @@ const samples: List<Text> = [
   "<!-- <meta charset=utf8> --><meta http-equiv=content-type content='a;charset=koi8'>",
   "#!/bin/sh\r\n# coding: iso-8859-15\r\necho",
   "# coding: koi8",
+  `@charset "iso-8859-15"; a {}`,
   "",
 ]
 
@@ -78,6 +79,7 @@ test "a declaration counts only if all of it is within the limit" {
     (Format.html, "<meta charset=iso-8859-15>"),
     (Format.xml, "<?xml encoding='iso-8859-15'?>"),
     (Format.source, "# coding: iso-8859-15\n"),
+    (Format.css, `@charset "iso-8859-15";`),
   )
   document = each(Writing.all).encode(declaration)
   for limit in 4..=document.size {
