@@ -1,4 +1,4 @@
-// Weighs what the bytes, the outside labels and the document's declarations say.
+// Weighs what the bytes, the outside labels, the Content-Type and the document's declarations say.
 
 import ./aliases { Aliases }
 import ./layout { Form, Layout }
@@ -6,6 +6,7 @@ import ./layout { Form, Layout }
 pub table Source  | is_declaration: Bool {
   byte_order_mark | false
   outside_label   | false
+  content_type    | false
   zero_spacing    | false
   xml_declaration | true
   meta_tag        | true
@@ -16,7 +17,7 @@ pub table Source  | is_declaration: Bool {
 // One statement of a document's encoding.
 pub data Evidence {
   source: Source,
-  // Where it begins in the document's bytes. An outside label has none.
+  // Where it begins in the document's bytes. An outside label or a header's charset has none.
   offset: Int?,
   // The label as it was written, which is untrusted text.
   label: Text,
@@ -56,6 +57,7 @@ pub data Search { declarations: List<Declaration>, gave_up: Bool = false }
 pub fn rank(
   layout: Layout,
   outside_labels: [Text],
+  charsets: [Text],
   declarations: [Declaration],
   aliases: Aliases,
 ) -> List<Evidence> {
@@ -78,14 +80,21 @@ pub fn rank(
 
   // The sources are in the order that README.md gives, and each keeps its own.
   spec first_label = if layout is :marked(_) { 1 } else { 0 }
-  spec first_declaration = outside_labels.size + if layout is :plain { 0 } else { 1 }
+  spec first_charset = first_label + outside_labels.size
+  spec first_declaration = outside_labels.size
+    + charsets.size
+    + if layout is :plain { 0 } else { 1 }
   claim result.size == first_declaration + declarations.size
   claim every index, label in outside_labels {
     result[first_label + index] == of_label(:outside_label, none, label, layout, aliases)
   }
 
+  claim every index, label in charsets {
+    result[first_charset + index] == of_label(:content_type, none, label, layout, aliases)
+  }
+
   claim if layout is :spaced(form) {
-    result[outside_labels.size] == of_bytes(:zero_spacing, form, aliases)
+    result[outside_labels.size + charsets.size] == of_bytes(:zero_spacing, form, aliases)
   }
 
   claim every index, found in declarations {
@@ -106,6 +115,10 @@ pub fn rank(
   if layout is :marked(form) { ranked.push(of_bytes(:byte_order_mark, form, aliases)) }
   for label in outside_labels {
     ranked.push(of_label(:outside_label, none, label, layout, aliases))
+  }
+
+  for label in charsets {
+    ranked.push(of_label(:content_type, none, label, layout, aliases))
   }
 
   // This comes after the labels, or an upload could override the label that it's served with.

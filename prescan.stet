@@ -5,6 +5,7 @@ pub module
 part laws
 
 import ./aliases
+import ./content_type { ContentType }
 import ./evidence { Declaration }
 import ./formats
 import ./layout { Layout, layout_of }
@@ -27,11 +28,15 @@ pub const default_limit = 1024
 
 pub data Options {
   format: Format = :unknown,
-  // Labels from outside the document, such as a Content-Type's charset, most trusted first.
+  // Labels from outside the document, such as one that a user chose, most trusted first.
   outside_labels: List<Text> = [],
   // The most bytes to examine, counting any byte order mark.
   limit: Limit = default_limit,
+  // The value of the Content-Type header that the document came with. Join repeated ones by commas.
+  content_type: Text? = none,
 }
+
+fn Options.header(self) -> ContentType { content_type.parse(@content_type else "") }
 
 // Returns the answer for a whole document. For one that's still arriving, use a Finder.
 pub fn find(document: [u8], table: Aliases, options: Options = Options {}) -> Finding {
@@ -51,15 +56,28 @@ pub fn find(document: [u8], table: Aliases, options: Options = Options {}) -> Fi
 pub type Status = needs_more | settled(Finding)
 
 // Works out the answer for one document, as its chunks arrive.
-pub type Finder { table: Aliases, outside_labels: List<Text>, opening: Window, answer: Finding? }
+pub type Finder {
+  table: Aliases,
+  outside_labels: List<Text>,
+  charsets: List<Text>,
+  opening: Window,
+  answer: Finding?,
+}
   claim if @answer is some(finding) {
-    finding
-      == conclude(@opening.bytes, @opening.is_cut_off(), @opening.format, @outside_labels, @table)
+    finding == conclude(
+      @opening.bytes,
+      @opening.is_cut_off(),
+      @opening.format,
+      @outside_labels,
+      @charsets,
+      @table,
+    )
   }
 
 pub fn Finder.new(table: Aliases, options: Options = Options {}) -> Finder {
+  ContentType { charsets, .. } = options.header()
   opening = Window(options.format, options.limit)
-  Finder { table, outside_labels: options.outside_labels, opening, answer: none }
+  Finder { table, outside_labels: options.outside_labels, charsets, opening, answer: none }
 }
 
 // Reads the document's next bytes. Once the answer is settled, it ignores them and repeats that.
@@ -90,8 +108,14 @@ pub fn Finder.finish(edit self) -> Finding {
   claim identical(self, Finder { ..old self, answer: result })
 
   if @answer is some(finding) { return finding }
-  finding =
-    conclude(@opening.bytes, @opening.is_cut_off(), @opening.format, @outside_labels, @table)
+  finding = conclude(
+    @opening.bytes,
+    @opening.is_cut_off(),
+    @opening.format,
+    @outside_labels,
+    @charsets,
+    @table,
+  )
   @answer = finding
   finding
 }
@@ -99,6 +123,7 @@ pub fn Finder.finish(edit self) -> Finding {
 spec fn Finder.is_set_up_as(self, other: Finder) -> Bool {
   identical(@table, other.table)
     and @outside_labels == other.outside_labels
+    and @charsets == other.charsets
     and @opening.format == other.opening.format
     and @opening.limit == other.opening.limit
 }
@@ -108,6 +133,7 @@ fn conclude(
   is_cut_off: Bool,
   format: Format,
   outside_labels: [Text],
+  charsets: [Text],
   table: Aliases,
 ) -> Finding {
   claim obeys_mark(result, bytes, table)
@@ -118,9 +144,11 @@ fn conclude(
 
   layout = layout_of(bytes)
   search = formats.declarations_in(layout.narrow(bytes), format, is_cut_off)
-  ranked = evidence.rank(layout, outside_labels, search.declarations, table)
+  ranked = evidence.rank(layout, outside_labels, charsets, search.declarations, table)
   prove if layout is :plain {
-    every each in ranked { each.source is :outside_label or each.source.is_declaration }
+    every each in ranked {
+      each.source is :outside_label | :content_type or each.source.is_declaration
+    }
   }
 
   finding = evidence.weigh(ranked, layout, table, is_cut_off, search.gave_up)
@@ -165,7 +193,7 @@ spec fn obeys_outside_labels(finding: Finding, labels: [Text], table: Aliases) -
 // A declaration never has one-byte text decoded as UTF-16 or UTF-32.
 spec fn is_readable_as_declared(finding: Finding, layout: Layout, table: Aliases) -> Bool {
   chosen = finding.chosen else return true
-  if layout is not :plain or chosen.source is :outside_label { return true }
+  if layout is not :plain or chosen.source is :outside_label | :content_type { return true }
   chosen.encoding is some(encoding) and not evidence.is_utf_16_or_32(encoding, table)
 }
 

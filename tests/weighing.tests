@@ -57,8 +57,9 @@ fn World.reason_against(self, evidence: Evidence) -> Reason {
   if is_declared and is_wide and @writing is :narrow { :impossible } else { :outranked }
 }
 
-fn World.verdict(self, outside_labels: [Text], declared: [Evidence]) -> Finding {
+fn World.verdict(self, outside_labels: [Text], charsets: [Text], declared: [Evidence]) -> Finding {
   var ranked = outside_labels.map(label => @evidence(:outside_label, none, label))
+  ranked.append(charsets.map(label => @evidence(:content_type, none, label)))
   if @has_mark {
     ranked.insert(0, @evidence(:byte_order_mark, 0, @writing.encoding))
   } else if @writing is not :narrow {
@@ -82,7 +83,12 @@ fn line_declaring(source: Source, label: Str) -> Text {
   }
 }
 
-fn World.expect_verdict(self, outside_labels: [Text], lines: [(Source, Str)]) {
+fn World.expect_verdict(
+  self,
+  outside_labels: [Text],
+  lines: [(Source, Str)],
+  charsets: [Text] = [],
+) {
   var document = @writing.encode(if @has_mark { "\u{feff}" } else { "" })
   var declared = List<Evidence>()
   for (source, label) in lines {
@@ -90,8 +96,13 @@ fn World.expect_verdict(self, outside_labels: [Text], lines: [(Source, Str)]) {
     document.extend(@writing.encode(line_declaring(source, label)))
   }
 
-  expect prescan.find(document, Aliases(@rows), Options { outside_labels })
-    == @verdict(outside_labels, declared)
+  var options = Options { outside_labels }
+  if not charsets.is_empty() {
+    options.content_type = "a/b;charset=" + charsets.join(";charset=")
+  }
+
+  expect prescan.find(document, Aliases(@rows), options)
+    == @verdict(outside_labels, charsets, declared)
 }
 
 test "every mix of a layout, outside labels and two declarations is weighed by the rules" {
@@ -108,6 +119,18 @@ test "every mix of a layout, outside labels and two declarations is weighed by t
         world.expect_verdict([a], [(first, b)])
         world.expect_verdict([a, b], [(first, "koi8")])
       }
+    }
+  }
+}
+
+test "so is every mix with a header's charsets" {
+  rows = tables[each(0..tables.size)]
+  world = World { rows, writing: each(Writing.all), has_mark: each(false, true) }
+  for a in labels {
+    for b in labels {
+      world.expect_verdict([], [(:meta_tag, b)], charsets: [a])
+      world.expect_verdict([], [(:meta_tag, "koi8")], charsets: [a, b])
+      world.expect_verdict([a], [(:meta_tag, "koi8")], charsets: [b])
     }
   }
 }
