@@ -13,6 +13,22 @@ import ./xml_declaration
 // very first character is "@", and otherwise source.
 pub type Format = unknown | html | xml | source | css | text
 
+// A format that the caller names wins. The media type is in lowercase.
+pub fn choose(named: Format, media_type: Str?) -> Format {
+  if named is not :unknown { return named }
+  name = media_type else return :unknown
+  match name {
+    "text/html" => :html
+    "text/xml" | "application/xml" => :xml
+    "text/css" => :css
+    "text/plain" | "text/csv" | "text/markdown" | "text/javascript" => :text
+    "application/javascript" | "application/json" => :text
+    _ if name.ends_with("+xml") => :xml
+    _ if name.ends_with("+json") => :text
+    else => :unknown
+  }
+}
+
 // Feeds and stylesheets begin with these. They quote pages, whose meta tags don't speak for them.
 const quoting_roots: List<Text> = ["<rss", "<feed", "<rdf:RDF", "<xsl:stylesheet", "<xsl:transform"]
 

@@ -38,7 +38,7 @@ fn bytes_past_the_limit_dont_matter(document: [u8], table: Aliases, options: Opt
 // and isn't hidden, has been weighed.
 fn no_tag_is_missed_silently(document: [u8], table: Aliases, options: Options) -> Finding {
   spec within = document.first_items(options.limit)
-  claim misses_no_tag_silently(result, within, layout_of(within), options.format, table)
+  claim misses_no_tag_silently(result, within, layout_of(within), options.read_as(), table)
 
   var finder = Finder(table, options)
   _ = finder.push(document)

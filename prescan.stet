@@ -27,6 +27,7 @@ pub type Source = evidence.Source
 pub const default_limit = 1024
 
 pub data Options {
+  // If this is left unknown, the Content-Type's media type may set it.
   format: Format = :unknown,
   // Labels from outside the document, such as one that a user chose, most trusted first.
   outside_labels: List<Text> = [],
@@ -38,18 +39,20 @@ pub data Options {
 
 fn Options.header(self) -> ContentType { content_type.parse(@content_type else "") }
 
+spec fn Options.read_as(self) -> Format { formats.choose(@format, @header().media_type) }
+
 // Returns the answer for a whole document. For one that's still arriving, use a Finder.
 pub fn find(document: [u8], table: Aliases, options: Options = Options {}) -> Finding {
   claim terminates
   claim obeys_mark(result, document, table)
-  claim cites_only_real_tags(result, document, layout_of(document), options.format)
+  claim cites_only_real_tags(result, document, layout_of(document), options.read_as())
   claim obeys_outside_labels(result, options.outside_labels, table)
   claim is_readable_as_declared(result, layout_of(document), table)
 
   var finder = Finder(table, options)
   _ = finder.push(document)
   prove layout_of(finder.opening.bytes) == layout_of(document)
-  proof cut_keeps_real_tags(finder.opening.bytes, document, layout_of(document), options.format)
+  proof cut_keeps_real_tags(finder.opening.bytes, document, layout_of(document), options.read_as())
   finder.finish()
 }
 
@@ -75,8 +78,8 @@ pub type Finder {
   }
 
 pub fn Finder.new(table: Aliases, options: Options = Options {}) -> Finder {
-  ContentType { charsets, .. } = options.header()
-  opening = Window(options.format, options.limit)
+  ContentType { media_type, charsets } = options.header()
+  opening = Window(formats.choose(options.format, media_type), options.limit)
   Finder { table, outside_labels: options.outside_labels, charsets, opening, answer: none }
 }
 

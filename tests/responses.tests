@@ -1,7 +1,7 @@
 // Documents that come with a Content-Type.
 
 import prescan { Aliases, Evidence, Finder, Finding, Format, Options }
-import ./helpers { summary }
+import ./helpers { Writing, settled_at, summary }
 
 fn aliases() -> Aliases {
   Aliases([("UTF-8", ["utf8"]), ("KOI8-R", ["koi8"]), ("UTF-16LE", []), ("UTF-16BE", [])])
@@ -65,4 +65,79 @@ test "repeated headers are weighed from the last" {
     == "KOI8-R by content_type; meta_tag utf8 outranked"
   expect served("text/html;charset=utf8, text/html;charset=koi8", says_utf8)
     == "KOI8-R by content_type; content_type utf8 outranked; meta_tag utf8 outranked"
+}
+
+test "a page is read as one if it's served as one, however it begins" {
+  document = "Warning{says_utf8}"
+  finding = examine(document, Options { content_type: `Text/HTML ; Charset = "ko\i8"` })
+  expect summary(finding) == "KOI8-R by content_type; meta_tag utf8 outranked"
+  expect finding.chosen?.label == "koi8" and finding.conflicts[0].evidence.offset == 7
+  expect served("text/html", document) == "UTF-8 by meta_tag"
+  expect summary(examine(document, Options {})) == "none"
+}
+
+test "another parameter's quoted value gives neither the encoding nor the media type" {
+  header = `text/plain; name="a\"; charset=utf8, text/html"; charset=bogus; charset=koi8`
+  expect served(header, says_utf8) == "KOI8-R by content_type; content_type bogus unknown_label"
+}
+
+const says_koi8 = "<meta charset=koi8>"
+
+test "a meta tag doesn't count in XML or text, unless the format is named as HTML" {
+  header = each("application/xhtml+xml", "application/ld+json", "text/plain")
+  expect served(header, says_koi8) == "none"
+  expect served(header, says_koi8, :html) == "KOI8-R by meta_tag"
+  expect served("application/octet-stream", says_koi8) == "KOI8-R by meta_tag"
+}
+
+test "a document that's served as text is settled by its fourth byte" {
+  options = Options { content_type: "text/plain" }
+  expect settled_at(says_koi8, options) == 4 and not examine(says_koi8, options).reached_limit
+}
+
+test "a stylesheet's rule is read with or without its media type" {
+  options = each(Options { content_type: "text/css" }, Options {})
+  document = `@charset "koi8";a{}`
+  finding = examine(document, options)
+  expect summary(finding) == "KOI8-R by charset_rule" and finding.chosen?.offset == 0
+  expect settled_at(document, options) == 16
+
+  cut = examine(document, Options { ..options, limit: 15 })
+  expect summary(cut) == "none" and cut.reached_limit
+
+  wide = examine(Writing.little16.encode("\u{feff}{document}"), options)
+  expect summary(wide) == "UTF-16LE by byte_order_mark; charset_rule koi8 outranked"
+  expect wide.conflicts[0].evidence.offset == 2
+}
+
+const media_types: List<(Format, Text)> = [
+  (:html, "text/html"),
+  (:xml, "text/xml application/xml image/svg+xml text/html+xml a/+xml a/b+json+xml"),
+  (:css, "text/css"),
+  (:text, "text/plain text/csv text/markdown text/javascript"),
+  (:text, "application/javascript application/json application/ld+json"),
+  (:unknown, "text/htm text/html5 a/html a/xml a/json a+xml/b a/b+xml2 text/x-python +xml */*"),
+]
+
+// No two formats give the same answers for all of these.
+const telltales: List<Text> = [
+  "a<meta charset=koi8>",
+  "<meta charset=koi8>",
+  "<?xml encoding='koi8'?>",
+  `@charset "koi8";`,
+  "# coding: koi8",
+]
+
+test "the media type sets the format, unless one is named" {
+  (format, names) = media_types[each(0..media_types.size)]
+  named = each(Format.all)
+  for name in names.words() {
+    for header in ["{name}", name.upper_ascii()] {
+      for document in telltales {
+        expected = Options { format: if named is :unknown { format } else { named } }
+        expect (header, examine(document, Options { format: named, content_type: header }))
+          == (header, examine(document, expected))
+      }
+    }
+  }
 }
