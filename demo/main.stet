@@ -1,5 +1,6 @@
 // Says which encoding governs the document on standard input, and reads no more of it than it has
-// to. Any arguments are outside labels, most trusted first.
+// to. --content-type=VALUE gives its Content-Type. Any other arguments are outside labels, most
+// trusted first.
 
 import io
 import prescan { Aliases, Evidence, Finder, Finding, Options }
@@ -15,6 +16,19 @@ fn known_encodings() -> Aliases {
     ("KOI8-R", ["koi8"]),
     ("Shift_JIS", ["sjis", "shift-jis"]),
   ])
+}
+
+fn options_from_arguments() -> Options {
+  var outside_labels = List<Text>(), headers = List<Text>()
+  for argument in Env.args() {
+    if argument.strip_prefix("--content-type=") is some(header) {
+      headers.push(header)
+    } else {
+      outside_labels.push(copy Str(argument))
+    }
+  }
+
+  Options { outside_labels, content_type: headers.join(", ") }
 }
 
 fn examine_input(options: Options) -> Finding {
@@ -34,7 +48,7 @@ fn describe(evidence: Evidence) -> Text {
 }
 
 fn main() {
-  finding = examine_input(Options { outside_labels: Env.args().map(label => "{label}") })
+  finding = examine_input(options_from_arguments())
   Console.print("encoding: {finding.encoding() else "not declared"}")
   if finding.chosen is some(chosen) { Console.print("because: {describe(chosen)}") }
   Console.print("skip: {finding.skip}")

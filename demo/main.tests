@@ -25,3 +25,17 @@ test "the demo says when the search gave up" with scenarios {
     ]
   })
 }
+
+test "the demo takes a Content-Type among its outside labels" with scenarios {
+  scenarios.run(main, autostart: false, () => {
+    arguments = "bogus '--content-type=text/plain; charset=koi8' --content-type=text/plain"
+    result = run_command(arguments, input: "<meta charset=utf8>")
+    expect result.exit_code == 0
+    expect result.stdout.lines() == [
+      "encoding: KOI8-R",
+      `because: content_type says "koi8"`,
+      "skip: 0",
+      `conflict: outside_label says "bogus" (unknown_label)`,
+    ]
+  })
+}
