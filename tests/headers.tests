@@ -1,0 +1,130 @@
+// Compares what `find` makes of a Content-Type with a plain reading of it, which follows NOTES.md
+// one character at a time and shares no code with the package.
+
+import prescan { Aliases, Options }
+import random
+import ./helpers { jumble, one_byte_edits, sightings }
+
+type State = media_type | name | before_value | bare | quoted | escaped | dropping
+
+data Header { media_type: Text = "", charsets: List<Text> = [] }
+
+fn trimmed(text: Str) -> Str { text.trim_chars(ascii_set(" \t")) }
+
+fn plain_headers(text: Str) -> List<Header> {
+  var headers = List<Header>(), header = Header {}, state = State.media_type
+  var name: Text = "", value: Text = ""
+  for char in "{text},".chars {
+    match state {
+      :quoted if char == '\\' => state = :escaped
+      :quoted if char == '"' => state = :dropping
+      :quoted | :escaped => {
+        value.push_char(char)
+        state = :quoted
+      }
+      _ if char is ';' | ',' => {
+        label = if state is :bare { trimmed(value) } else { value[..] }
+        if trimmed(name).lower_ascii() == "charset" and label != "" { header.charsets.push(label) }
+        if char == ',' { headers.push(replace(edit header, Header {})) }
+        state = if char == ',' { :media_type } else { :name }
+        name.clear()
+        value.clear()
+      }
+      :media_type => header.media_type.push_char(char)
+      :name => if char == '=' { state = :before_value } else { name.push_char(char) }
+      :before_value if char is ' ' | '\t' => {}
+      :before_value if char == '"' => state = :quoted
+      :before_value | :bare => {
+        value.push_char(char)
+        state = :bare
+      }
+      :dropping => {}
+    }
+  }
+
+  // If a quote was never closed, this is the header that it's in.
+  headers + [header]
+}
+
+fn is_sound(media_type: Str) -> Bool {
+  names = media_type.split('/').list()
+  names.size == 2 and names.all(name => {
+    name != "" and name.bytes.all(c => c.is_letter() or c.is_digit() or "!#$&^_.+-".has(c))
+  })
+}
+
+// Only a document that's served as HTML has this tag read.
+const document = "a<meta charset=tag>"
+
+fn expected_labels(text: Str) -> List<Text> {
+  var labels = List<Text>(), media_type: Text? = none
+  for header in reverse plain_headers(text) {
+    name = trimmed(header.media_type).lower_ascii()
+    if media_type is none and is_sound(name) { media_type = name }
+    if media_type == name { labels.extend(header.charsets) }
+  }
+
+  if media_type == "text/html" { labels.push("tag") }
+  labels
+}
+
+// The header is in the comparison so that a failure shows it.
+fn expect_as_plain(content_type: Str) {
+  labels = sightings(document, Options { content_type }).map(found => found.label)
+  expect (content_type, labels) == (content_type, expected_labels(content_type))
+}
+
+const ascii: List<u8> = List.filled_by(0x80, index => u8(index))
+
+test "a header with one byte wrong is read by the rules" {
+  sample = each(
+    " text/html ; charset = a ;b;charset=c",
+    `text/html;a="\";charset=b,c/d" e;charset="\f"`,
+    "a/b;charset=c,text/html;charset=d,A/b",
+  )
+  for header in one_byte_edits(sample, ascii) { expect_as_plain(header.utf8_lossy()) }
+}
+
+const fragments: List<Text> = [
+  ",text/html",
+  ",Text/HTML",
+  ",a/b",
+  ";charset=",
+  ";CHARSET ",
+  ";name=",
+  `;name="`,
+  `;charset="`,
+  ";",
+  ",",
+  "=",
+  `"`,
+  `"`,
+  `\`,
+  " ",
+  "\t",
+  "/",
+  "x",
+  "м",
+]
+
+test "a jumbled header is read by the rules" {
+  var rng = random.new(1)
+  for _ in 0..20_000 {
+    expect_as_plain("text/html" + jumble(edit rng, fragments, 12))
+  }
+}
+
+test "so is any text at all" (content_type: Text) { expect_as_plain(content_type) }
+
+test "whatever another parameter quotes, the answer is as it would be without it" {
+  aliases = Aliases([("X", [])])
+  var rng = random.new(1)
+  for _ in 0..5_000 {
+    before = ["", "text/html", "a/b;charset=y", `a/b;charset="y"`, "*/*"][rng.below(5)]
+    quoted = jumble(edit rng, fragments, 8).replace(`\`, `\\`).replace(`"`, `\"`)
+    after = [";", ","][rng.below(2)] + jumble(edit rng, fragments, 4)
+    content_type = "{before}; name = \"{quoted}\"{after}"
+    expect (content_type, prescan.find(document, aliases, Options { content_type }))
+      == (content_type, prescan.find(document, aliases, Options { content_type: before + after }))
+  }
+}
