@@ -1,5 +1,5 @@
 // Gives the package hostile documents, a byte at a time and with a limit far above the default.
-// Anything that took quadratic time would run for hours.
+// Then it does the same with headers. Anything that took quadratic time would run for hours.
 
 import prescan { Aliases, Finder, Format, Options }
 
@@ -32,6 +32,17 @@ const documents: List<(Format, Text, Text, Text)> = [
   (:unknown, `@charset "`, " ", `koi8";`),
 ]
 
+// Each header is built in the same way, and names KOI8-R.
+const headers: List<(Text, Text, Text)> = [
+  ("", ",", "a/b;charset=koi8"),
+  ("", "a/b;charset=x,", "a/b;charset=koi8"),
+  ("a/b", ";charset=x", ";charset=koi8"),
+  ("a/b", ";", "charset=koi8"),
+  ("a/", "b", ";charset=koi8"),
+  ("a/b;charset=\"", `\ `, `koi8"`),
+  ("a/b;charset=koi8;name=\"", `;a=\"`, ""),
+]
+
 fn main() -> u8 {
   aliases = Aliases([("KOI8-R", ["koi8"])])
   for (format, opening, filler, ending) in documents {
@@ -39,6 +50,16 @@ fn main() -> u8 {
     started = Clock.monotonic()
     var finder = Finder(aliases, Options { format, limit: 2 * document_size })
     for chunk in document.bytes.chunks(1) { _ = finder.push(chunk) }
+    finding = finder.finish()
+    Console.print("{opening}{filler}…: {Clock.monotonic() - started}")
+    if finding.encoding() != "KOI8-R" { return 1 }
+  }
+
+  for (opening, filler, ending) in headers {
+    content_type = opening + filler.repeat(document_size / filler.size) + ending
+    started = Clock.monotonic()
+    var finder = Finder(aliases, Options { content_type })
+    for _ in 1..prescan.default_limit { _ = finder.push(" ") }
     finding = finder.finish()
     Console.print("{opening}{filler}…: {Clock.monotonic() - started}")
     if finding.encoding() != "KOI8-R" { return 1 }
