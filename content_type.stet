@@ -16,9 +16,8 @@ pub data ContentType { media_type: Text?, charsets: List<Text> }
 data Header { media_type: [u8], charsets: List<Text>, end: Size }
 
 pub fn parse(text: [u8]) -> ContentType {
-  headers = headers_in(text)
-  last = headers.last_where(header => is_sound(header.media_type))
-    else return ContentType { media_type: none, charsets: [] }
+  headers = sound_headers(text)
+  last = headers.last() else return ContentType { media_type: none, charsets: [] }
 
   var charsets = List<Text>()
   for header in reverse headers {
@@ -37,12 +36,12 @@ fn is_media_name(name: [u8]) -> Bool {
   not name.is_empty() and name.all(char => media_name_chars.has(char))
 }
 
-fn headers_in(text: [u8]) -> List<Header> {
+fn sound_headers(text: [u8]) -> List<Header> {
   var headers = List<Header>(), start = 0
   while start < text.size {
     header = read_header(text, start)
     start = header.end + 1
-    headers.push(header)
+    if is_sound(header.media_type) { headers.push(header) }
   }
 
   headers
