@@ -15,6 +15,9 @@ pub type Format = unknown | html | xml | source | css | text
 
 // A format that the caller names wins. The media type is in lowercase.
 pub fn choose(named: Format, media_type: Str?) -> Format {
+  claim if named is not :unknown or media_type is none { result == named }
+  claim if named is :unknown { (result is :html) == (media_type == "text/html") }
+
   if named is not :unknown { return named }
   name = media_type else return :unknown
   match name {

@@ -47,6 +47,8 @@ pub fn find(document: [u8], table: Aliases, options: Options = Options {}) -> Fi
   claim obeys_mark(result, document, table)
   claim cites_only_real_tags(result, document, layout_of(document), options.read_as())
   claim obeys_outside_labels(result, options.outside_labels, table)
+  claim obeys_charsets(result, options.header().charsets, table)
+  claim if rules_out_meta_tags(options) { result.chosen?.source is not some(:meta_tag) }
   claim is_readable_as_declared(result, layout_of(document), table)
 
   var finder = Finder(table, options)
@@ -78,6 +80,8 @@ pub type Finder {
   }
 
 pub fn Finder.new(table: Aliases, options: Options = Options {}) -> Finder {
+  claim result.opening.format == options.read_as() and result.charsets == options.header().charsets
+
   ContentType { media_type, charsets } = options.header()
   opening = Window(formats.choose(options.format, media_type), options.limit)
   Finder { table, outside_labels: options.outside_labels, charsets, opening, answer: none }
@@ -142,6 +146,7 @@ fn conclude(
   claim obeys_mark(result, bytes, table)
   claim cites_only_real_tags(result, bytes, layout_of(bytes), format)
   claim obeys_outside_labels(result, outside_labels, table)
+  claim obeys_charsets(result, charsets, table)
   claim is_readable_as_declared(result, layout_of(bytes), table)
   claim misses_no_tag_silently(result, bytes, layout_of(bytes), format, table)
 
@@ -191,6 +196,30 @@ spec fn is_by_mark(finding: Finding, label: Str, size: Int, table: Aliases) -> B
 spec fn obeys_outside_labels(finding: Finding, labels: [Text], table: Aliases) -> Bool {
   labels.all(label => table.resolve(label) is none)
     or finding.chosen?.source is some(:byte_order_mark | :outside_label)
+}
+
+// Only a mark or the caller's own label overrides a known charset in the header.
+spec fn obeys_charsets(finding: Finding, charsets: [Text], table: Aliases) -> Bool {
+  charsets.all(label => table.resolve(label) is none)
+    or finding.chosen?.source is some(:byte_order_mark | :outside_label | :content_type)
+}
+
+// Whether a document is served as XML, CSS or text, and the caller hasn't said that it's HTML. The
+// media types are written out again here, so that a slip in formats.stet can't go unnoticed.
+spec fn rules_out_meta_tags(options: Options) -> Bool {
+  name = options.header().media_type else return false
+  options.format is not :html
+    and (name.ends_with("+xml")
+      or name.ends_with("+json")
+      or name == "text/xml"
+      or name == "application/xml"
+      or name == "text/css"
+      or name == "text/plain"
+      or name == "text/csv"
+      or name == "text/markdown"
+      or name == "text/javascript"
+      or name == "application/javascript"
+      or name == "application/json")
 }
 
 // A declaration never has one-byte text decoded as UTF-16 or UTF-32.
