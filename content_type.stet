@@ -1,5 +1,7 @@
 // Reads the media type and the charsets in the value of a Content-Type header.
 
+part proofs/content_type
+
 import ./attributes { skip_to }
 
 const blanks = ascii_set(" \t")
@@ -16,6 +18,15 @@ pub data ContentType { media_type: Text?, charsets: List<Text> }
 data Header { media_type: [u8], charsets: List<Text>, end: Size }
 
 pub fn parse(text: [u8]) -> ContentType {
+  // Nothing inside another parameter's quoted value gives the media type or a charset.
+  claim if result.media_type is some(name) {
+    any written: List<u8> {
+      has_media_type(text, written) and name == written.utf8_lossy().lower_ascii()
+    }
+  }
+
+  claim every label in result.charsets { has_charset(text, label) }
+
   headers = sound_headers(text)
   last = headers.last() else return ContentType { media_type: none, charsets: [] }
 
@@ -37,8 +48,13 @@ fn is_media_name(name: [u8]) -> Bool {
 }
 
 fn sound_headers(text: [u8]) -> List<Header> {
+  claim every header in result { header.is_in(text) }
+
   var headers = List<Header>(), start = 0
   while start < text.size {
+    invariant start >= text.size or begins_header(text, start)
+    invariant every header in headers { header.is_in(text) }
+
     header = read_header(text, start)
     start = header.end + 1
     if is_sound(header.media_type) { headers.push(header) }
@@ -49,14 +65,25 @@ fn sound_headers(text: [u8]) -> List<Header> {
 
 fn read_header(text: [u8], start: Size) -> Header {
   require start <= text.size
+  proved require begins_header(text, start)
   claim start <= result.end <= text.size
+  claim result.is_in(text) and (result.end == text.size or begins_header(text, result.end + 1))
 
   var end = skip_to(text, start, separators), charsets = List<Text>()
   media_type = text[start..end].trim_chars(blanks)
+  proof stays_put(text, start, end, :media_type)
+  prove runs_to(text, start, end)
+  prove has_media_type(text, media_type)
   while end < text.size and text[end] == ';' {
+    invariant end == text.size or is_separator(text, end)
+    invariant every label in charsets { has_charset(text, label) }
+
     from = end + 1
     end = parameter_end(text, from)
-    if charset_in(text[from..end]) is some(label) { charsets.push(label) }
+    if charset_in(text[from..end]) is some(label) {
+      prove has_charset(text, label)
+      charsets.push(label)
+    }
   }
 
   Header { media_type, charsets, end }
@@ -65,14 +92,22 @@ fn read_header(text: [u8], start: Size) -> Header {
 // Returns the position of the ";" or "," after the parameter at `start`, or the end of the text.
 fn parameter_end(text: [u8], start: Size) -> Size {
   require start <= text.size
+  proved require begins_parameter(text, start)
   claim start <= result <= text.size
+  claim runs_to(text, start, result)
 
   name_end = skip_to(text, start, name_stops)
+  proof stays_put(text, start, name_end, :name)
   if text.get(name_end) != '=' { return name_end }
-  value_start = text.skip(name_end + 1, blanks)
-  if text.get(value_start) != '"' { return skip_to(text, value_start, separators) }
-  closing = closing_quote(text, value_start) else return text.size
-  skip_to(text, closing + 1, separators)
+  var at = text.skip(name_end + 1, blanks)
+  proof stays_put(text, name_end + 1, at, :before_value)
+  if text.get(at) == '"' { at = 1 + (closing_quote(text, at) else return text.size) }
+  end = skip_to(text, at, separators)
+  if at < end {
+    proof stays_put(text, at + 1, end, :rest)
+  }
+
+  end
 }
 
 // Returns the position of the quote that closes the one at `opening`, or none if the text ends
@@ -80,9 +115,23 @@ fn parameter_end(text: [u8], start: Size) -> Size {
 fn closing_quote(text: [u8], opening: Size) -> Size? {
   require opening < text.size
   claim if result is some(closing) { opening < closing < text.size }
+  claim if place_at(text, opening + 1) is :quoted {
+    every inside in opening + 1..(result else text.size) {
+      place_at(text, inside) is :quoted | :escaped
+    }
+      and (result is not some(closing)
+        or (place_at(text, closing) is :quoted and text[closing] == '"'))
+  }
 
   var at = opening + 1
   while at < text.size {
+    invariant if place_at(text, opening + 1) is :quoted {
+      (at > text.size or place_at(text, at) is :quoted)
+        and every inside in opening + 1..min(at, text.size) {
+          place_at(text, inside) is :quoted | :escaped
+        }
+    }
+
     if text[at] == '"' { return at }
     at += if text[at] == '\\' { 2 } else { 1 }
   }
@@ -92,6 +141,8 @@ fn closing_quote(text: [u8], opening: Size) -> Size? {
 
 // Returns a parameter's value, if its name is "charset" and the value isn't empty.
 fn charset_in(parameter: [u8]) -> Text? {
+  claim result is none or parameter.cut('=').0.trim_chars(blanks).equals_no_case_ascii("charset")
+
   (name, rest) = parameter.cut('=')
   if not name.trim_chars(blanks).equals_no_case_ascii("charset") { return none }
   value = (try rest).trim_chars(blanks)

@@ -1,0 +1,88 @@
+// Defines what's inside a quoted value, one character at a time, for the claims about headers.
+
+part of content_type
+
+// `rest` is a value with no quotes, or whatever follows a closing quote.
+type Place = media_type | name | before_value | quoted | escaped | rest
+
+spec fn next_place(place: Place, char: u8) -> Place {
+  match place {
+    :escaped => :quoted
+    :quoted if char == '\\' => :escaped
+    :quoted => if char == '"' { :rest } else { :quoted }
+    _ if char == ',' => :media_type
+    _ if char == ';' => :name
+    :name if char == '=' => :before_value
+    :before_value if char == '"' => :quoted
+    :before_value if char is not ' ' | '\t' => :rest
+    else => place
+  }
+}
+
+// Where a reader is just before the character at `at`.
+spec fn place_at(text: [u8], at: Int) -> Place {
+  decreases at
+
+  if at <= 0 or at > text.size { return :media_type }
+  next_place(place_at(text, at - 1), text[at - 1])
+}
+
+// Whether there's a ";" or a "," at `at` that isn't inside a quoted value.
+spec fn is_separator(text: [u8], at: Int) -> Bool {
+  0 <= at < text.size and text[at] is ';' | ',' and place_at(text, at) is not :quoted | :escaped
+}
+
+// Whether a media type or a parameter that begins at `start` ends at `end`.
+spec fn runs_to(text: [u8], start: Int, end: Int) -> Bool {
+  0 <= start <= end <= text.size
+    and (end == text.size or is_separator(text, end))
+    and every at in start..end { not is_separator(text, at) }
+}
+
+spec fn begins_header(text: [u8], at: Int) -> Bool {
+  at == 0 or (is_separator(text, at - 1) and text[at - 1] == ',')
+}
+
+spec fn begins_parameter(text: [u8], at: Int) -> Bool {
+  is_separator(text, at - 1) and text[at - 1] == ';'
+}
+
+// Whether some header of the text has this media type.
+spec fn has_media_type(text: [u8], media_type: [u8]) -> Bool {
+  opaque
+
+  any start in 0..=text.size {
+    any end in start..=text.size {
+      begins_header(text, start)
+        and runs_to(text, start, end)
+        and media_type == text[start..end].trim_chars(blanks)
+    }
+  }
+}
+
+// Whether some whole parameter of the text is a charset with this label.
+spec fn has_charset(text: [u8], label: Text) -> Bool {
+  opaque
+
+  text.size <= 1 << 48 and any start in 0..=text.size {
+    any end in start..=text.size {
+      begins_parameter(text, start)
+        and runs_to(text, start, end)
+        and charset_in(text[start..end]) == label
+    }
+  }
+}
+
+spec fn Header.is_in(self, text: [u8]) -> Bool {
+  has_media_type(text, @media_type) and every label in @charsets { has_charset(text, label) }
+}
+
+// A run of characters that leave the place as it is can be jumped over.
+proof fn stays_put(text: [u8], from: Int, to: Int, place: Place) {
+  require 0 <= from <= to <= text.size and place_at(text, from) == place
+  require every at in from..to { next_place(place, text[at]) == place }
+  claim every at in from..=to { place_at(text, at) == place }
+  decreases to - from
+
+  if from < to { stays_put(text, from + 1, to, place) }
+}
