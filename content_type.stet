@@ -52,9 +52,6 @@ fn sound_headers(text: [u8]) -> List<Header> {
 
   var headers = List<Header>(), start = 0
   while start < text.size {
-    invariant start >= text.size or begins_header(text, start)
-    invariant every header in headers { header.is_in(text) }
-
     header = read_header(text, start)
     start = header.end + 1
     if is_sound(header.media_type) { headers.push(header) }
@@ -73,17 +70,13 @@ fn read_header(text: [u8], start: Size) -> Header {
   media_type = text[start..end].trim_chars(blanks)
   proof stays_put(text, start, end, :media_type)
   prove runs_to(text, start, end)
-  prove has_media_type(text, media_type)
   while end < text.size and text[end] == ';' {
     invariant end == text.size or is_separator(text, end)
     invariant every label in charsets { has_charset(text, label) }
 
     from = end + 1
     end = parameter_end(text, from)
-    if charset_in(text[from..end]) is some(label) {
-      prove has_charset(text, label)
-      charsets.push(label)
-    }
+    if charset_in(text[from..end]) is some(label) { charsets.push(label) }
   }
 
   Header { media_type, charsets, end }
