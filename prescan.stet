@@ -1,4 +1,5 @@
-// Finds which character encoding governs a document, from its first bytes and any outside labels.
+// Finds which character encoding governs a document, from its first bytes, any outside labels and
+// its Content-Type.
 
 pub module
 
@@ -80,6 +81,7 @@ pub type Finder {
   }
 
 pub fn Finder.new(table: Aliases, options: Options = Options {}) -> Finder {
+  claim terminates
   claim result.opening.format == options.read_as() and result.charsets == options.header().charsets
 
   ContentType { media_type, charsets } = options.header()
