@@ -1,7 +1,11 @@
 # Notes
 
 ## Open questions about the spec
-None.
+- Should a sloppy charset count inside another parameter's quoted value? Its ticket says to look
+  "anywhere", but rule 10 forbids that, and the ticket doesn't name it. The rule is kept, so
+  `text/html; name="a charset=koi8 b"` gives no charset.
+- Should rule 10 also cover a parameter that has lost its `;`? It doesn't today, since a quote there
+  is an ordinary character. So `text/html name="a charset=koi8 b"` gives `koi8`.
 
 ## Rules that must always hold
 1. A byte order mark decides the encoding, whatever the document says, and exactly its bytes are
@@ -20,6 +24,10 @@ None.
     override it.
 12. A document served as XML, CSS or text never takes its encoding from a meta tag, unless I name
     the format `:html`.
+13. A header that gives a charset when it's read strictly, known or not, gives just that answer. The
+    looser reading adds nothing to it.
+14. The looser reading never changes which declarations are read, or the byte at which the answer
+    settles.
 
 ## Other rules
 - Outside labels rank below a byte order mark. The Content-Type's charsets come next, above the
@@ -82,5 +90,15 @@ None.
   gives the media type, and headers that are unsound or have another are ignored.
 - Each `charset` that isn't empty is evidence. A later header's come first, and within a header they
   keep their order.
+- That's the strict reading. If it gives no charset, a looser one looks for a sloppy charset: the
+  word `charset`, in any ASCII case, and then `=`, with any spaces and tabs on either side of it.
+  The word can't directly follow an ASCII letter, a digit, `-` or `_`.
+- A sloppy label that begins with `"` is read as a quoted value, even past a `;` or a `,`. If that's
+  never closed, it gives nothing and ends the search. Any other runs up to a space, a tab, a `;`, a
+  `,` or the end. Only the first that isn't empty is evidence, even if the table lacks it.
+- The looser reading searches the headers from first to last, including unsound ones. It passes over
+  sound ones that have another media type, and over whatever the strict reading takes for a quoted
+  value, closed or not. But a value that directly follows the word and its `=` is the charset's own,
+  so `text/html; x charset="koi8"` gives `koi8`.
 - The media type sets the format only if that's `:unknown`. The charset counts whatever the format.
 - The demo joins repeated `--content-type` arguments with commas, as repeated headers are joined.
