@@ -17,6 +17,10 @@ pub data ContentType { media_type: Text?, charsets: List<Text> }
 // One of the headers that were joined by commas. `end` is at the next comma, or the text's end.
 data Header { media_type: [u8], charsets: List<Text>, end: Size }
 
+// A parameter's name runs up to `name_end`. From `rest` to `end` is its value, or if that's quoted,
+// whatever follows it. `end` is at the next ";" or ",", or the text's end.
+data Parameter { name_end: Size, rest: Size, end: Size }
+
 pub fn parse(text: [u8]) -> ContentType {
   // Nothing inside another parameter's quoted value gives the media type or a charset.
   claim if result.media_type is some(name) {
@@ -75,32 +79,38 @@ fn read_header(text: [u8], start: Size) -> Header {
     invariant every label in charsets { has_charset(text, label) }
 
     from = end + 1
-    end = parameter_end(text, from)
+    end = read_parameter(text, from).end
     if charset_in(text[from..end]) is some(label) { charsets.push(label) }
   }
 
   Header { media_type, charsets, end }
 }
 
-// Returns the position of the ";" or "," after the parameter at `start`, or the end of the text.
-fn parameter_end(text: [u8], start: Size) -> Size {
+fn read_parameter(text: [u8], start: Size) -> Parameter {
   require start <= text.size
   proved require begins_parameter(text, start)
-  claim start <= result <= text.size
-  claim runs_to(text, start, result)
+  claim start <= result.name_end <= result.rest <= result.end <= text.size
+  claim runs_to(text, start, result.end)
 
   name_end = skip_to(text, start, name_stops)
   proof stays_put(text, start, name_end, :name)
-  if text.get(name_end) != '=' { return name_end }
-  var at = text.skip(name_end + 1, blanks)
-  proof stays_put(text, name_end + 1, at, :before_value)
-  if text.get(at) == '"' { at = 1 + (closing_quote(text, at) else return text.size) }
-  end = skip_to(text, at, separators)
-  if at < end {
-    proof stays_put(text, at + 1, end, :rest)
+  if text.get(name_end) != '=' { return Parameter { name_end, rest: name_end, end: name_end } }
+  var rest = text.skip(name_end + 1, blanks)
+  proof stays_put(text, name_end + 1, rest, :before_value)
+  if text.get(rest) == '"' { rest = quoted_end(text, rest) }
+  end = skip_to(text, rest, separators)
+  if rest < end {
+    proof stays_put(text, rest + 1, end, :rest)
   }
 
-  end
+  Parameter { name_end, rest, end }
+}
+
+// A quote that's never closed takes all the rest of the text.
+fn quoted_end(text: [u8], opening: Size) -> Size {
+  require opening < text.size
+
+  1 + (closing_quote(text, opening) else return text.size)
 }
 
 // Returns the position of the quote that closes the one at `opening`, or none if the text ends
