@@ -7,6 +7,8 @@ import ./attributes { skip_to }
 const blanks = ascii_set(" \t")
 const separators = ascii_set(";,")
 const name_stops = ascii_set(";,=")
+const label_stops = ascii_set(" \t;,")
+const word_chars = ascii_set_where(c => c is 'a'..='z' | 'A'..='Z' | '0'..='9' | '-' | '_')
 
 const media_name_chars =
   ascii_set_where(c => c is 'a'..='z' | 'A'..='Z' | '0'..='9' or "!#$&^_.+-".has(c))
@@ -21,7 +23,17 @@ data Header { media_type: [u8], charsets: List<Text>, end: Size }
 // whatever follows it. `end` is at the next ";" or ",", or the text's end.
 data Parameter { name_end: Size, rest: Size, end: Size }
 
+// Reads the text strictly, and if that gives no charset, looks again more loosely.
 pub fn parse(text: [u8]) -> ContentType {
+  var reading = parse_strictly(text)
+  if reading.charsets.is_empty() and sloppy_charset(text, reading.media_type) is some(label) {
+    reading.charsets.push(label)
+  }
+
+  reading
+}
+
+pub fn parse_strictly(text: [u8]) -> ContentType {
   // Nothing inside another parameter's quoted value gives the media type or a charset.
   claim if result.media_type is some(name) {
     any written: List<u8> {
@@ -166,4 +178,70 @@ fn unescape(quoted: [u8]) -> List<u8> {
   }
 
   value
+}
+
+// Returns the first label that follows "charset=", even if it has no ";" or media type before it.
+fn sloppy_charset(text: [u8], media_type: Str?) -> Text? {
+  var start = 0
+  while start < text.size {
+    header = read_header(text, start)
+    is_ignored = is_sound(header.media_type)
+      and media_type is some(name)
+      and not header.media_type.equals_no_case_ascii(name)
+    if not is_ignored and mention_in_header(text, start) is some(mention) {
+      return charset_in(mention)
+    }
+
+    start = header.end + 1
+  }
+
+  none
+}
+
+// Returns the first mention in the header at `start`. Quoted values aren't searched, or a file's
+// name could choose the encoding.
+fn mention_in_header(text: [u8], start: Size) -> [u8]? {
+  require start <= text.size
+
+  var end = skip_to(text, start, separators)
+  var found = first_mention(text, start, end)
+  while found is none and text.get(end) == ';' {
+    from = end + 1
+    parameter = read_parameter(text, from)
+    end = parameter.end
+    found =
+      first_mention(text, from, parameter.name_end) else first_mention(text, parameter.rest, end)
+  }
+
+  found
+}
+
+// A mention is the word "charset", an "=" and a label that isn't empty. It has to begin before
+// `to`, but may end after it.
+fn first_mention(text: [u8], from: Size, to: Size) -> [u8]? {
+  require from <= to <= text.size
+
+  for at in from..to {
+    start = label_start(text, at) else continue
+    end = label_end(text, start)
+    if start < end and text[start..end] != `""` { return text[at..end] }
+  }
+
+  none
+}
+
+// Returns where the label begins, if the word "charset" is at `at` and an "=" follows it.
+fn label_start(text: [u8], at: Size) -> Size? {
+  require at <= text.size
+
+  if not text[at..].starts_with_no_case_ascii("charset") { return none }
+  if at > 0 and word_chars.has(text[at - 1]) { return none }
+  equals = text.skip(at + "charset".size, blanks)
+  if text.get(equals) == '=' { text.skip(equals + 1, blanks) } else { none }
+}
+
+fn label_end(text: [u8], start: Size) -> Size {
+  require start <= text.size
+
+  if text.get(start) == '"' { quoted_end(text, start) } else { skip_to(text, start, label_stops) }
 }

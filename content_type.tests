@@ -34,7 +34,8 @@ test "a quote or a backslash anywhere else is an ordinary character" {
 test "a sound media type is two names joined by a slash" {
   expect reading("azAZ09!#$&^_.+-/+") == "azaz09!#$&^_.+-/+"
   unsound = each("", "a", "a/", "/b", "a/b/c", "a /b", "*/*", "a/é", "a/b\n", `"a/b"`)
-  expect reading("{unsound};charset=x") == "none"
+  expect parse_strictly("{unsound};charset=x") == ContentType { media_type: none, charsets: [] }
+  expect reading("{unsound};charset=x") == "none|x"
   expect reading("c/d;charset=y,{unsound};charset=x") == "c/d|y"
 }
 
@@ -45,4 +46,50 @@ test "a later header's charsets come first, and another media type's are ignored
 
 test "a quoted value hides its commas even in a header that's ignored" {
   expect reading(`a/b, ;name="x, c/d;charset=y"`) == "a/b"
+}
+
+test "a sloppy charset is a word of its own" {
+  expect reading("{each("", " ", ".", "/", ":", "=", "\n", `"`, "é")}charSET\t =\t x") == "none|x"
+  expect reading("{each("a", "Z", "0", "-", "_")}charset=x") == "none"
+  expect reading("charset{each("", "s=x", "\n=x", " x", ";=x", ",=x")}") == "none"
+}
+
+test "a sloppy label with no quotes ends at a space, a tab, a semicolon or a comma" {
+  expect reading("charset=x{each("", " y", "\ty", ";y", ",y")}") == "none|x"
+  expect reading("charset='x\"\n=м") == "none|'x\"\n=м"
+  expect reading("charset= charset=x") == "none|charset=x"
+}
+
+test "a sloppy label in quotes runs to the closing one, or else ends the search" {
+  expect reading(`charset=" x\";y,z"w`) == `none| x";y,z`
+  expect reading(`charset="` + each("", `x\"`, "x charset=y", "x, charset=y")) == "none"
+}
+
+test "only the first sloppy label that isn't empty is taken" {
+  empty = each("charset=;", "charset= ,", `charset=""`, `a/b;charset="" `)
+  expect parse("{empty}charset=x charset=y, charset=z").charsets == ["x"]
+}
+
+test "a sound header with another media type isn't searched" {
+  expect reading(`c/d;e charset=x, c/d;e=f charset="y, A/B;e charset=z, a/b`) == "a/b|z"
+  expect reading("c/d;charset=x, c/d charset=y, a/b") == "a/b|y"
+}
+
+test "another parameter's quoted value isn't searched, but what's around it is" {
+  start = each("a/b", "a/b, unsound", "a/b,")
+  quoted = each("charset=x", "a charset=x b", `\"; charset=x`, `a, charset=\"x\"`)
+  expect reading("{start};name = \"{quoted}\"") == "a/b"
+  expect reading("{start};name = \"{quoted}") == "a/b"
+  expect reading("{start};name = \"{quoted}\"charset=y") == "a/b|y"
+  expect reading("{start};e charset=y;name = \"{quoted}") == "a/b|y"
+}
+
+test "a quoted value that directly follows the word is the charset's own" {
+  expect reading(`a/b;e charset="x"`) == "a/b|x"
+  expect reading(`a/b;charset e="x"`) == "a/b"
+}
+
+test "a quote hides nothing from the looser reading unless it opens a parameter's value" {
+  expect reading(`a/b name="e charset=x f"`) == "none|x"
+  expect reading(`a/b;e=f name="g charset=x h"`) == "a/b|x"
 }

@@ -7,14 +7,16 @@ import ./helpers { jumble, one_byte_edits, sightings }
 
 type State = media_type | name | before_value | bare | quoted | escaped | dropping
 
-data Header { media_type: Text = "", charsets: List<Text> = [] }
+// `unquoted` has the position of each of its characters that isn't inside a quoted value.
+data Header { media_type: Text = "", charsets: List<Text> = [], unquoted: List<Int> = [] }
 
 fn trimmed(text: Str) -> Str { text.trim_chars(ascii_set(" \t")) }
 
 fn plain_headers(text: Str) -> List<Header> {
   var headers = List<Header>(), header = Header {}, state = State.media_type
   var name: Text = "", value: Text = ""
-  for char in "{text},".chars {
+  for at, char in "{text},".char_list() {
+    if state is not :quoted | :escaped { header.unquoted.push(at) }
     match state {
       :quoted if char == '\\' => state = :escaped
       :quoted if char == '"' => state = :dropping
@@ -53,6 +55,42 @@ fn is_sound(media_type: Str) -> Bool {
   })
 }
 
+// Returns what follows "charset=", if that's at `at`.
+fn after_charset(chars: [Char], at: Int) -> Text? {
+  before = if at == 0 { ' ' } else { chars[at - 1].lower_ascii() }
+  if before is 'a'..='z' | '0'..='9' | '-' | '_' { return none }
+  (name, rest) = chars[at..].map(char => "{char}").join("").cut('=')
+  if name.trim_end_chars(ascii_set(" \t")).lower_ascii() != "charset" { return none }
+  (try rest).trim_start_chars(ascii_set(" \t"))
+}
+
+// Returns none if the label has a quote that's never closed.
+fn leading_label(text: Str) -> Text? {
+  quoted = text.strip_prefix(`"`) else return text.split_in(ascii_set(" \t;,"))[0]
+  var label: Text = "", is_escaped = false
+  for char in quoted.chars {
+    if char == '"' and not is_escaped { return label }
+    is_escaped = char == '\\' and not is_escaped
+    if not is_escaped { label.push_char(char) }
+  }
+
+  none
+}
+
+fn sloppy_label(text: Str, media_type: Str?) -> Text? {
+  chars = text.char_list()
+  for header in plain_headers(text) {
+    name = trimmed(header.media_type).lower_ascii()
+    if is_sound(name) and media_type != name { continue }
+    for at in header.unquoted {
+      label = try leading_label(after_charset(chars, at) else continue)
+      if label != "" { return label }
+    }
+  }
+
+  none
+}
+
 // Only a document that's served as HTML has this tag read.
 const document = "a<meta charset=tag>"
 
@@ -64,6 +102,7 @@ fn expected_labels(text: Str) -> List<Text> {
     if media_type == name { labels.extend(header.charsets) }
   }
 
+  if labels.is_empty() and sloppy_label(text, media_type) is some(label) { labels.push(label) }
   if media_type == "text/html" { labels.push("tag") }
   labels
 }

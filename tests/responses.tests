@@ -52,7 +52,6 @@ test "the header's charset counts whatever the format, and the header isn't held
 test "a header without a charset leaves the meta tag to govern" {
   header = each(
     "text/plain; charset=koi8, text/html",
-    "charset=koi8",
     `text/html; charset="koi8`,
     "text/html; charset=",
     "",
@@ -140,4 +139,64 @@ test "the media type sets the format, unless one is named" {
       }
     }
   }
+}
+
+test "a sloppy header's charset governs" {
+  content_type = each(
+    "text/html charset=koi8",
+    "text/html, charset=koi8",
+    "text/html: CharSet = koi8",
+    "text/html; level=1 charset=koi8",
+    `; charset="ko\i8"`,
+    "charset=koi8",
+    "text/html charset=koi8 charset=bogus",
+    "text/html charset=; charset=koi8",
+  )
+  finding = examine(says_utf8, Options { content_type })
+  expect summary(finding) == "KOI8-R by content_type; meta_tag utf8 outranked"
+  expect finding.chosen
+    == Evidence { source: :content_type, offset: none, label: "koi8", encoding: "KOI8-R" }
+  expect finding.conflicts[0].evidence.offset == 0
+}
+
+test "the first sloppy label is the only one, even if the table lacks it" {
+  expect served("text/html charset=bogus charset=koi8", says_utf8)
+    == "UTF-8 by meta_tag; content_type bogus unknown_label"
+}
+
+test "what only looks like a sloppy charset leaves the meta tag to govern" {
+  header = each(
+    "text/html accept-charset=koi8",
+    "text/html charset koi8",
+    `text/html charset="koi8`,
+    `text/html; name="a charset=koi8 b"`,
+  )
+  expect served(header, says_utf8) == "UTF-8 by meta_tag"
+}
+
+test "a header that has a charset isn't read loosely, even if the table lacks that" {
+  expect served("text/html; charset=utf8, charset=koi8", says_utf8) == "UTF-8 by content_type"
+  expect served("text/html; charset=bogus, charset=koi8", says_utf8)
+    == "UTF-8 by meta_tag; content_type bogus unknown_label"
+}
+
+test "a sloppy charset ranks as any other in the header does" {
+  options = Options { content_type: "text/html charset=koi8" }
+  marked = examine("\u{feff}<p>", options)
+  expect summary(marked) == "UTF-8 by byte_order_mark; content_type koi8 outranked"
+  expect marked.skip == 3
+  expect summary(examine("<p>", Options { ..options, outside_labels: ["utf8"] }))
+    == "UTF-8 by outside_label; content_type koi8 outranked"
+  expect served("text/plain charset=utf-16", [0, 0x61, 0, 0x62]) == "UTF-16BE by content_type"
+}
+
+test "a sloppy header sets a format only if it has a sound media type" {
+  document = "# coding: utf8\n"
+  finding = examine(document, Options { content_type: "text/plain charset=koi8" })
+  expect summary(finding) == "KOI8-R by content_type; coding_comment utf8 outranked"
+  expect finding.conflicts[0].evidence.offset == 0
+
+  options = Options { content_type: "text/plain, charset=koi8" }
+  expect summary(examine(document, options)) == "KOI8-R by content_type"
+  expect settled_at(document, options) == 4
 }
