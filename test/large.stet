@@ -41,6 +41,17 @@ const headers: List<(Text, Text, Text)> = [
   ("a/", "b", ";charset=koi8"),
   ("a/b;charset=\"", `\ `, `koi8"`),
   ("a/b;charset=koi8;name=\"", `;a=\"`, ""),
+  ("", ",", "charset=koi8"),
+  ("", "c/d;charset=x,", "a/b,charset=koi8"),
+  ("a/", "b", ",charset=koi8"),
+  ("a/b", ";", "x charset=koi8"),
+  ("", "charset ", "=koi8"),
+  ("", "charset=;", "charset=koi8"),
+  ("", `charset=""`, "charset=koi8"),
+  ("charset", " ", "charset=koi8"),
+  ("charset=", " ", "koi8"),
+  ("charset=\"", `\ `, `koi8"`),
+  ("a/b", `;a="charset=x"`, "charset=koi8"),
 ]
 
 fn main() -> u8 {

@@ -120,6 +120,9 @@ test "a header with one byte wrong is read by the rules" {
     " text/html ; charset = a ;b;charset=c",
     `text/html;a="\";charset=b,c/d" e;charset="\f"`,
     "a/b;charset=c,text/html;charset=d,A/b",
+    "text/html charset = a charset=b",
+    `charset="",charset="\a;b" charset=c`,
+    `a/b;c charset=d,text/html;e="f charset=g" charset=h`,
   )
   for header in one_byte_edits(sample, ascii) { expect_as_plain(header.utf8_lossy()) }
 }
@@ -153,15 +156,24 @@ test "a jumbled header is read by the rules" {
   }
 }
 
+const sloppy_fragments: List<Text> = [" charset=", "CharSet", `charset="`, "-", ":", "\n"]
+
+test "so is a sloppy one" {
+  pieces = fragments + sloppy_fragments + sloppy_fragments
+  var rng = random.new(1)
+  for _ in 0..20_000 { expect_as_plain(jumble(edit rng, pieces, 12)) }
+}
+
 test "so is any text at all" (content_type: Text) { expect_as_plain(content_type) }
 
 test "whatever another parameter quotes, the answer is as it would be without it" {
   aliases = Aliases([("X", [])])
+  pieces = fragments + sloppy_fragments
   var rng = random.new(1)
   for _ in 0..5_000 {
     before = ["", "text/html", "a/b;charset=y", `a/b;charset="y"`, "*/*"][rng.below(5)]
-    quoted = jumble(edit rng, fragments, 8).replace(`\`, `\\`).replace(`"`, `\"`)
-    after = [";", ","][rng.below(2)] + jumble(edit rng, fragments, 4)
+    quoted = jumble(edit rng, pieces, 8).replace(`\`, `\\`).replace(`"`, `\"`)
+    after = [";", ","][rng.below(2)] + jumble(edit rng, pieces, 4)
     content_type = "{before}; name = \"{quoted}\"{after}"
     expect (content_type, prescan.find(document, aliases, Options { content_type }))
       == (content_type, prescan.find(document, aliases, Options { content_type: before + after }))
