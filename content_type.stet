@@ -25,6 +25,16 @@ data Parameter { name_end: Size, rest: Size, end: Size }
 
 // Reads the text strictly, and if that gives no charset, looks again more loosely.
 pub fn parse(text: [u8]) -> ContentType {
+  // The looser reading can only add one charset, and only where there was none.
+  spec strict = parse_strictly(text)
+  claim result.media_type == strict.media_type
+  claim if strict.charsets.is_empty() { result.charsets.size <= 1 } else { result == strict }
+
+  // Nor does it take that from inside another parameter's quoted value.
+  claim every label in result.charsets {
+    has_charset(text, label) or has_sloppy_charset(text, label)
+  }
+
   var reading = parse_strictly(text)
   if reading.charsets.is_empty() and sloppy_charset(text, reading.media_type) is some(label) {
     reading.charsets.push(label)
@@ -103,6 +113,7 @@ fn read_parameter(text: [u8], start: Size) -> Parameter {
   proved require begins_parameter(text, start)
   claim start <= result.name_end <= result.rest <= result.end <= text.size
   claim runs_to(text, start, result.end)
+  claim is_unquoted(text, start, result.name_end) and is_unquoted(text, result.rest, result.end)
 
   name_end = skip_to(text, start, name_stops)
   proof stays_put(text, start, name_end, :name)
@@ -130,6 +141,10 @@ fn quoted_end(text: [u8], opening: Size) -> Size {
 fn closing_quote(text: [u8], opening: Size) -> Size? {
   require opening < text.size
   claim if result is some(closing) { opening < closing < text.size }
+  claim every inside in opening + 1..(result else text.size) {
+    if text[inside] == '"' { text[inside - 1] == '\\' }
+  }
+
   claim if place_at(text, opening + 1) is :quoted {
     every inside in opening + 1..(result else text.size) {
       place_at(text, inside) is :quoted | :escaped
@@ -140,6 +155,10 @@ fn closing_quote(text: [u8], opening: Size) -> Size? {
 
   var at = opening + 1
   while at < text.size {
+    invariant every inside in opening + 1..min(at, text.size) {
+      if text[inside] == '"' { text[inside - 1] == '\\' }
+    }
+
     invariant if place_at(text, opening + 1) is :quoted {
       (at > text.size or place_at(text, at) is :quoted)
         and every inside in opening + 1..min(at, text.size) {
@@ -182,8 +201,12 @@ fn unescape(quoted: [u8]) -> List<u8> {
 
 // Returns the first label that follows "charset=", even if it has no ";" or media type before it.
 fn sloppy_charset(text: [u8], media_type: Str?) -> Text? {
+  claim if result is some(label) { has_sloppy_charset(text, label) }
+
   var start = 0
   while start < text.size {
+    invariant start >= text.size or begins_header(text, start)
+
     header = read_header(text, start)
     is_ignored = is_sound(header.media_type)
       and media_type is some(name)
@@ -202,10 +225,16 @@ fn sloppy_charset(text: [u8], media_type: Str?) -> Text? {
 // name could choose the encoding.
 fn mention_in_header(text: [u8], start: Size) -> [u8]? {
   require start <= text.size
+  proved require begins_header(text, start)
+  claim if result is some(mention) { has_mention(text, mention) }
 
   var end = skip_to(text, start, separators)
+  proof stays_put(text, start, end, :media_type)
   var found = first_mention(text, start, end)
   while found is none and text.get(end) == ';' {
+    invariant end == text.size or is_separator(text, end)
+    invariant if found is some(mention) { has_mention(text, mention) }
+
     from = end + 1
     parameter = read_parameter(text, from)
     end = parameter.end
@@ -220,10 +249,13 @@ fn mention_in_header(text: [u8], start: Size) -> [u8]? {
 // `to`, but may end after it.
 fn first_mention(text: [u8], from: Size, to: Size) -> [u8]? {
   require from <= to <= text.size
+  proved require is_unquoted(text, from, to)
+  claim if result is some(mention) { has_mention(text, mention) }
 
   for at in from..to {
     start = label_start(text, at) else continue
     end = label_end(text, start)
+    prove is_mention(text, at, end)
     if start < end and text[start..end] != `""` { return text[at..end] }
   }
 
@@ -233,15 +265,30 @@ fn first_mention(text: [u8], from: Size, to: Size) -> [u8]? {
 // Returns where the label begins, if the word "charset" is at `at` and an "=" follows it.
 fn label_start(text: [u8], at: Size) -> Size? {
   require at <= text.size
+  claim if result is some(start) {
+    at + 7 < start <= text.size
+      and text[at..].starts_with_no_case_ascii("charset")
+      and only_joins(text, at + 7, start)
+      and place_at(text, start) is not :name
+  }
 
   if not text[at..].starts_with_no_case_ascii("charset") { return none }
   if at > 0 and word_chars.has(text[at - 1]) { return none }
   equals = text.skip(at + "charset".size, blanks)
-  if text.get(equals) == '=' { text.skip(equals + 1, blanks) } else { none }
+  if text.get(equals) != '=' { return none }
+  start = text.skip(equals + 1, blanks)
+  proof begins_no_name(text, equals + 1, start)
+  start
 }
 
 fn label_end(text: [u8], start: Size) -> Size {
   require start <= text.size
+  proved require place_at(text, start) is not :name
+  claim start <= result <= text.size
+  claim every at in start + 1..result - 1 { not opens_value(text, at) }
 
-  if text.get(start) == '"' { quoted_end(text, start) } else { skip_to(text, start, label_stops) }
+  if text.get(start) == '"' { return quoted_end(text, start) }
+  end = skip_to(text, start, label_stops)
+  proof begins_no_name(text, start, end)
+  end
 }

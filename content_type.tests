@@ -89,6 +89,10 @@ test "a quoted value that directly follows the word is the charset's own" {
   expect reading(`a/b;charset e="x"`) == "a/b"
 }
 
+test "a sloppy label's stray quote doesn't take in another parameter's quoted value" {
+  expect reading(`a/b charset="x;name="y"`) == "none|x;name="
+}
+
 test "a quote hides nothing from the looser reading unless it opens a parameter's value" {
   expect reading(`a/b name="e charset=x f"`) == "none|x"
   expect reading(`a/b;e=f name="g charset=x h"`) == "a/b|x"

@@ -44,5 +44,41 @@ fn no_tag_is_missed_silently(document: [u8], table: Aliases, options: Options) -
   _ = finder.push(document)
   proof window.holds_all_of_page(finder.opening, within)
   prove layout_of(finder.opening.bytes) == layout_of(within)
+  finding = finder.finish()
+  prove misses_no_tag_silently(finding, within, layout_of(within), options.read_as(), table)
   find(document, table, options)
+}
+
+// A header that gives a charset when it's read strictly gets the answer of that reading alone.
+fn strict_charsets_stand(document: [u8], table: Aliases, options: Options) -> Bool {
+  claim result
+
+  strict = content_type.parse_strictly(options.content_type else "")
+  var whole = Finder(table, options)
+  _ = whole.push(document)
+  strict.charsets.is_empty()
+    or find(document, table, options) == conclude(
+      whole.opening.bytes,
+      whole.opening.is_cut_off(),
+      formats.choose(options.format, strict.media_type),
+      options.outside_labels,
+      strict.charsets,
+      table,
+    )
+}
+
+// A Finder takes the same bytes, reads them as the same format and settles at the same point as one
+// that has no header, and is just told the format that the strict reading gives.
+fn charsets_dont_steer_the_search(document: [u8], table: Aliases, options: Options) -> Bool {
+  claim result
+
+  strict = content_type.parse_strictly(options.content_type else "")
+  format = formats.choose(options.format, strict.media_type)
+  var served = Finder(table, options)
+  var told = Finder(table, Options { ..options, format, content_type: none })
+  settles_alike = (served.push(document) is :needs_more) == (told.push(document) is :needs_more)
+  proof window.opening_is_unique(served.opening, told.opening, document)
+  settles_alike
+    and served.opening.format == told.opening.format
+    and served.opening.bytes == told.opening.bytes
 }

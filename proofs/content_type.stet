@@ -77,6 +77,47 @@ spec fn Header.is_in(self, text: [u8]) -> Bool {
   has_media_type(text, @media_type) and every label in @charsets { has_charset(text, label) }
 }
 
+spec fn is_unquoted(text: [u8], from: Int, to: Int) -> Bool {
+  every at in from..to { place_at(text, at) is not :quoted | :escaped }
+}
+
+// Whether the quote that opens a parameter's value is at `at`.
+spec fn opens_value(text: [u8], at: Int) -> Bool {
+  0 <= at < text.size and text[at] == '"' and place_at(text, at) is :before_value
+}
+
+// Whether there's nothing here but what joins a name to its value.
+spec fn only_joins(text: [u8], from: Int, to: Int) -> Bool {
+  every at in from..to { text.get(at) is some(' ' | '\t' | '=') }
+}
+
+// Whether this stretch begins with the word "charset", outside any quoted value, and enters none
+// but the one that's joined to that word. Its last character may open another, since it then has
+// nothing from inside it.
+spec fn is_mention(text: [u8], start: Int, end: Int) -> Bool {
+  0 <= start < end <= text.size <= 1 << 48
+    and text[start..].starts_with_no_case_ascii("charset")
+    and place_at(text, start) is not :quoted | :escaped
+    and every at in start..end - 1 {
+      if opens_value(text, at) { only_joins(text, start + "charset".size, at) }
+    }
+}
+
+spec fn has_mention(text: [u8], mention: [u8]) -> Bool {
+  opaque
+
+  any start in 0..=text.size {
+    any end in start..=text.size { is_mention(text, start, end) and mention == text[start..end] }
+  }
+}
+
+// Whether some such stretch of the text has this label.
+spec fn has_sloppy_charset(text: [u8], label: Text) -> Bool {
+  opaque
+
+  any mention: List<u8> { has_mention(text, mention) and charset_in(mention) == label }
+}
+
 // A run of characters that leave the place as it is can be jumped over.
 proof fn stays_put(text: [u8], from: Int, to: Int, place: Place) {
   require 0 <= from <= to <= text.size and place_at(text, from) == place
@@ -85,4 +126,14 @@ proof fn stays_put(text: [u8], from: Int, to: Int, place: Place) {
   decreases to - from
 
   if from < to { stays_put(text, from + 1, to, place) }
+}
+
+// Only a ";" begins a parameter's name.
+proof fn begins_no_name(text: [u8], from: Int, to: Int) {
+  require 0 <= from <= to <= text.size and place_at(text, from) is not :name
+  require every at in from..to { text[at] != ';' }
+  claim every at in from..=to { place_at(text, at) is not :name }
+  decreases to - from
+
+  if from < to { begins_no_name(text, from + 1, to) }
 }
