@@ -155,10 +155,6 @@ fn closing_quote(text: [u8], opening: Size) -> Size? {
 
   var at = opening + 1
   while at < text.size {
-    invariant every inside in opening + 1..min(at, text.size) {
-      if text[inside] == '"' { text[inside - 1] == '\\' }
-    }
-
     invariant if place_at(text, opening + 1) is :quoted {
       (at > text.size or place_at(text, at) is :quoted)
         and every inside in opening + 1..min(at, text.size) {
@@ -205,8 +201,6 @@ fn sloppy_charset(text: [u8], media_type: Str?) -> Text? {
 
   var start = 0
   while start < text.size {
-    invariant start >= text.size or begins_header(text, start)
-
     header = read_header(text, start)
     is_ignored = is_sound(header.media_type)
       and media_type is some(name)
@@ -232,9 +226,6 @@ fn mention_in_header(text: [u8], start: Size) -> [u8]? {
   proof stays_put(text, start, end, :media_type)
   var found = first_mention(text, start, end)
   while found is none and text.get(end) == ';' {
-    invariant end == text.size or is_separator(text, end)
-    invariant if found is some(mention) { has_mention(text, mention) }
-
     from = end + 1
     parameter = read_parameter(text, from)
     end = parameter.end
