@@ -257,9 +257,9 @@ fn first_mention(text: [u8], from: Size, to: Size) -> [u8]? {
 fn label_start(text: [u8], at: Size) -> Size? {
   require at <= text.size
   claim if result is some(start) {
-    at + 7 < start <= text.size
+    at + "charset".size < start <= text.size
       and text[at..].starts_with_no_case_ascii("charset")
-      and only_joins(text, at + 7, start)
+      and only_joins(text, at + "charset".size, start)
       and place_at(text, start) is not :name
   }
 
