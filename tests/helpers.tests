@@ -28,13 +28,18 @@ pub fn answer(document: [u8], options: Options = Options {}) -> Text {
   summary(prescan.find(document, sample_aliases(), options))
 }
 
-// Like `answer`, but it begins with the offset of the evidence that was chosen, and expects the
-// same finding when the bytes are pushed one at a time.
-pub fn placed_answer(format: Format, document: [u8]) -> Text {
-  finding = prescan.find(document, sample_aliases(), Options { format })
-  var finder = Finder(sample_aliases(), Options { format })
+// Like `find`, but it expects the same finding when the bytes are pushed one at a time.
+pub fn find_both_ways(document: [u8], aliases: Aliases, options: Options = Options {}) -> Finding {
+  finding = prescan.find(document, aliases, options)
+  var finder = Finder(aliases, options)
   for chunk in document.chunks(1) { _ = finder.push(chunk) }
   expect finder.finish() == finding
+  finding
+}
+
+// Like `answer`, but it's found both ways, and begins with the offset of the chosen evidence.
+pub fn placed_answer(format: Format, document: [u8]) -> Text {
+  finding = find_both_ways(document, sample_aliases(), Options { format })
   offset = finding.chosen?.offset else return summary(finding)
   "{offset}: {summary(finding)}"
 }

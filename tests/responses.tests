@@ -1,19 +1,14 @@
 // Documents that come with a Content-Type.
 
-import prescan { Aliases, Evidence, Finder, Finding, Format, Options }
-import ./helpers { Writing, settled_at, summary }
+import prescan { Aliases, Evidence, Finding, Format, Options }
+import ./helpers { Writing, find_both_ways, settled_at, summary }
 
 fn aliases() -> Aliases {
   Aliases([("UTF-8", ["utf8"]), ("KOI8-R", ["koi8"]), ("UTF-16LE", []), ("UTF-16BE", [])])
 }
 
-// Expects the same finding when the bytes are pushed one at a time.
 fn examine(document: [u8], options: Options) -> Finding {
-  finding = prescan.find(document, aliases(), options)
-  var finder = Finder(aliases(), options)
-  for chunk in document.chunks(1) { _ = finder.push(chunk) }
-  expect finder.finish() == finding
-  finding
+  find_both_ways(document, aliases(), options)
 }
 
 fn served(content_type: Str, document: [u8], format: Format = :unknown) -> Text {
