@@ -1,6 +1,7 @@
 // Tables that lack the standard labels of Unicode's forms, such as "UTF-16".
 
-import prescan { Aliases, Finding }
+import prescan { Aliases, Finding, Options }
+import random
 import ./helpers { Writing, find_both_ways, summary }
 
 fn with_python_names(document: [u8]) -> Finding {
@@ -35,4 +36,79 @@ test "a document can use such a label, but no other that the table lacks" {
   expect summary(with_python_names("<meta charset=UTF-8>")) == "utf_8 by meta_tag"
   expect summary(with_python_names("<meta charset=koi8-r>"))
     == "none; meta_tag koi8-r unknown_label"
+}
+
+const standard_labels: List<Str> =
+  "UTF-8 UTF-16 UTF-16LE UTF-16BE UTF-32 UTF-32LE UTF-32BE".words().list()
+
+const other_labels: List<Str> =
+  "UTF-7 UTF-8-SIG UTF-160 UTF-16L UTF.16 xUTF-32 UCS-2 KOI8-R".words().list()
+
+type Rows = List<(Text, List<Text>)>
+
+// Changes the case of a label's letters, and its hyphens and underscores, at random.
+fn respell(edit rng: random.Rng, label: Str) -> Text {
+  var name: Text = ""
+  for char in label.replace("-", "").chars {
+    name.push_char(if rng.below(2) == 0 { char.lower_ascii() } else { char })
+    if rng.below(4) == 0 { name.add(["-", "_", "_-"][rng.below(3)]) }
+  }
+
+  name
+}
+
+// Returns a table whose names and labels are respelled ones, and the same table with each standard
+// label that it lacks written into the first row whose name was made from that.
+fn draw_tables(edit rng: random.Rng) -> (Rows, Rows) {
+  labels = standard_labels + other_labels
+  var rows: Rows = [], origins = List<Str>(), used = Set<Text>()
+  for _ in 0..rng.below(10) {
+    origin = labels[rng.below(labels.size)]
+    name = respell(edit rng, origin)
+    other = labels[rng.below(labels.size)]
+    label: Text = if rng.below(2) == 0 { respell(edit rng, other) } else { other }
+    if used.has(name.upper_ascii()) or used.has(label.upper_ascii()) { continue }
+    used.extend([name.upper_ascii(), label.upper_ascii()])
+    rows.push((name, [label]))
+    origins.push(origin)
+  }
+
+  var written_out = copy rows
+  for label in standard_labels {
+    if not used.has(label) and origins.find(label) is some(at) { written_out[at].1.push(label) }
+  }
+
+  (rows, written_out)
+}
+
+test "a table has its own labels, the standard ones that its names spell, and no others" {
+  var rng = random.new(1)
+  for _ in 0..2_000 {
+    (rows, written_out) = draw_tables(edit rng)
+    aliases = Aliases(rows)
+    own_labels = rows.flat_map(((name, labels)) => [name] + labels)
+    for label in own_labels + (standard_labels + other_labels).map(each => "{each}") {
+      row = written_out.first_where(((name, labels)) => {
+        ([name] + labels).any(each => each.equals_no_case_ascii(label))
+      })
+
+      expect (rows, label, aliases.resolve(label) else "") == (rows, label, row?.0 else "")
+    }
+  }
+}
+
+test "every answer is as it would be if the table had those labels written out" {
+  (writing, mark) = (each(Writing.all), each("", "\u{feff}"))
+  var rng = random.new(1)
+  for _ in 0..300 {
+    (rows, written_out) = draw_tables(edit rng)
+    (aliases, expected) = (Aliases(rows), Aliases(written_out))
+    for label in rows.map(row => row.0[..]) + standard_labels {
+      document = writing.encode("{mark}<meta charset={label}>")
+      for options in [Options {}, Options { content_type: "a/b;charset={label}" }] {
+        expect (rows, label, prescan.find(document, aliases, options))
+          == (rows, label, prescan.find(document, expected, options))
+      }
+    }
+  }
 }
