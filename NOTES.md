@@ -38,6 +38,9 @@
 - The zeros are judged on the first four bytes.
 - Labels match without regard to ASCII case or surrounding whitespace. Any other spelling, such as
   `utf_8` or Emacs's `utf-8-unix`, has to be in the table. A table can't give a label two meanings.
+- If a table lacks the label `UTF-8`, `UTF-16`, `UTF-16LE`, `UTF-16BE`, `UTF-32`, `UTF-32LE` or
+  `UTF-32BE`, the first row whose name spells it has it, in every way. That spelling ignores ASCII
+  case, `-` and `_`, and nothing else. A row's other labels aren't looked at, and no other is added.
 - A mark or zeros name their encoding even if the table lacks it, as `UTF-8`, `UTF-16LE` and so on.
   A label that's spelled the same then agrees with them.
 - The labels `UTF-16` and `UTF-32` take their byte order from the mark or the zeros, if those are of
