@@ -195,3 +195,18 @@ test "a sloppy header sets a format only if it has a sound media type" {
   expect summary(examine(document, options)) == "KOI8-R by content_type"
   expect settled_at(document, options) == 4
 }
+
+test "a line ending doesn't spoil the media type" {
+  expect served("text/plain\r\n", says_utf8) == "none"
+  expect settled_at(says_utf8, Options { content_type: "text/plain\r\n" }) == 4
+  expect served("text/plain; charset=koi8, text/html\r\n", says_utf8) == "UTF-8 by meta_tag"
+}
+
+test "a line ending is no part of a label" {
+  strict = examine(says_utf8, Options { content_type: "text/plain; charset=koi8\r\n" })
+  sloppy = examine(says_utf8, Options { content_type: "text/html charset=koi8\r\n" })
+  expect summary(strict) == "KOI8-R by content_type"
+  expect summary(sloppy) == "KOI8-R by content_type; meta_tag utf8 outranked"
+  expect strict.chosen?.label == "koi8" and sloppy.chosen?.label == "koi8"
+  expect served("text/html; charset=\r\n", says_utf8) == "UTF-8 by meta_tag"
+}
