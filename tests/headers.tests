@@ -10,7 +10,9 @@ type State = media_type | name | before_value | bare | quoted | escaped | droppi
 // `unquoted` has the position of each of its characters that isn't inside a quoted value.
 data Header { media_type: Text = "", charsets: List<Text> = [], unquoted: List<Int> = [] }
 
-fn trimmed(text: Str) -> Str { text.trim_chars(ascii_set(" \t")) }
+const spaces = ascii_set(" \t\r\n")
+
+fn trimmed(text: Str) -> Str { text.trim_chars(spaces) }
 
 fn plain_headers(text: Str) -> List<Header> {
   var headers = List<Header>(), header = Header {}, state = State.media_type
@@ -34,7 +36,7 @@ fn plain_headers(text: Str) -> List<Header> {
       }
       :media_type => header.media_type.push_char(char)
       :name => if char == '=' { state = :before_value } else { name.push_char(char) }
-      :before_value if char is ' ' | '\t' => {}
+      :before_value if char is ' ' | '\t' | '\r' | '\n' => {}
       :before_value if char == '"' => state = :quoted
       :before_value | :bare => {
         value.push_char(char)
@@ -60,13 +62,13 @@ fn after_charset(chars: [Char], at: Int) -> Text? {
   before = if at == 0 { ' ' } else { chars[at - 1].lower_ascii() }
   if before is 'a'..='z' | '0'..='9' | '-' | '_' { return none }
   (name, rest) = chars[at..].map(char => "{char}").join("").cut('=')
-  if name.trim_end_chars(ascii_set(" \t")).lower_ascii() != "charset" { return none }
-  (try rest).trim_start_chars(ascii_set(" \t"))
+  if name.trim_end_chars(spaces).lower_ascii() != "charset" { return none }
+  (try rest).trim_start_chars(spaces)
 }
 
 // Returns none if the label has a quote that's never closed.
 fn leading_label(text: Str) -> Text? {
-  quoted = text.strip_prefix(`"`) else return text.split_in(ascii_set(" \t;,"))[0]
+  quoted = text.strip_prefix(`"`) else return text.split_in(ascii_set(" \t\r\n;,"))[0]
   var label: Text = "", is_escaped = false
   for char in quoted.chars {
     if char == '"' and not is_escaped { return label }
@@ -144,6 +146,8 @@ const fragments: List<Text> = [
   `\`,
   " ",
   "\t",
+  "\r",
+  "\n",
   "/",
   "x",
   "м",
@@ -177,5 +181,21 @@ test "whatever another parameter quotes, the answer is as it would be without it
     content_type = "{before}; name = \"{quoted}\"{after}"
     expect (content_type, prescan.find(document, aliases, Options { content_type }))
       == (content_type, prescan.find(document, aliases, Options { content_type: before + after }))
+  }
+}
+
+test "a line ending after a header never changes the answer" {
+  ending = each("\r\n", "\n", "\r")
+  aliases = Aliases([("X", [])])
+  pieces = fragments + sloppy_fragments
+  var rng = random.new(1)
+  for _ in 0..10_000 {
+    header = ["", "text/html"][rng.below(2)] + jumble(edit rng, pieces, 6)
+
+    // Another header may be joined to it. That has no quote, which could close one of the first's.
+    next = ["", "", ", text/html", ", a/b;charset=y", ",charset=y"][rng.below(5)]
+    content_type = header + ending + next
+    expect (content_type, prescan.find(document, aliases, Options { content_type }))
+      == (content_type, prescan.find(document, aliases, Options { content_type: header + next }))
   }
 }
