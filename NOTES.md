@@ -28,6 +28,7 @@
     looser reading adds nothing to it.
 14. The looser reading never changes which declarations are read, or the byte at which the answer
     settles.
+15. A line ending after a header never changes the answer.
 
 ## Other rules
 - Outside labels rank below a byte order mark. The Content-Type's charsets come next, above the
@@ -81,9 +82,10 @@
   label can hold anything but a `"`, has no escapes, and is reported even if it's empty.
 - A stylesheet settles at the character that completes its rule or rules it out. An unknown document
   is one if its very first character after any mark is `@`.
-- A Content-Type is a media type, and then parameters, each after a `;`, as `name=value`. Spaces and
-  tabs around those three are ignored, unless they're inside quotes, and other whitespace is kept. A
-  parameter with no `=` is ignored. Media types and names match in any ASCII case.
+- A Content-Type is a media type, and then parameters, each after a `;`, as `name=value`. Blanks
+  around those three are ignored, unless they're inside quotes. A blank is a space, a tab, CR or LF,
+  and other whitespace is kept. A parameter with no `=` is ignored. Media types and names match in
+  any ASCII case.
 - A value that begins with `"` runs to the closing quote, and a backslash in it escapes the next
   character. What follows, up to the next `;` or `,`, is dropped. A quote that's never closed hides
   the rest and gives no value, but what came before it still counts. Anywhere else, a quote or a
@@ -94,11 +96,11 @@
 - Each `charset` that isn't empty is evidence. A later header's come first, and within a header they
   keep their order.
 - That's the strict reading. If it gives no charset, a looser one looks for a sloppy charset: the
-  word `charset`, in any ASCII case, and then `=`, with any spaces and tabs on either side of it.
+  word `charset`, in any ASCII case, and then `=`, with any blanks on either side of it.
   The word can't directly follow an ASCII letter, a digit, `-` or `_`.
 - A sloppy label that begins with `"` is read as a quoted value, even past a `;` or a `,`. If that's
-  never closed, it gives nothing and ends the search. Any other runs up to a space, a tab, a `;`, a
-  `,` or the end. Only the first that isn't empty is evidence, even if the table lacks it.
+  never closed, it gives nothing and ends the search. Any other runs up to a blank, a `;`, a `,` or the
+  end. Only the first that isn't empty is evidence, even if the table lacks it.
 - The looser reading searches the headers from first to last, including unsound ones. It passes over
   sound ones that have another media type, and over whatever the strict reading takes for a quoted
   value, closed or not. But a value that directly follows the word and its `=` is the charset's own,

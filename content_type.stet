@@ -4,10 +4,10 @@ part proofs/content_type
 
 import ./attributes { skip_to }
 
-const blanks = ascii_set(" \t")
+const blanks = ascii_set(" \t\r\n")
 const separators = ascii_set(";,")
 const name_stops = ascii_set(";,=")
-const label_stops = ascii_set(" \t;,")
+const label_stops = ascii_set(" \t\r\n;,")
 const word_chars = ascii_set_where(c => c is 'a'..='z' | 'A'..='Z' | '0'..='9' | '-' | '_')
 
 const media_name_chars =

@@ -7,7 +7,12 @@ fn reading(header: Str) -> Text {
 test "case is ignored in media types and names, and so are spaces and tabs" {
   expect reading(" \tText/HTML\t ; \tCharSet\t = \tKoi8 R\t ") == "text/html|Koi8 R"
   expect reading(`a/b;charset= " x " `) == "a/b| x "
-  expect reading("a/b;\ncharset=x;charset=\ny") == "a/b|\ny"
+  expect reading("a/b;\u{c}charset=x;charset=\u{c}y") == "a/b|\u{c}y"
+}
+
+test "CR and LF are ignored as spaces are, and kept inside quotes" {
+  expect reading("\r\na/b\r\n;\r\ncharset\r\n=\r\nx\r\n;charset=\r\n\"\ry\n\"") == "a/b|x|\ry\n"
+  expect reading("charset\r\n=\r\nx") == "none|x"
 }
 
 test "only a charset with a value counts" {
@@ -33,7 +38,7 @@ test "a quote or a backslash anywhere else is an ordinary character" {
 
 test "a sound media type is two names joined by a slash" {
   expect reading("azAZ09!#$&^_.+-/+") == "azaz09!#$&^_.+-/+"
-  unsound = each("", "a", "a/", "/b", "a/b/c", "a /b", "*/*", "a/é", "a/b\n", `"a/b"`)
+  unsound = each("", "a", "a/", "/b", "a/b/c", "a /b", "*/*", "a/é", "a/b\u{c}", `"a/b"`)
   expect parse_strictly("{unsound};charset=x") == ContentType { media_type: none, charsets: [] }
   expect reading("{unsound};charset=x") == "none|x"
   expect reading("c/d;charset=y,{unsound};charset=x") == "c/d|y"
@@ -51,12 +56,12 @@ test "a quoted value hides its commas even in a header that's ignored" {
 test "a sloppy charset is a word of its own" {
   expect reading("{each("", " ", ".", "/", ":", "=", "\n", `"`, "é")}charSET\t =\t x") == "none|x"
   expect reading("{each("a", "Z", "0", "-", "_")}charset=x") == "none"
-  expect reading("charset{each("", "s=x", "\n=x", " x", ";=x", ",=x")}") == "none"
+  expect reading("charset{each("", "s=x", "\u{c}=x", " x", ";=x", ",=x")}") == "none"
 }
 
-test "a sloppy label with no quotes ends at a space, a tab, a semicolon or a comma" {
-  expect reading("charset=x{each("", " y", "\ty", ";y", ",y")}") == "none|x"
-  expect reading("charset='x\"\n=м") == "none|'x\"\n=м"
+test "a sloppy label with no quotes ends at a space, a tab, CR, LF, a semicolon or a comma" {
+  expect reading("charset=x{each("", " y", "\ty", "\ry", "\ny", ";y", ",y")}") == "none|x"
+  expect reading("charset='x\"\u{c}=м") == "none|'x\"\u{c}=м"
   expect reading("charset= charset=x") == "none|charset=x"
 }
 

@@ -14,7 +14,7 @@ spec fn next_place(place: Place, char: u8) -> Place {
     _ if char == ';' => :name
     :name if char == '=' => :before_value
     :before_value if char == '"' => :quoted
-    :before_value if char is not ' ' | '\t' => :rest
+    :before_value if char is not ' ' | '\t' | '\r' | '\n' => :rest
     else => place
   }
 }
@@ -88,7 +88,7 @@ spec fn opens_value(text: [u8], at: Int) -> Bool {
 
 // Whether there's nothing here but what joins a name to its value.
 spec fn only_joins(text: [u8], from: Int, to: Int) -> Bool {
-  every at in from..to { text.get(at) is some(' ' | '\t' | '=') }
+  every at in from..to { text.get(at) is some(' ' | '\t' | '\r' | '\n' | '=') }
 }
 
 // Whether this stretch begins with the word "charset", outside any quoted value, and enters none
