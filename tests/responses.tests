@@ -210,3 +210,29 @@ test "a line ending is no part of a label" {
   expect strict.chosen?.label == "koi8" and sloppy.chosen?.label == "koi8"
   expect served("text/html; charset=\r\n", says_utf8) == "UTF-8 by meta_tag"
 }
+
+test "a quoted value says nothing, even if its parameter has lost the semicolon" {
+  header = each(
+    `text/html name="a charset=koi8 b"`,
+    `text/html name="a, text/css; b"`,
+    `text/html; a=1 name="a; charset=koi8; b"`,
+    `text/html; a="1" name = "a\"; charset=koi8; b"`,
+    `text/html name="a charset=koi8`,
+  )
+  expect served(header, says_utf8) == "UTF-8 by meta_tag"
+}
+
+test "a charset counts after such a value, after a stray quote, and in quotes of its own" {
+  header = each(
+    `text/html name="a charset=utf8" charset=koi8`,
+    `text/html; a=1 name="x;y"; charset=koi8`,
+    `text/html; size=5"; charset=koi8`,
+    `text/html charset="koi8"`,
+  )
+  expect served(header, says_utf8) == "KOI8-R by content_type; meta_tag utf8 outranked"
+}
+
+test "a label stops before another parameter's quoted value" {
+  expect served(`text/html; charset=koi8 name="a"`, says_utf8)
+    == "UTF-8 by meta_tag; content_type koi8 name= unknown_label"
+}
