@@ -47,7 +47,7 @@ pub fn parse_strictly(text: [u8]) -> ContentType {
   // Nothing inside another parameter's quoted value gives the media type or a charset.
   claim if result.media_type is some(name) {
     any written: List<u8> {
-      has_media_type(text, written) and name == written.utf8_lossy().lower_ascii()
+      has_media_type(text, written) and not written.has('"') and name == written.utf8_lossy().lower_ascii()
     }
   }
 

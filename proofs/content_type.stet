@@ -12,7 +12,7 @@ spec fn next_place(place: Place, char: u8) -> Place {
     :quoted => if char == '"' { :rest } else { :quoted }
     _ if char == ',' => :media_type
     _ if char == ';' => :name
-    :name if char == '=' => :before_value
+    _ if char == '=' => :before_value
     :before_value if char == '"' => :quoted
     :before_value if char is not ' ' | '\t' | '\r' | '\n' => :rest
     else => place
@@ -60,17 +60,33 @@ spec fn has_media_type(text: [u8], media_type: [u8]) -> Bool {
   }
 }
 
-// Whether some whole parameter of the text is a charset with this label.
+// Whether some parameter of the text is a charset with this label. That runs to the parameter's
+// end, or else to where a quoted value opens or its own closes.
 spec fn has_charset(text: [u8], label: Text) -> Bool {
   opaque
 
-  text.size <= 1 << 48 and any start in 0..=text.size {
+  any start in 0..=text.size {
     any end in start..=text.size {
-      begins_parameter(text, start)
-        and runs_to(text, start, end)
+      begins_name(text, start)
+        and is_mention(text, start, end)
+        and is_whole(text, start, end)
         and charset_in(text[start..end]) == label
     }
   }
+}
+
+spec fn begins_name(text: [u8], at: Int) -> Bool {
+  any start in 0..=min(at, text.size) {
+    begins_parameter(text, start) and at == text.skip(start, blanks)
+  }
+}
+
+spec fn is_whole(text: [u8], start: Int, end: Int) -> Bool {
+  (end == text.size
+    or is_separator(text, end)
+    or opens_value(text, end)
+    or closes_value(text, end - 1))
+    and every at in start..end { not is_separator(text, at) }
 }
 
 spec fn Header.is_in(self, text: [u8]) -> Bool {
@@ -86,19 +102,22 @@ spec fn opens_value(text: [u8], at: Int) -> Bool {
   0 <= at < text.size and text[at] == '"' and place_at(text, at) is :before_value
 }
 
+spec fn closes_value(text: [u8], at: Int) -> Bool {
+  0 <= at < text.size and text[at] == '"' and place_at(text, at) is :quoted
+}
+
 // Whether there's nothing here but what joins a name to its value.
 spec fn only_joins(text: [u8], from: Int, to: Int) -> Bool {
   every at in from..to { text.get(at) is some(' ' | '\t' | '\r' | '\n' | '=') }
 }
 
 // Whether this stretch begins with the word "charset", outside any quoted value, and enters none
-// but the one that's joined to that word. Its last character may open another, since it then has
-// nothing from inside it.
+// but the one that's joined to that word.
 spec fn is_mention(text: [u8], start: Int, end: Int) -> Bool {
   0 <= start < end <= text.size <= 1 << 48
     and text[start..].starts_with_no_case_ascii("charset")
     and place_at(text, start) is not :quoted | :escaped
-    and every at in start..end - 1 {
+    and every at in start..end {
       if opens_value(text, at) { only_joins(text, start + "charset".size, at) }
     }
 }

@@ -5,7 +5,7 @@ import prescan { Aliases, Options }
 import random
 import ./helpers { jumble, one_byte_edits, sightings }
 
-type State = media_type | name | before_value | bare | quoted | escaped | dropping
+type State = media_type | name | before_value | bare | dropping
 
 // `unquoted` has the position of each of its characters that isn't inside a quoted value.
 data Header { media_type: Text = "", charsets: List<Text> = [], unquoted: List<Int> = [] }
@@ -14,18 +14,53 @@ const spaces = ascii_set(" \t\r\n")
 
 fn trimmed(text: Str) -> Str { text.trim_chars(spaces) }
 
+// A whole quoted value, or one character that's outside them all.
+type Token = char(Char) | quoted(Text) | unclosed
+
+// Returns each token, and the position where it begins.
+fn tokenize(text: Str) -> List<(Int, Token)> {
+  var tokens = List<(Int, Token)>(), last_visible = ' '
+  var opening: Int? = none, value: Text = "", is_escaped = false
+  for at, char in text.char_list() {
+    if opening is some(start) {
+      if char == '"' and not is_escaped {
+        tokens.push((start, :quoted(replace(edit value, ""))))
+        opening = none
+      } else {
+        is_escaped = char == '\\' and not is_escaped
+        if not is_escaped { value.push_char(char) }
+      }
+    } else if char == '"' and last_visible == '=' {
+      opening = at
+    } else {
+      tokens.push((at, :char(char)))
+    }
+
+    if char is not ' ' | '\t' | '\r' | '\n' { last_visible = char }
+  }
+
+  if opening is some(start) { tokens.push((start, :unclosed)) }
+  tokens
+}
+
 fn plain_headers(text: Str) -> List<Header> {
   var headers = List<Header>(), header = Header {}, state = State.media_type
   var name: Text = "", value: Text = ""
-  for at, char in "{text},".char_list() {
-    if state is not :quoted | :escaped { header.unquoted.push(at) }
-    match state {
-      :quoted if char == '\\' => state = :escaped
-      :quoted if char == '"' => state = :dropping
-      :quoted | :escaped => {
-        value.push_char(char)
-        state = :quoted
+  for (at, token) in tokenize(text) + [(text.char_count(), Token.char(','))] {
+    :char(char) = token else {
+      match state {
+        :media_type => header.media_type.add("(quoted)")
+        :before_value if token is :quoted(quoted) => value = copy quoted
+        :bare => value = copy trimmed(value)
+        else => {}
       }
+
+      if state is not :media_type { state = :dropping }
+      continue
+    }
+
+    header.unquoted.push(at)
+    match state {
       _ if char is ';' | ',' => {
         label = if state is :bare { trimmed(value) } else { value[..] }
         if trimmed(name).lower_ascii() == "charset" and label != "" { header.charsets.push(label) }
@@ -37,7 +72,6 @@ fn plain_headers(text: Str) -> List<Header> {
       :media_type => header.media_type.push_char(char)
       :name => if char == '=' { state = :before_value } else { name.push_char(char) }
       :before_value if char is ' ' | '\t' | '\r' | '\n' => {}
-      :before_value if char == '"' => state = :quoted
       :before_value | :bare => {
         value.push_char(char)
         state = :bare
@@ -46,8 +80,7 @@ fn plain_headers(text: Str) -> List<Header> {
     }
   }
 
-  // If a quote was never closed, this is the header that it's in.
-  headers + [header]
+  headers
 }
 
 fn is_sound(media_type: Str) -> Bool {
@@ -66,17 +99,19 @@ fn after_charset(chars: [Char], at: Int) -> Text? {
   (try rest).trim_start_chars(spaces)
 }
 
-// Returns none if the label has a quote that's never closed.
+// Reads the text after an "=" and any spaces. Returns none if it's a value that's never closed.
 fn leading_label(text: Str) -> Text? {
-  quoted = text.strip_prefix(`"`) else return text.split_in(ascii_set(" \t\r\n;,"))[0]
-  var label: Text = "", is_escaped = false
-  for char in quoted.chars {
-    if char == '"' and not is_escaped { return label }
-    is_escaped = char == '\\' and not is_escaped
-    if not is_escaped { label.push_char(char) }
+  var label: Text = ""
+  for (_, token) in tokenize("={text}")[1..] {
+    match token {
+      :quoted(value) if label == "" => return value
+      :unclosed if label == "" => return none
+      :char(char) if char is not ' ' | '\t' | '\r' | '\n' | ';' | ',' => label.push_char(char)
+      else => break
+    }
   }
 
-  none
+  label
 }
 
 fn sloppy_label(text: Str, media_type: Str?) -> Text? {
@@ -125,6 +160,8 @@ test "a header with one byte wrong is read by the rules" {
     "text/html charset = a charset=b",
     `charset="",charset="\a;b" charset=c`,
     `a/b;c charset=d,text/html;e="f charset=g" charset=h`,
+    `text/html;charset=a b= "c;charset=d" e="f,g/h";charset=i`,
+    `a/b c="d charset=e,text/html" charset=f="g"`,
   )
   for header in one_byte_edits(sample, ascii) { expect_as_plain(header.utf8_lossy()) }
 }
@@ -137,6 +174,7 @@ const fragments: List<Text> = [
   ";CHARSET ",
   ";name=",
   `;name="`,
+  ` name="`,
   `;charset="`,
   ";",
   ",",
@@ -181,6 +219,23 @@ test "whatever another parameter quotes, the answer is as it would be without it
     content_type = "{before}; name = \"{quoted}\"{after}"
     expect (content_type, prescan.find(document, aliases, Options { content_type }))
       == (content_type, prescan.find(document, aliases, Options { content_type: before + after }))
+  }
+}
+
+test "nor does it matter what's quoted if the parameter has lost its semicolon" {
+  aliases = Aliases([("X", [])])
+  pieces = fragments + sloppy_fragments
+  openings = ["", "text/html", "text/html;a=b", `text/html;a="b"`, "a/b;charset=y", "charset=y"]
+  var rng = random.new(1)
+  for _ in 0..10_000 {
+    before = openings[rng.below(openings.size)]
+      + [" name", "name", "\r\nname ", ",name"][rng.below(4)]
+      + ["=", "= ", "=\t\r\n"][rng.below(3)]
+    quoted = jumble(edit rng, pieces, 8).replace(`\`, `\\`).replace(`"`, `\"`)
+    after: Text = if rng.below(4) == 0 { "" } else { `"` + jumble(edit rng, pieces, 4) }
+    (content_type, emptied) = ("{before}\"{quoted}{after}", "{before}\"{after}")
+    expect (content_type, prescan.find(document, aliases, Options { content_type }))
+      == (content_type, prescan.find(document, aliases, Options { content_type: emptied }))
   }
 }
 
