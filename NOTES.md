@@ -1,11 +1,7 @@
 # Notes
 
 ## Open questions about the spec
-- Should a sloppy charset count inside another parameter's quoted value? Its ticket says to look
-  "anywhere", but rule 10 forbids that, and the ticket doesn't name it. The rule is kept, so
-  `text/html; name="a charset=koi8 b"` gives no charset.
-- Should rule 10 also cover a parameter that has lost its `;`? It doesn't today, since a quote there
-  is an ordinary character. So `text/html name="a charset=koi8 b"` gives `koi8`.
+None.
 
 ## Rules that must always hold
 1. A byte order mark decides the encoding, whatever the document says, and exactly its bytes are
@@ -19,7 +15,8 @@
 8. A document that isn't a page never takes its encoding from a meta tag.
 9. Unless the answer says that it gave up, every meta tag of a page that's whole within the limit,
    and isn't hidden, has been weighed.
-10. Nothing inside another parameter's quoted value ever gives the encoding or the media type.
+10. Nothing inside another parameter's quoted value ever gives the encoding or the media type, whether
+    or not that parameter has its `;`.
 11. If my table knows the header's charset, only a byte order mark or my own outside label can
     override it.
 12. A document served as XML, CSS or text never takes its encoding from a meta tag, unless I name
@@ -86,10 +83,13 @@
   around those three are ignored, unless they're inside quotes. A blank is a space, a tab, CR or LF,
   and other whitespace is kept. A parameter with no `=` is ignored. Media types and names match in
   any ASCII case.
-- A value that begins with `"` runs to the closing quote, and a backslash in it escapes the next
-  character. What follows, up to the next `;` or `,`, is dropped. A quote that's never closed hides
-  the rest and gives no value, but what came before it still counts. Anywhere else, a quote or a
-  backslash is an ordinary character.
+- Outside a quoted value, a `"` opens one wherever it follows an `=`, with only blanks between. It
+  runs to the closing quote, and a backslash in it escapes the next character. A quote that's never
+  closed hides the rest and gives no value, but what came before it still counts. Anywhere else, a
+  quote or a backslash is an ordinary character, and so is a single quote.
+- A quoted value is a label only if its `=` is the charset's own. A label with no quotes, strict or
+  sloppy, stops before one, so `;charset=koi8 name="a"` gives `koi8 name=`. The strict reading drops
+  what follows a parameter's quoted value, up to the next `;` or `,` that's outside one.
 - A comma outside a quoted value begins another header. A header is sound if its media type is two
   names joined by `/`, each of one or more ASCII letters, digits or `!#$&^_.+-`. The last sound one
   gives the media type, and headers that are unsound or have another are ignored.
@@ -99,11 +99,11 @@
   word `charset`, in any ASCII case, and then `=`, with any blanks on either side of it.
   The word can't directly follow an ASCII letter, a digit, `-` or `_`.
 - A sloppy label that begins with `"` is read as a quoted value, even past a `;` or a `,`. If that's
-  never closed, it gives nothing and ends the search. Any other runs up to a blank, a `;`, a `,` or the
-  end. Only the first that isn't empty is evidence, even if the table lacks it.
+  never closed, it gives nothing and ends the search. Any other runs up to a blank, a `;`, a `,`, a
+  quoted value or the end. Only the first that isn't empty is evidence, even if the table lacks it.
 - The looser reading searches the headers from first to last, including unsound ones. It passes over
-  sound ones that have another media type, and over whatever the strict reading takes for a quoted
-  value, closed or not. But a value that directly follows the word and its `=` is the charset's own,
-  so `text/html; x charset="koi8"` gives `koi8`.
+  sound ones that have another media type, and over every quoted value, closed or not. But one that
+  directly follows the word and its `=` is the charset's own, so `text/html; x charset="koi8"` gives
+  `koi8`.
 - The media type sets the format only if that's `:unknown`. The charset counts whatever the format.
 - The demo joins repeated `--content-type` arguments with commas, as repeated headers are joined.

@@ -2,11 +2,8 @@
 
 part proofs/content_type
 
-import ./attributes { skip_to }
-
 const blanks = ascii_set(" \t\r\n")
 const separators = ascii_set(";,")
-const name_stops = ascii_set(";,=")
 const label_stops = ascii_set(" \t\r\n;,")
 const word_chars = ascii_set_where(c => c is 'a'..='z' | 'A'..='Z' | '0'..='9' | '-' | '_')
 
@@ -18,10 +15,6 @@ pub data ContentType { media_type: Text?, charsets: List<Text> }
 
 // One of the headers that were joined by commas. `end` is at the next comma, or the text's end.
 data Header { media_type: [u8], charsets: List<Text>, end: Size }
-
-// A parameter's name runs up to `name_end`. From `rest` to `end` is its value, or if that's quoted,
-// whatever follows it. `end` is at the next ";" or ",", or the text's end.
-data Parameter { name_end: Size, rest: Size, end: Size }
 
 // Reads the text strictly, and if that gives no charset, looks again more loosely.
 pub fn parse(text: [u8]) -> ContentType {
@@ -47,7 +40,9 @@ pub fn parse_strictly(text: [u8]) -> ContentType {
   // Nothing inside another parameter's quoted value gives the media type or a charset.
   claim if result.media_type is some(name) {
     any written: List<u8> {
-      has_media_type(text, written) and not written.has('"') and name == written.utf8_lossy().lower_ascii()
+      has_media_type(text, written)
+        and not written.has('"')
+        and name == written.utf8_lossy().lower_ascii()
     }
   }
 
@@ -65,6 +60,8 @@ pub fn parse_strictly(text: [u8]) -> ContentType {
 }
 
 fn is_sound(media_type: [u8]) -> Bool {
+  claim if result { not media_type.has('"') }
+
   (first, rest) = media_type.cut('/')
   is_media_name(first) and rest is some(second) and is_media_name(second)
 }
@@ -92,46 +89,83 @@ fn read_header(text: [u8], start: Size) -> Header {
   claim start <= result.end <= text.size
   claim result.is_in(text) and (result.end == text.size or begins_header(text, result.end + 1))
 
-  var end = skip_to(text, start, separators), charsets = List<Text>()
+  var end = part_end(text, start), charsets = List<Text>()
   media_type = text[start..end].trim_chars(blanks)
-  proof stays_put(text, start, end, :media_type)
-  prove runs_to(text, start, end)
   while end < text.size and text[end] == ';' {
     invariant end == text.size or is_separator(text, end)
     invariant every label in charsets { has_charset(text, label) }
 
-    from = end + 1
-    end = read_parameter(text, from).end
-    if charset_in(text[from..end]) is some(label) { charsets.push(label) }
+    name = text.skip(end + 1, blanks)
+    proof blanks_change_nothing(text, end + 1, name)
+    if mention_end(text, name, separators) is some(to)
+        and charset_in(text[name..to]) is some(label) {
+      charsets.push(label)
+    }
+
+    end = part_end(text, end + 1)
   }
 
   Header { media_type, charsets, end }
 }
 
-fn read_parameter(text: [u8], start: Size) -> Parameter {
+// Returns where a media type or a parameter ends: at the next ";" or "," that isn't inside a quoted
+// value, or the text's end.
+fn part_end(text: [u8], start: Size) -> Size {
   require start <= text.size
-  proved require begins_parameter(text, start)
-  claim start <= result.name_end <= result.rest <= result.end <= text.size
-  claim runs_to(text, start, result.end)
-  claim is_unquoted(text, start, result.name_end) and is_unquoted(text, result.rest, result.end)
+  proved require is_outside(text, start)
+  claim runs_to(text, start, result)
 
-  name_end = skip_to(text, start, name_stops)
-  proof stays_put(text, start, name_end, :name)
-  if text.get(name_end) != '=' { return Parameter { name_end, rest: name_end, end: name_end } }
-  var rest = text.skip(name_end + 1, blanks)
-  proof stays_put(text, name_end + 1, rest, :before_value)
-  if text.get(rest) == '"' { rest = quoted_end(text, rest) }
-  end = skip_to(text, rest, separators)
-  if rest < end {
-    proof stays_put(text, rest + 1, end, :rest)
+  var end = unquoted_end(text, start, separators)
+  while text.get(end) == '"' {
+    invariant start <= end <= text.size
+    invariant end == text.size or is_separator(text, end) or opens_value(text, end)
+    invariant every at in start..end { not is_separator(text, at) }
+
+    end = unquoted_end(text, quoted_end(text, end), separators)
   }
 
-  Parameter { name_end, rest, end }
+  end
+}
+
+// Returns the position of the first of `stops`, or of a quote that opens a value if that's sooner,
+// or else the text's end.
+fn unquoted_end(text: [u8], from: Size, stops: AsciiSet) -> Size {
+  require from <= text.size
+  proved require from == text.size or is_outside(text, from)
+  claim from <= result <= text.size
+  claim result == text.size
+    or (is_outside(text, result) and (stops.has(text[result]) or opens_value(text, result)))
+  claim every at in from..result {
+    is_outside(text, at) and not stops.has(text[at]) and not opens_value(text, at)
+  }
+
+  for at in from..text.size {
+    invariant at == text.size or is_outside(text, at)
+
+    if stops.has(text[at]) or (text[at] == '"' and follows_equals(text, at)) { return at }
+  }
+
+  text.size
+}
+
+// Whether an "=" comes before `at`, with only blanks between.
+fn follows_equals(text: [u8], at: Size) -> Bool {
+  require at <= text.size
+  proved require is_outside(text, at)
+  claim result == (place_at(text, at) is :before_value)
+
+  before = text[..at].trim_end_chars(blanks)
+  proof blanks_change_nothing(text, before.size, at)
+  before.last() == '='
 }
 
 // A quote that's never closed takes all the rest of the text.
 fn quoted_end(text: [u8], opening: Size) -> Size {
   require opening < text.size
+  proved require opens_value(text, opening)
+  claim opening < result <= text.size
+  claim result == text.size or closes_value(text, result - 1)
+  claim every at in opening + 1..result { not is_outside(text, at) }
 
   1 + (closing_quote(text, opening) else return text.size)
 }
@@ -205,8 +239,8 @@ fn sloppy_charset(text: [u8], media_type: Str?) -> Text? {
     is_ignored = is_sound(header.media_type)
       and media_type is some(name)
       and not header.media_type.equals_no_case_ascii(name)
-    if not is_ignored and mention_in_header(text, start) is some(mention) {
-      return charset_in(mention)
+    if not is_ignored and first_sloppy_label(text, start, header.end) is some(label) {
+      return label
     }
 
     start = header.end + 1
@@ -215,71 +249,57 @@ fn sloppy_charset(text: [u8], media_type: Str?) -> Text? {
   none
 }
 
-// Returns the first mention in the header at `start`. Quoted values aren't searched, or a file's
-// name could choose the encoding.
-fn mention_in_header(text: [u8], start: Size) -> [u8]? {
-  require start <= text.size
+// Searches one header. Quoted values are passed over, or a file's name could choose the encoding.
+fn first_sloppy_label(text: [u8], start: Size, end: Size) -> Text? {
+  require start <= end <= text.size
   proved require begins_header(text, start)
-  claim if result is some(mention) { has_mention(text, mention) }
+  claim if result is some(label) { has_sloppy_charset(text, label) }
 
-  var end = skip_to(text, start, separators)
-  proof stays_put(text, start, end, :media_type)
-  var found = first_mention(text, start, end)
-  while found is none and text.get(end) == ';' {
-    from = end + 1
-    parameter = read_parameter(text, from)
-    end = parameter.end
-    found =
-      first_mention(text, from, parameter.name_end) else first_mention(text, parameter.rest, end)
-  }
+  var at = start
+  while at < end {
+    invariant at == text.size or is_outside(text, at)
 
-  found
-}
+    if not (at > 0 and word_chars.has(text[at - 1]))
+        and mention_end(text, at, label_stops) is some(to)
+        and charset_in(text[at..to]) is some(label) {
+      return label
+    }
 
-// A mention is the word "charset", an "=" and a label that isn't empty. It has to begin before
-// `to`, but may end after it.
-fn first_mention(text: [u8], from: Size, to: Size) -> [u8]? {
-  require from <= to <= text.size
-  proved require is_unquoted(text, from, to)
-  claim if result is some(mention) { has_mention(text, mention) }
-
-  for at in from..to {
-    start = label_start(text, at) else continue
-    end = label_end(text, start)
-    prove is_mention(text, at, end)
-    if start < end and text[start..end] != `""` { return text[at..end] }
+    at = if text[at] == '"' and follows_equals(text, at) { quoted_end(text, at) } else { at + 1 }
   }
 
   none
 }
 
+// A mention is the word "charset", an "=" and a label. Returns where the one at `at` ends, if there
+// is one. A label with no quotes ends at one of `stops`, or before a quoted value.
+fn mention_end(text: [u8], at: Size, stops: AsciiSet) -> Size? {
+  require at <= text.size
+  proved require is_outside(text, at)
+  proved require stops == separators or stops == label_stops
+  claim if result is some(end) { is_mention(text, at, end) }
+  claim if result is some(end) and stops == separators { is_whole(text, at, end) }
+
+  start = try label_start(text, at)
+  if text.get(start) == '"' { quoted_end(text, start) } else { unquoted_end(text, start, stops) }
+}
+
 // Returns where the label begins, if the word "charset" is at `at` and an "=" follows it.
 fn label_start(text: [u8], at: Size) -> Size? {
   require at <= text.size
+  proved require is_outside(text, at)
   claim if result is some(start) {
     at + "charset".size < start <= text.size
       and text[at..].starts_with_no_case_ascii("charset")
       and only_joins(text, at + "charset".size, start)
-      and place_at(text, start) is not :name
+      and place_at(text, start) is :before_value
   }
 
   if not text[at..].starts_with_no_case_ascii("charset") { return none }
-  if at > 0 and word_chars.has(text[at - 1]) { return none }
   equals = text.skip(at + "charset".size, blanks)
   if text.get(equals) != '=' { return none }
   start = text.skip(equals + 1, blanks)
-  proof begins_no_name(text, equals + 1, start)
+  proof stays_outside(text, at, equals)
+  proof blanks_change_nothing(text, equals + 1, start)
   start
-}
-
-fn label_end(text: [u8], start: Size) -> Size {
-  require start <= text.size
-  proved require place_at(text, start) is not :name
-  claim start <= result <= text.size
-  claim every at in start + 1..result - 1 { not opens_value(text, at) }
-
-  if text.get(start) == '"' { return quoted_end(text, start) }
-  end = skip_to(text, start, label_stops)
-  proof begins_no_name(text, start, end)
-  end
 }

@@ -32,8 +32,8 @@ test "a quote that's never closed hides the rest, and gives no value" {
 
 test "a quote or a backslash anywhere else is an ordinary character" {
   expect reading(`a/b;charset=x\"y;charset='z'`) == `a/b|x\"y|'z'`
-  expect reading(`a/b;"name;charset=x;a=b="c;charset=y`) == "a/b|x|y"
-  expect reading(`a="b,c/d`) == "c/d"
+  expect reading(`a/b;"name;charset=x;a=b"c;charset=y`) == "a/b|x|y"
+  expect reading(each(`a"b,c/d`, `a='b,c/d`, `a=\"b,c/d`, `a=""",c/d`, "a=\u{c}\"b,c/d")) == "c/d"
 }
 
 test "a sound media type is two names joined by a slash" {
@@ -76,7 +76,7 @@ test "only the first sloppy label that isn't empty is taken" {
 }
 
 test "a sound header with another media type isn't searched" {
-  expect reading(`c/d;e charset=x, c/d;e=f charset="y, A/B;e charset=z, a/b`) == "a/b|z"
+  expect reading(`c/d;e charset=x, c/d;e=f charset="y", A/B;e charset=z, a/b`) == "a/b|z"
   expect reading("c/d;charset=x, c/d charset=y, a/b") == "a/b|y"
 }
 
@@ -98,7 +98,17 @@ test "a sloppy label's stray quote doesn't take in another parameter's quoted va
   expect reading(`a/b charset="x;name="y"`) == "none|x;name="
 }
 
-test "a quote hides nothing from the looser reading unless it opens a parameter's value" {
-  expect reading(`a/b name="e charset=x f"`) == "none|x"
-  expect reading(`a/b;e=f name="g charset=x h"`) == "a/b|x"
+test "a quote opens a value after any equals sign" {
+  expect reading(`a/b;charset=x;a=b="c;charset=y`) == "a/b|x"
+  expect reading(`a="b,c/d`) == "none"
+  expect reading(`c/d;e charset=x, c/d;e=f charset="y, A/B;e charset=z, a/b`) == "c/d|x"
+  expect reading(`a/b name="e charset=x f"`) == "none"
+  expect reading(`a/b;e=f name="g charset=x h"`) == "a/b"
+}
+
+test "a label with no quotes stops before a quoted value, closed or not" {
+  value = each("", " ", "\r\n") + each(`"y" z`, `"y`)
+  expect reading("a/b;charset=x={value}") == "a/b|x="
+  expect reading("a/b;charset=={value}") == "a/b|="
+  expect reading("charset=x={value}") == "none|x="
 }

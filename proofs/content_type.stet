@@ -2,20 +2,18 @@
 
 part of content_type
 
-// `rest` is a value with no quotes, or whatever follows a closing quote.
-type Place = media_type | name | before_value | quoted | escaped | rest
+// `before_value` is after an "=" and any blanks, where a quote would open a value.
+type Place = plain | before_value | quoted | escaped
 
 spec fn next_place(place: Place, char: u8) -> Place {
   match place {
     :escaped => :quoted
     :quoted if char == '\\' => :escaped
-    :quoted => if char == '"' { :rest } else { :quoted }
-    _ if char == ',' => :media_type
-    _ if char == ';' => :name
-    _ if char == '=' => :before_value
+    :quoted => if char == '"' { :plain } else { :quoted }
     :before_value if char == '"' => :quoted
-    :before_value if char is not ' ' | '\t' | '\r' | '\n' => :rest
-    else => place
+    _ if char == '=' => :before_value
+    _ if char is ' ' | '\t' | '\r' | '\n' => place
+    else => :plain
   }
 }
 
@@ -23,13 +21,15 @@ spec fn next_place(place: Place, char: u8) -> Place {
 spec fn place_at(text: [u8], at: Int) -> Place {
   decreases at
 
-  if at <= 0 or at > text.size { return :media_type }
+  if at <= 0 or at > text.size { return :plain }
   next_place(place_at(text, at - 1), text[at - 1])
 }
 
+spec fn is_outside(text: [u8], at: Int) -> Bool { place_at(text, at) is not :quoted | :escaped }
+
 // Whether there's a ";" or a "," at `at` that isn't inside a quoted value.
 spec fn is_separator(text: [u8], at: Int) -> Bool {
-  0 <= at < text.size and text[at] is ';' | ',' and place_at(text, at) is not :quoted | :escaped
+  0 <= at < text.size and text[at] is ';' | ',' and is_outside(text, at)
 }
 
 // Whether a media type or a parameter that begins at `start` ends at `end`.
@@ -83,18 +83,14 @@ spec fn begins_name(text: [u8], at: Int) -> Bool {
 
 spec fn is_whole(text: [u8], start: Int, end: Int) -> Bool {
   (end == text.size
-    or is_separator(text, end)
-    or opens_value(text, end)
-    or closes_value(text, end - 1))
+      or is_separator(text, end)
+      or opens_value(text, end)
+      or closes_value(text, end - 1))
     and every at in start..end { not is_separator(text, at) }
 }
 
 spec fn Header.is_in(self, text: [u8]) -> Bool {
   has_media_type(text, @media_type) and every label in @charsets { has_charset(text, label) }
-}
-
-spec fn is_unquoted(text: [u8], from: Int, to: Int) -> Bool {
-  every at in from..to { place_at(text, at) is not :quoted | :escaped }
 }
 
 // Whether the quote that opens a parameter's value is at `at`.
@@ -116,43 +112,42 @@ spec fn only_joins(text: [u8], from: Int, to: Int) -> Bool {
 spec fn is_mention(text: [u8], start: Int, end: Int) -> Bool {
   0 <= start < end <= text.size <= 1 << 48
     and text[start..].starts_with_no_case_ascii("charset")
-    and place_at(text, start) is not :quoted | :escaped
+    and is_outside(text, start)
     and every at in start..end {
       if opens_value(text, at) { only_joins(text, start + "charset".size, at) }
     }
-}
-
-spec fn has_mention(text: [u8], mention: [u8]) -> Bool {
-  opaque
-
-  any start in 0..=text.size {
-    any end in start..=text.size { is_mention(text, start, end) and mention == text[start..end] }
-  }
 }
 
 // Whether some such stretch of the text has this label.
 spec fn has_sloppy_charset(text: [u8], label: Text) -> Bool {
   opaque
 
-  any mention: List<u8> { has_mention(text, mention) and charset_in(mention) == label }
+  any start in 0..=text.size {
+    any end in start..=text.size {
+      is_mention(text, start, end) and charset_in(text[start..end]) == label
+    }
+  }
 }
 
-// A run of characters that leave the place as it is can be jumped over.
-proof fn stays_put(text: [u8], from: Int, to: Int, place: Place) {
-  require 0 <= from <= to <= text.size and place_at(text, from) == place
-  require every at in from..to { next_place(place, text[at]) == place }
-  claim every at in from..=to { place_at(text, at) == place }
+// Only a quote opens a value.
+proof fn stays_outside(text: [u8], from: Int, to: Int) {
+  require 0 <= from <= to <= text.size and is_outside(text, from)
+  require every at in from..to { text[at] != '"' }
+  claim is_outside(text, to)
   decreases to - from
 
-  if from < to { stays_put(text, from + 1, to, place) }
+  if from < to { stays_outside(text, from + 1, to) }
 }
 
-// Only a ";" begins a parameter's name.
-proof fn begins_no_name(text: [u8], from: Int, to: Int) {
-  require 0 <= from <= to <= text.size and place_at(text, from) is not :name
-  require every at in from..to { text[at] != ';' }
-  claim every at in from..=to { place_at(text, at) is not :name }
+// Blanks never enter or leave a quoted value, and outside one they can be jumped over.
+proof fn blanks_change_nothing(text: [u8], from: Int, to: Int) {
+  require 0 <= from <= to <= text.size
+  require every at in from..to { blanks.has(text[at]) }
+  claim if is_outside(text, from) or is_outside(text, to) {
+    place_at(text, from) == place_at(text, to)
+  }
+
   decreases to - from
 
-  if from < to { begins_no_name(text, from + 1, to) }
+  if from < to { blanks_change_nothing(text, from + 1, to) }
 }

@@ -52,6 +52,12 @@ const headers: List<(Text, Text, Text)> = [
   ("charset=", " ", "koi8"),
   ("charset=\"", `\ `, `koi8"`),
   ("a/b", `;a="charset=x"`, "charset=koi8"),
+  ("a/b", ` a="; charset=x,"`, " charset=koi8"),
+  ("a/b;a", `=""`, ";charset=koi8"),
+  ("a/b;charset=koi8", `;charset=x="y"`, ""),
+  ("", "=", " charset=koi8"),
+  ("", ` "`, " charset=koi8"),
+  ("a=", "\r\n", `"" charset=koi8`),
 ]
 
 fn main() -> u8 {
