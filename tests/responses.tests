@@ -236,3 +236,17 @@ test "a label stops before another parameter's quoted value" {
   expect served(`text/html; charset=koi8 name="a"`, says_utf8)
     == "UTF-8 by meta_tag; content_type koi8 name= unknown_label"
 }
+
+test "part of a URL or a name isn't a sloppy charset" {
+  header = each("text/html; profile=http://x/?charset=koi8", `text/html; x.charset="koi8"`)
+  expect served(header, says_utf8) == "UTF-8 by meta_tag"
+}
+
+test "a sloppy charset can follow a colon, a quoted value, or a URL that has the word" {
+  header = each(
+    "text/html:charset=koi8",
+    `text/html; name="a"charset=koi8`,
+    "text/html; u=x/?charset=utf8 charset=koi8",
+  )
+  expect served(header, says_utf8) == "KOI8-R by content_type; meta_tag utf8 outranked"
+}
