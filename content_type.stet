@@ -23,7 +23,7 @@ pub fn parse(text: [u8]) -> ContentType {
   claim result.media_type == strict.media_type
   claim if strict.charsets.is_empty() { result.charsets.size <= 1 } else { result == strict }
 
-  // Nor does it take that from inside another parameter's quoted value.
+  // Nor does it take that from inside another parameter's quoted value, or from a longer word.
   claim every label in result.charsets {
     has_charset(text, label) or has_sloppy_charset(text, label)
   }

@@ -107,6 +107,13 @@ spec fn only_joins(text: [u8], from: Int, to: Int) -> Bool {
   every at in from..to { text.get(at) is some(' ' | '\t' | '\r' | '\n' | '=') }
 }
 
+// Whether a word at `at` stands apart, and so isn't part of a longer name or of a URL.
+spec fn begins_word(text: [u8], at: Int) -> Bool {
+  at == 0
+    or text.get(at - 1) is some(' ' | '\t' | '\r' | '\n' | ';' | ',' | ':')
+    or closes_value(text, at - 1)
+}
+
 // Whether this stretch begins with the word "charset", outside any quoted value, and enters none
 // but the one that's joined to that word.
 spec fn is_mention(text: [u8], start: Int, end: Int) -> Bool {
@@ -118,13 +125,13 @@ spec fn is_mention(text: [u8], start: Int, end: Int) -> Bool {
     }
 }
 
-// Whether some such stretch of the text has this label.
+// Whether some such stretch of the text, whose word stands apart, has this label.
 spec fn has_sloppy_charset(text: [u8], label: Text) -> Bool {
   opaque
 
   any start in 0..=text.size {
     any end in start..=text.size {
-      is_mention(text, start, end) and charset_in(text[start..end]) == label
+      begins_word(text, start) and is_mention(text, start, end) and charset_in(text[start..end]) == label
     }
   }
 }

@@ -7,8 +7,8 @@ import ./helpers { jumble, one_byte_edits, sightings }
 
 type State = media_type | name | before_value | bare | dropping
 
-// `unquoted` has the position of each of its characters that isn't inside a quoted value.
-data Header { media_type: Text = "", charsets: List<Text> = [], unquoted: List<Int> = [] }
+// `word_starts` has each position in it where the word "charset" would count.
+data Header { media_type: Text = "", charsets: List<Text> = [], word_starts: List<Int> = [] }
 
 const spaces = ascii_set(" \t\r\n")
 
@@ -45,8 +45,10 @@ fn tokenize(text: Str) -> List<(Int, Token)> {
 
 fn plain_headers(text: Str) -> List<Header> {
   var headers = List<Header>(), header = Header {}, state = State.media_type
-  var name: Text = "", value: Text = ""
+  var name: Text = "", value: Text = "", may_begin_word = true
   for (at, token) in tokenize(text) + [(text.char_count(), Token.char(','))] {
+    if may_begin_word { header.word_starts.push(at) }
+    may_begin_word = token is :quoted(_) | :char(' ' | '\t' | '\r' | '\n' | ';' | ',' | ':')
     :char(char) = token else {
       match state {
         :media_type => header.media_type.add("(quoted)")
@@ -59,7 +61,6 @@ fn plain_headers(text: Str) -> List<Header> {
       continue
     }
 
-    header.unquoted.push(at)
     match state {
       _ if char is ';' | ',' => {
         label = if state is :bare { trimmed(value) } else { value[..] }
@@ -92,8 +93,6 @@ fn is_sound(media_type: Str) -> Bool {
 
 // Returns what follows "charset=", if that's at `at`.
 fn after_charset(chars: [Char], at: Int) -> Text? {
-  before = if at == 0 { ' ' } else { chars[at - 1].lower_ascii() }
-  if before is 'a'..='z' | '0'..='9' | '-' | '_' { return none }
   (name, rest) = chars[at..].map(char => "{char}").join("").cut('=')
   if name.trim_end_chars(spaces).lower_ascii() != "charset" { return none }
   (try rest).trim_start_chars(spaces)
@@ -119,7 +118,7 @@ fn sloppy_label(text: Str, media_type: Str?) -> Text? {
   for header in plain_headers(text) {
     name = trimmed(header.media_type).lower_ascii()
     if is_sound(name) and media_type != name { continue }
-    for at in header.unquoted {
+    for at in header.word_starts {
       label = try leading_label(after_charset(chars, at) else continue)
       if label != "" { return label }
     }
@@ -198,7 +197,15 @@ test "a jumbled header is read by the rules" {
   }
 }
 
-const sloppy_fragments: List<Text> = [" charset=", "CharSet", `charset="`, "-", ":", "\n"]
+const sloppy_fragments: List<Text> = [
+  " charset=",
+  "CharSet",
+  `charset="`,
+  "-",
+  ":",
+  "\n",
+  "charset=",
+]
 
 test "so is a sloppy one" {
   pieces = fragments + sloppy_fragments + sloppy_fragments
