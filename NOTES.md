@@ -97,7 +97,8 @@ None.
   keep their order.
 - That's the strict reading. If it gives no charset, a looser one looks for a sloppy charset: the
   word `charset`, in any ASCII case, and then `=`, with any blanks on either side of it.
-  The word can't directly follow an ASCII letter, a digit, `-` or `_`.
+  The word counts only at the very start, or directly after a blank, a `;`, a `,`, a `:` or a quoted
+  value's closing quote.
 - A sloppy label that begins with `"` is read as a quoted value, even past a `;` or a `,`. If that's
   never closed, it gives nothing and ends the search. Any other runs up to a blank, a `;`, a `,`, a
   quoted value or the end. Only the first that isn't empty is evidence, even if the table lacks it.

@@ -5,7 +5,7 @@ part proofs/content_type
 const blanks = ascii_set(" \t\r\n")
 const separators = ascii_set(";,")
 const label_stops = ascii_set(" \t\r\n;,")
-const word_chars = ascii_set_where(c => c is 'a'..='z' | 'A'..='Z' | '0'..='9' | '-' | '_')
+const word_breaks = ascii_set(" \t\r\n;,:")
 
 const media_name_chars =
   ascii_set_where(c => c is 'a'..='z' | 'A'..='Z' | '0'..='9' or "!#$&^_.+-".has(c))
@@ -255,17 +255,21 @@ fn first_sloppy_label(text: [u8], start: Size, end: Size) -> Text? {
   proved require begins_header(text, start)
   claim if result is some(label) { has_sloppy_charset(text, label) }
 
-  var at = start
+  // The word has to stand apart, or part of a URL or of another name could be taken for it.
+  var at = start, stands_apart = true
   while at < end {
     invariant at == text.size or is_outside(text, at)
+    invariant if stands_apart { at == text.size or begins_word(text, at) }
 
-    if not (at > 0 and word_chars.has(text[at - 1]))
+    if stands_apart
         and mention_end(text, at, label_stops) is some(to)
         and charset_in(text[at..to]) is some(label) {
       return label
     }
 
-    at = if text[at] == '"' and follows_equals(text, at) { quoted_end(text, at) } else { at + 1 }
+    is_quoted = text[at] == '"' and follows_equals(text, at)
+    stands_apart = is_quoted or word_breaks.has(text[at])
+    at = if is_quoted { quoted_end(text, at) } else { at + 1 }
   }
 
   none

@@ -54,8 +54,10 @@ test "a quoted value hides its commas even in a header that's ignored" {
 }
 
 test "a sloppy charset is a word of its own" {
-  expect reading("{each("", " ", ".", "/", ":", "=", "\n", `"`, "é")}charSET\t =\t x") == "none|x"
-  expect reading("{each("a", "Z", "0", "-", "_")}charset=x") == "none"
+  before = each("", " ", "\t", "\r", "\n", ";", ",", ":", `a="b"`, `charset=""`)
+  expect reading("{before}charSET\t =\t x") == "none|x"
+  joined = each("a", "Z", "0", "-", "_", ".", "/", "?", "=", "\u{c}", "é", `"`, `a="b""`, "a='b'")
+  expect reading("{joined}charset=x") == "none"
   expect reading("charset{each("", "s=x", "\u{c}=x", " x", ";=x", ",=x")}") == "none"
 }
 

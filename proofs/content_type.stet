@@ -131,7 +131,9 @@ spec fn has_sloppy_charset(text: [u8], label: Text) -> Bool {
 
   any start in 0..=text.size {
     any end in start..=text.size {
-      begins_word(text, start) and is_mention(text, start, end) and charset_in(text[start..end]) == label
+      begins_word(text, start)
+        and is_mention(text, start, end)
+        and charset_in(text[start..end]) == label
     }
   }
 }
