@@ -2,7 +2,7 @@
 
 import prescan { Options }
 import random
-import ./helpers { answer, gives_up, jumble, one_byte_edits, sightings }
+import ./helpers { Writing, answer, gives_up, jumble, one_byte_edits, placed_answer, sightings }
 import ./plain_html
 import ./plain_tree
 
@@ -36,6 +36,23 @@ test "once it's unclear whether an SVG is open, the search only goes on while th
 test "another SVG doesn't make it clear again" {
   page = "<svg><desc><a></a><svg><p></p></desc><style><!-- </style><meta charset=koi8> -->"
   expect answer(page) == "none; gave up"
+}
+
+test "an end tag whose name isn't ASCII makes it unclear, in wide text as in UTF-8" {
+  page = each(
+    "<x-ü><svg><x-é></x-ü><![CDATA[><!--]]><meta charset=koi8>-->",
+    `<x-ü><svg><x-é></x-ü><script>"<meta charset=koi8>"</script>`,
+    "<x-ü><svg><x-é></x-ü><![CDATA[><meta charset=koi8>",
+    "<svg><x-é></x-é><![CDATA[>]]></svg><meta charset=koi8>",
+  )
+  expect placed_answer(:html, page) == "none; gave up"
+  expect placed_answer(:html, Writing.little16.encode(page))
+    == "0: UTF-16LE by zero_spacing; gave up"
+}
+
+test "a tag after such an end tag still counts, if the rules don't matter" {
+  expect placed_answer(:html, "<svg><x-é></x-é></svg><meta charset=koi8>")
+    == "24: KOI8-R by meta_tag"
 }
 
 test "in XML, an SVG is read like any other element" {
