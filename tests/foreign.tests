@@ -113,6 +113,15 @@ test "however they're misnested, no hidden tag counts" {
   }
 }
 
+test "nor does one when the names aren't all ASCII" {
+  fragments: List<Text> = ["<svg>", "<math>", "</svg>", "<xé>", "</xé>", "<xü>", "</xü>", "</XÉ>"]
+  var rng = random.new(1)
+  for _ in 0..5_000 {
+    page = jumble(edit rng, fragments, 6) + probes[rng.below(probes.size)]
+    if plain_html.is_tidy(page) { expect_all_real_tags(page) } else { expect_only_real_tags(page) }
+  }
+}
+
 test "an SVG's opening with one byte wrong is read as HTML says" {
   opening = each("<svg a='b'/>", "<svg a=b />", "<svg><![CDATA[ > <p> ]]>")
   for edited in one_byte_edits(opening[1..], " />='a[]") {

@@ -100,11 +100,17 @@ pub table Writing | unit_size: Int | is_big_endian: Bool | encoding: Str {
   big32           | 4              | true                | "UTF-32BE"
 }
 
-// Encodes text that has no character past U+FFFF. Begin it with U+FEFF to get a byte order mark.
+// Begin the text with U+FEFF to get a byte order mark.
 pub fn Writing.encode(self, text: Str) -> List<u8> {
   if self is :narrow { return copy text.bytes }
-  text.char_list().flat_map(char => {
-    unit = copy u32(Int(char)).le_bytes()[..@unit_size]
+  text.char_list().flat_map(char => @code_units(Int(char))).flat_map(value => {
+    unit = copy u32(value).le_bytes()[..@unit_size]
     if @is_big_endian { unit.reversed() } else { unit }
   })
+}
+
+fn Writing.code_units(self, code_point: Int) -> List<Int> {
+  excess = code_point - 0x10000
+  if @unit_size == 4 or excess < 0 { return [code_point] }
+  [0xd800 + excess / 0x400, 0xdc00 + excess % 0x400]
 }

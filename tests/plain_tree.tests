@@ -12,8 +12,8 @@ pub type Tree {
   has_body: Bool = false,
   has_template: Bool = false,
   has_frameset: Bool = false,
-  // Whether SVG and MathML have so far held only their own elements, and closed only those, and
-  // there's been no frameset tag, nor a col tag after a template tag.
+  // Whether SVG and MathML have so far held only their own elements, and closed only those, by
+  // names in ASCII, and there's been no frameset tag, nor a col tag after a template tag.
   pub readonly is_tidy: Bool = true,
 }
 
@@ -75,6 +75,7 @@ pub fn Tree.start(edit self, name: Str, is_self_closing: Bool, has_color: Bool) 
 
 pub fn Tree.end(edit self, name: Str) {
   if @is_among_columns() and name != "template" { return }
+  if @is_in_foreign_element() and not name.is_ascii() { @is_tidy = false }
   var at = @open.size
   while at > 0 and @open[at - 1].namespace is not :html {
     at -= 1
