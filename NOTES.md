@@ -26,6 +26,8 @@ None.
 14. The looser reading never changes which declarations are read, or the byte at which the answer
     settles.
 15. A line ending after a header never changes the answer.
+16. The same text, whole within the limit, has the same tags hidden and the same `gave_up` in UTF-8
+    and in recognized UTF-16 or UTF-32.
 
 ## Other rules
 - Outside labels rank below a byte order mark. The Content-Type's charsets come next, above the
@@ -59,6 +61,8 @@ None.
   `<col>` that comes anywhere after a `<template>`. From then on, the search gives up at a `<` inside
   a script, a style or the like, at a `>` inside CDATA, and at any `<plaintext>`. It never gives up
   in markup that's read as XML.
+- In every layout, an end tag whose name isn't all ASCII closes no SVG or MathML element, so inside
+  one it makes the rules unclear.
 - A `<frameset>`, `<template>` or `<col>` counts for that rule even inside an SVG or MathML element,
   and the search gives up at a doubtful `<plaintext>` even if no `<` follows.
 - Bytes that run out in what could still be such an element's end tag, as in `<title>a</ti`, don't

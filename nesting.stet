@@ -75,6 +75,9 @@ fn Nesting.may_start_dropping(self, name: [u8]) -> Bool {
 fn Nesting.after_end_tag(take self, name: [u8]) -> Nesting {
   if @open.is_empty() { return self }
 
+  // Wide text is narrowed, so there's no telling such names apart. Every layout has to agree.
+  if not name.is_ascii() { return Nesting(:unsure) }
+
   // Any other end tag either closes some HTML around the foreign elements, or is ignored.
   at = @open.find_last_where(each => each.equals_no_case_ascii(name)) else return Nesting(:unsure)
   @open.truncate(at)
