@@ -53,7 +53,8 @@ None.
 - A meta tag or an XML declaration counts only if its `>` is within the limit. A coding comment
   needs a character after its label, or the document's end.
 - Whitespace may come before an XML declaration, and its quotes and last `?` may be missing.
-  The search for meta tags takes it to end as a tag does, at the first `>` outside a quoted value.
+  Under `:html` it hides tags only up to its first `>`, as in a browser. In markup that's read as
+  XML, it hides them up to the first `>` outside a quoted value, as a tag does.
 - Markup is read as a browser with scripts turned off reads HTML, so a tag in a script, a style or a
   title doesn't count. In inline SVG and MathML those hold ordinary markup, and CDATA hides a tag.
 - It's better to miss a tag than to count a hidden one. It's unclear which rules apply after HTML

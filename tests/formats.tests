@@ -73,6 +73,11 @@ test "an XML declaration without its last question mark ends at its bracket" {
     == "UTF-8 by xml_declaration; meta_tag koi8 outranked"
 }
 
+test "under HTML's rules, an XML declaration hides tags only up to its first bracket" {
+  expect read_as(:html, `<?xml version="1.0" x="> <meta charset=koi8>"?>`) == "KOI8-R by meta_tag"
+  expect read_as(:html, `<?xml version="1.0" x="<meta charset=koi8>"?>`) == "none"
+}
+
 test "the first usable meta tag governs, and the others are reported if they disagree" {
   document =
     ["x", "utf-16", "koi8", "KOI8-R", "utf8"].map(label => "<meta charset={label}>").join("")
