@@ -119,7 +119,6 @@ fn part_end(text: [u8], start: Size) -> Size {
   while text.get(end) == '"' {
     invariant start <= end <= text.size
     invariant end == text.size or is_separator(text, end) or opens_value(text, end)
-    invariant every at in start..end { not is_separator(text, at) }
 
     end = unquoted_end(text, quoted_end(text, end), separators)
   }
