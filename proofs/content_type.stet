@@ -60,8 +60,7 @@ spec fn has_media_type(text: [u8], media_type: [u8]) -> Bool {
   }
 }
 
-// Whether some parameter of the text is a charset with this label. That runs to the parameter's
-// end, or else to where a quoted value opens or its own closes.
+// Whether some parameter of the text is a charset with this label.
 spec fn has_charset(text: [u8], label: Text) -> Bool {
   opaque
 
@@ -81,6 +80,8 @@ spec fn begins_name(text: [u8], at: Int) -> Bool {
   }
 }
 
+// Whether this stretch runs to its parameter's end, or else to where a quoted value opens or
+// closes.
 spec fn is_whole(text: [u8], start: Int, end: Int) -> Bool {
   (end == text.size
       or is_separator(text, end)
@@ -102,9 +103,13 @@ spec fn closes_value(text: [u8], at: Int) -> Bool {
   0 <= at < text.size and text[at] == '"' and place_at(text, at) is :quoted
 }
 
-// Whether there's nothing here but what joins a name to its value.
+// Whether there's nothing here but one "=" and blanks, which join a name to its own value.
 spec fn only_joins(text: [u8], from: Int, to: Int) -> Bool {
-  every at in from..to { text.get(at) is some(' ' | '\t' | '\r' | '\n' | '=') }
+  any equals in from..to {
+    text.get(equals) == '=' and every at in from..to {
+      at == equals or text.get(at) is some(' ' | '\t' | '\r' | '\n')
+    }
+  }
 }
 
 // Whether a word at `at` stands apart, and so isn't part of a longer name or of a URL.
