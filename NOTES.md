@@ -15,8 +15,8 @@ None.
 8. A document that isn't a page never takes its encoding from a meta tag.
 9. Unless the answer says that it gave up, every meta tag of a page that's whole within the limit,
    and isn't hidden, has been weighed.
-10. Nothing inside another parameter's quoted value ever gives the encoding or the media type, whether
-    or not that parameter has its `;`.
+10. Nothing inside another parameter's quoted value ever gives the encoding or the media type,
+    whether or not that parameter has its `;`.
 11. If my table knows the header's charset, only a byte order mark or my own outside label can
     override it.
 12. A document served as XML, CSS or text never takes its encoding from a meta tag, unless I name
@@ -95,6 +95,8 @@ None.
 - A quoted value is a label only if its `=` is the charset's own. A label with no quotes, strict or
   sloppy, stops before one, so `;charset=koi8 name="a"` gives `koi8 name=`. The strict reading drops
   what follows a parameter's quoted value, up to the next `;` or `,` that's outside one.
+- A quote that one header leaves open runs on into any that's joined to it. A line ending between
+  them is then inside the value, and is kept.
 - A comma outside a quoted value begins another header. A header is sound if its media type is two
   names joined by `/`, each of one or more ASCII letters, digits or `!#$&^_.+-`. The last sound one
   gives the media type, and headers that are unsound or have another are ignored.
