@@ -1,5 +1,5 @@
 import prescan { Format, Options }
-import ./helpers { Writing, answer }
+import ./helpers { Writing, answer, find_both_ways, settled_at, small_aliases, summary }
 
 fn read_as(format: Format, document: [u8]) -> Text { answer(document, Options { format }) }
 
@@ -34,6 +34,15 @@ test "the first of two coding comments governs" {
 test "a second comment on the first line isn't code" {
   first_line = each("/* a */ /* b */", "/* a */ // b")
   expect answer("{first_line}\n// coding: koi8\n") == "KOI8-R by coding_comment"
+}
+
+test "the second line needs a comment's opening of its own, even inside a block comment" {
+  starred = "/* a\n * coding: koi8 */"
+  expect summary(find_both_ways(starred, small_aliases())) == "none"
+  expect settled_at(starred, Options {}) == 7
+
+  finding = find_both_ways("/* a\n// coding: koi8\n", small_aliases())
+  expect summary(finding) == "KOI8-R by coding_comment" and finding.chosen?.offset == 5
 }
 
 test "a meta tag only counts in a web page" {
@@ -87,4 +96,13 @@ test "the first usable meta tag governs, and the others are reported if they dis
     "meta_tag utf-16 impossible",
     "meta_tag utf8 outranked",
   ]
+}
+
+test "a meta tag's empty label is reported, and a character reference in one isn't decoded" {
+  page = `<meta charset=""><meta charset="koi&#56;"><meta charset=koi8>`
+  finding = find_both_ways(page, small_aliases())
+  expect summary(finding)
+    == "KOI8-R by meta_tag; meta_tag  unknown_label; meta_tag koi&#56; unknown_label"
+  expect finding.chosen?.offset == 42
+  expect finding.conflicts.map(conflict => conflict.evidence.offset) == [0, 17]
 }

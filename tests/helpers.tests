@@ -12,6 +12,11 @@ pub fn sample_aliases() -> Aliases {
   ])
 }
 
+// Unlike the sample table, this one has no label "UTF-16".
+pub fn small_aliases() -> Aliases {
+  Aliases([("UTF-8", ["utf8"]), ("KOI8-R", ["koi8"]), ("UTF-16LE", []), ("UTF-16BE", [])])
+}
+
 // Puts a finding on one line: the choice, each conflict, and whether it gave up.
 pub fn summary(finding: Finding) -> Text {
   var line: Text = "none"

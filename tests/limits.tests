@@ -1,7 +1,30 @@
 // Answers that README.md warns of under Limits. If one changes, so should the warning.
 
 import prescan { Aliases, Options }
-import ./helpers { answer }
+import ./helpers { answer, find_both_ways, small_aliases, summary }
+
+test "a feed with another prefix is taken for a page" {
+  finding = find_both_ways("<atom:feed><![CDATA[<p><meta charset=koi8>]]>", small_aliases())
+  expect summary(finding) == "KOI8-R by meta_tag" and finding.chosen?.offset == 23
+}
+
+test "an unknown page with an XML declaration keeps to XML's rules, even if it breaks them" {
+  page = `<?xml version="1.0"?><html><?xml:namespace prefix=o /><meta charset=koi8>`
+  expect summary(find_both_ways(page, small_aliases())) == "none"
+  finding = find_both_ways(page, small_aliases(), Options { format: :html })
+  expect summary(finding) == "KOI8-R by meta_tag" and finding.chosen?.offset == 54
+}
+
+test "a feed that's served as HTML takes the encoding of a page that it quotes" {
+  feed = "<rss><![CDATA[<p><meta charset=koi8>]]>"
+  finding = find_both_ways(feed, small_aliases(), Options { content_type: "text/html" })
+  expect summary(finding) == "KOI8-R by meta_tag" and finding.chosen?.offset == 17
+}
+
+test "a title inside a select holds plain text, as it does anywhere else" {
+  finding = find_both_ways("<select><title><!-- </title><meta charset=koi8> -->", small_aliases())
+  expect summary(finding) == "KOI8-R by meta_tag" and finding.chosen?.offset == 28
+}
 
 test "only UTF-16 and UTF-32 are impossible in one-byte text" {
   name = each("UCS-2", "IBM037")

@@ -1,14 +1,10 @@
 // Documents that come with a Content-Type.
 
-import prescan { Aliases, Evidence, Finding, Format, Options }
-import ./helpers { Writing, find_both_ways, settled_at, summary }
-
-fn aliases() -> Aliases {
-  Aliases([("UTF-8", ["utf8"]), ("KOI8-R", ["koi8"]), ("UTF-16LE", []), ("UTF-16BE", [])])
-}
+import prescan { Evidence, Finding, Format, Options }
+import ./helpers { Writing, find_both_ways, settled_at, small_aliases, summary }
 
 fn examine(document: [u8], options: Options) -> Finding {
-  find_both_ways(document, aliases(), options)
+  find_both_ways(document, small_aliases(), options)
 }
 
 fn served(content_type: Str, document: [u8], format: Format = :unknown) -> Text {
@@ -249,4 +245,18 @@ test "a sloppy charset can follow a colon, a quoted value, or a URL that has the
     "text/html; u=x/?charset=utf8 charset=koi8",
   )
   expect served(header, says_utf8) == "KOI8-R by content_type; meta_tag utf8 outranked"
+}
+
+test "a feed's charset outranks its XML declaration, whose end settles the answer" {
+  feed = `<?xml version="1.0" encoding="utf8"?><feed>`
+  options = Options { content_type: "application/atom+xml; charset=koi8" }
+  finding = examine(feed, options)
+  expect summary(finding) == "KOI8-R by content_type; xml_declaration utf8 outranked"
+  expect finding.conflicts[0].evidence.offset == 0
+  expect settled_at(feed, options) == 37
+}
+
+test "a line ending is kept if a quote is left open into the next header" {
+  expect served("text/html; charset=\"ko\r\n, i8\"", says_utf8)
+    == "UTF-8 by meta_tag; content_type ko\r\n, i8 unknown_label"
 }

@@ -1,5 +1,5 @@
 import prescan { Finder, Format, Options }
-import ./helpers { Writing, answer, sample_aliases, summary }
+import ./helpers { Writing, answer, find_both_ways, sample_aliases, small_aliases, summary }
 
 const samples: List<Text> = [
   `<?xml version="1.0" encoding="koi8"?><html><meta charset="utf8"/>`,
@@ -106,4 +106,21 @@ test "the default limit is 1024 bytes" {
 test "the end of the document isn't the limit" {
   finding = prescan.find("# coding: koi8", sample_aliases())
   expect finding.encoding() == "KOI8-R" and not finding.reached_limit
+}
+
+test "a document that's exactly as long as the limit is treated as cut off" {
+  cut = find_both_ways("# coding: koi8", small_aliases(), Options { limit: 14 })
+  expect summary(cut) == "none" and cut.reached_limit
+  whole = find_both_ways("# coding: koi8", small_aliases(), Options { limit: 15 })
+  expect summary(whole) == "KOI8-R by coding_comment" and not whole.reached_limit
+}
+
+test "a copy of a Finder goes on by itself" {
+  var first = Finder(small_aliases())
+  _ = first.push("<meta charset=")
+  var second = copy first
+  _ = first.push("koi8>")
+  _ = second.push("utf8>")
+  expect summary(first.finish()) == "KOI8-R by meta_tag"
+  expect summary(second.finish()) == "UTF-8 by meta_tag"
 }

@@ -4,7 +4,18 @@
 import prescan { Format, Options }
 import random
 import ./foreign { probes }
-import ./helpers { Writing, gives_up, jumble, sightings }
+import ./helpers { Writing, find_both_ways, gives_up, jumble, sightings, small_aliases, summary }
+
+test "in wide text, each code unit of a label that isn't ASCII is reported as U+FFFD" {
+  (writing, choice, label) = each(
+    (Writing.narrow, "none", "к😀"),
+    (Writing.little16, "UTF-16LE by zero_spacing", "\u{fffd}\u{fffd}\u{fffd}"),
+    (Writing.big32, "UTF-32BE by zero_spacing", "\u{fffd}\u{fffd}"),
+  )
+  finding = find_both_ways(writing.encode("<meta charset=к😀>"), small_aliases())
+  expect summary(finding) == "{choice}; meta_tag {label} unknown_label"
+  expect finding.conflicts[0].evidence.offset == 0
+}
 
 // These take one to four bytes in UTF-8. Some are spaces or change case outside ASCII, and some
 // have a byte in their code unit that would be markup.
