@@ -14,7 +14,10 @@ const media_name_chars =
 pub data ContentType { media_type: Text?, charsets: List<Text> }
 
 // One of the headers that were joined by commas. `end` is at the next comma, or the text's end.
-data Header { media_type: [u8], charsets: List<Text>, end: Size }
+data Header { media_type: [u8], charsets: List<Text>, start: Size, end: Size }
+
+// The word "charset", an "=" and a label that isn't empty. `end` is just after all that.
+data Mention { label: Text, end: Size }
 
 // Reads the text strictly, and if that gives no charset, looks again more loosely.
 pub fn parse(text: [u8]) -> ContentType {
@@ -28,35 +31,29 @@ pub fn parse(text: [u8]) -> ContentType {
     has_charset(text, label) or has_sloppy_charset(text, label)
   }
 
-  var reading = parse_strictly(text)
-  if reading.charsets.is_empty() and sloppy_charset(text, reading.media_type) is some(label) {
+  headers = sound_headers(text)
+  var reading = combine(headers)
+  if reading.charsets.is_empty() and sloppy_charset(text, headers) is some(label) {
     reading.charsets.push(label)
   }
 
   reading
 }
 
-pub fn parse_strictly(text: [u8]) -> ContentType {
-  // Nothing inside another parameter's quoted value gives the media type or a charset.
-  claim if result.media_type is some(name) {
-    any written: List<u8> {
-      has_media_type(text, written)
-        and not written.has('"')
-        and name == written.utf8_lossy().lower_ascii()
-    }
-  }
-
-  claim every label in result.charsets { has_charset(text, label) }
-
-  headers = sound_headers(text)
+// The last header gives the media type, and only the headers that have that one give charsets.
+fn combine(headers: [Header]) -> ContentType {
   last = headers.last() else return ContentType { media_type: none, charsets: [] }
 
   var charsets = List<Text>()
   for header in reverse headers {
-    if header.media_type.equals_no_case_ascii(last.media_type) { charsets.extend(header.charsets) }
+    if header.has_type_of(last) { charsets.extend(header.charsets) }
   }
 
   ContentType { media_type: last.media_type.utf8_lossy().lower_ascii(), charsets }
+}
+
+fn Header.has_type_of(self, other: Header) -> Bool {
+  @media_type.equals_no_case_ascii(other.media_type)
 }
 
 fn is_sound(media_type: [u8]) -> Bool {
@@ -71,7 +68,7 @@ fn is_media_name(name: [u8]) -> Bool {
 }
 
 fn sound_headers(text: [u8]) -> List<Header> {
-  claim every header in result { header.is_in(text) }
+  claim every header in result { header.is_in(text) and not header.media_type.has('"') }
 
   var headers = List<Header>(), start = 0
   while start < text.size {
@@ -86,8 +83,7 @@ fn sound_headers(text: [u8]) -> List<Header> {
 fn read_header(text: [u8], start: Size) -> Header {
   require start <= text.size
   proved require begins_header(text, start)
-  claim start <= result.end <= text.size
-  claim result.is_in(text) and (result.end == text.size or begins_header(text, result.end + 1))
+  claim result.start == start and result.is_in(text)
 
   var end = part_end(text, start), charsets = List<Text>()
   media_type = text[start..end].trim_chars(blanks)
@@ -97,22 +93,22 @@ fn read_header(text: [u8], start: Size) -> Header {
 
     name = text.skip(end + 1, blanks)
     proof blanks_change_nothing(text, end + 1, name)
-    if mention_end(text, name, separators) is some(to)
-        and charset_in(text[name..to]) is some(label) {
-      charsets.push(label)
+    if read_mention(text, name, separators) is some(mention) {
+      end = part_end(text, mention.end)
+      charsets.push(mention.label)
+    } else {
+      end = part_end(text, name)
     }
-
-    end = part_end(text, end + 1)
   }
 
-  Header { media_type, charsets, end }
+  Header { media_type, charsets, start, end }
 }
 
 // Returns where a media type or a parameter ends: at the next ";" or "," that isn't inside a quoted
 // value, or the text's end.
 fn part_end(text: [u8], start: Size) -> Size {
   require start <= text.size
-  proved require is_outside(text, start)
+  proved require start == text.size or is_outside(text, start)
   claim runs_to(text, start, result)
 
   var end = unquoted_end(text, start, separators)
@@ -141,18 +137,19 @@ fn unquoted_end(text: [u8], from: Size, stops: AsciiSet) -> Size {
   for at in from..text.size {
     invariant at == text.size or is_outside(text, at)
 
-    if stops.has(text[at]) or (text[at] == '"' and follows_equals(text, at)) { return at }
+    if stops.has(text[at]) or is_opening_quote(text, at) { return at }
   }
 
   text.size
 }
 
-// Whether an "=" comes before `at`, with only blanks between.
-fn follows_equals(text: [u8], at: Size) -> Bool {
-  require at <= text.size
+// A quote opens a value if an "=" comes before it, with only blanks between.
+fn is_opening_quote(text: [u8], at: Size) -> Bool {
+  require at < text.size
   proved require is_outside(text, at)
-  claim result == (place_at(text, at) is :before_value)
+  claim result == opens_value(text, at)
 
+  if text[at] != '"' { return false }
   before = text[..at].trim_end_chars(blanks)
   proof blanks_change_nothing(text, before.size, at)
   before.last() == '='
@@ -173,27 +170,19 @@ fn quoted_end(text: [u8], opening: Size) -> Size {
 // first.
 fn closing_quote(text: [u8], opening: Size) -> Size? {
   require opening < text.size
-  claim if result is some(closing) { opening < closing < text.size }
-  claim every inside in opening + 1..(result else text.size) {
-    if text[inside] == '"' { text[inside - 1] == '\\' }
+  proved require opens_value(text, opening)
+  claim if result is some(closing) {
+    opening < closing < text.size and closes_value(text, closing)
   }
 
-  claim if place_at(text, opening + 1) is :quoted {
-    every inside in opening + 1..(result else text.size) {
-      place_at(text, inside) is :quoted | :escaped
-    }
-      and (result is not some(closing)
-        or (place_at(text, closing) is :quoted and text[closing] == '"'))
+  claim every inside in opening + 1..(result else text.size) {
+    not is_outside(text, inside) and (text[inside] != '"' or text[inside - 1] == '\\')
   }
 
   var at = opening + 1
   while at < text.size {
-    invariant if place_at(text, opening + 1) is :quoted {
-      (at > text.size or place_at(text, at) is :quoted)
-        and every inside in opening + 1..min(at, text.size) {
-          place_at(text, inside) is :quoted | :escaped
-        }
-    }
+    invariant at > text.size or place_at(text, at) is :quoted
+    invariant every inside in opening + 1..min(at, text.size) { not is_outside(text, inside) }
 
     if text[at] == '"' { return at }
     at += if text[at] == '\\' { 2 } else { 1 }
@@ -202,89 +191,28 @@ fn closing_quote(text: [u8], opening: Size) -> Size? {
   none
 }
 
-// Returns a parameter's value, if its name is "charset" and the value isn't empty.
-fn charset_in(parameter: [u8]) -> Text? {
-  claim result is none or parameter.cut('=').0.trim_chars(blanks).equals_no_case_ascii("charset")
-
-  (name, rest) = parameter.cut('=')
-  if not name.trim_chars(blanks).equals_no_case_ascii("charset") { return none }
-  value = (try rest).trim_chars(blanks)
-  label = if value.first() == '"' {
-    unescape(value[1..try closing_quote(value, 0)]).utf8_lossy()
-  } else {
-    value.utf8_lossy()
-  }
-
-  if label.is_empty() { none } else { label }
-}
-
-fn unescape(quoted: [u8]) -> List<u8> {
-  var value = List<u8>(), is_escaped = false
-  for char in quoted {
-    is_escaped = char == '\\' and not is_escaped
-    if not is_escaped { value.push(char) }
-  }
-
-  value
-}
-
-// Returns the first label that follows "charset=", even if it has no ";" or media type before it.
-fn sloppy_charset(text: [u8], media_type: Str?) -> Text? {
-  claim if result is some(label) { has_sloppy_charset(text, label) }
-
-  var start = 0
-  while start < text.size {
-    header = read_header(text, start)
-    is_ignored = is_sound(header.media_type)
-      and media_type is some(name)
-      and not header.media_type.equals_no_case_ascii(name)
-    if not is_ignored and first_sloppy_label(text, start, header.end) is some(label) {
-      return label
-    }
-
-    start = header.end + 1
-  }
-
-  none
-}
-
-// Searches one header. Quoted values are passed over, or a file's name could choose the encoding.
-fn first_sloppy_label(text: [u8], start: Size, end: Size) -> Text? {
-  require start <= end <= text.size
-  proved require begins_header(text, start)
-  claim if result is some(label) { has_sloppy_charset(text, label) }
-
-  // The word has to stand apart, or part of a URL or of another name could be taken for it.
-  var at = start, stands_apart = true
-  while at < end {
-    invariant at == text.size or is_outside(text, at)
-    invariant if stands_apart { at == text.size or begins_word(text, at) }
-
-    if stands_apart
-        and mention_end(text, at, label_stops) is some(to)
-        and charset_in(text[at..to]) is some(label) {
-      return label
-    }
-
-    is_quoted = text[at] == '"' and follows_equals(text, at)
-    stands_apart = is_quoted or word_breaks.has(text[at])
-    at = if is_quoted { quoted_end(text, at) } else { at + 1 }
-  }
-
-  none
-}
-
-// A mention is the word "charset", an "=" and a label. Returns where the one at `at` ends, if there
-// is one. A label with no quotes ends at one of `stops`, or before a quoted value.
-fn mention_end(text: [u8], at: Size, stops: AsciiSet) -> Size? {
+// Reads the mention at `at`, if there is one. A label with no quotes ends at one of `stops`, or
+// before a quoted value.
+fn read_mention(text: [u8], at: Size, stops: AsciiSet) -> Mention? {
   require at <= text.size
   proved require is_outside(text, at)
-  proved require stops == separators or stops == label_stops
-  claim if result is some(end) { is_mention(text, at, end) }
-  claim if result is some(end) and stops == separators { is_whole(text, at, end) }
+  proved require stops.has(';') and stops.has(',')
+  claim if result is some(mention) {
+    is_mention(text, at, mention.end)
+      and is_whole(text, at, mention.end, stops)
+      and gives_label(text, at, mention.end, mention.label)
+  }
 
   start = try label_start(text, at)
-  if text.get(start) == '"' { quoted_end(text, start) } else { unquoted_end(text, start, stops) }
+  mention = if text.get(start) == '"' {
+    closing = try closing_quote(text, start)
+    Mention { label: unescape(text[start + 1..closing]).utf8_lossy(), end: closing + 1 }
+  } else {
+    end = unquoted_end(text, start, stops)
+    Mention { label: text[start..end].trim_end_chars(blanks).utf8_lossy(), end }
+  }
+
+  if mention.label.is_empty() { none } else { mention }
 }
 
 // Returns where the label begins, if the word "charset" is at `at` and an "=" follows it.
@@ -305,4 +233,56 @@ fn label_start(text: [u8], at: Size) -> Size? {
   proof stays_outside(text, at, equals)
   proof blanks_change_nothing(text, equals + 1, start)
   start
+}
+
+fn unescape(quoted: [u8]) -> List<u8> {
+  var value = List<u8>(), is_escaped = false
+  for char in quoted {
+    is_escaped = char == '\\' and not is_escaped
+    if not is_escaped { value.push(char) }
+  }
+
+  value
+}
+
+// Returns the first label that follows "charset=", even if it has no ";" or media type before it.
+// `headers` are the sound ones. All the text is searched, but for those of another media type.
+fn sloppy_charset(text: [u8], headers: [Header]) -> Text? {
+  proved require every header in headers { header.is_in(text) }
+  claim if result is some(label) { has_sloppy_charset(text, label) }
+
+  var start = 0
+  for header in headers {
+    invariant start >= text.size or begins_header(text, start)
+
+    if header.has_type_of(headers[headers.size - 1]) { continue }
+    if first_sloppy_label(text, start, header.start) is some(label) { return label }
+    start = header.end + 1
+  }
+
+  first_sloppy_label(text, start, text.size)
+}
+
+// Quoted values are passed over, or a file's name could choose the encoding.
+fn first_sloppy_label(text: [u8], start: Size, end: Size) -> Text? {
+  require end <= text.size
+  proved require start >= text.size or begins_header(text, start)
+  claim if result is some(label) { has_sloppy_charset(text, label) }
+
+  // The word has to stand apart, or part of a URL or of another name could be taken for it.
+  var at = start, stands_apart = true
+  while at < end {
+    invariant at >= text.size or is_outside(text, at)
+    invariant if stands_apart { at >= text.size or begins_word(text, at) }
+
+    if stands_apart and read_mention(text, at, label_stops) is some(mention) {
+      return mention.label
+    }
+
+    is_quoted = is_opening_quote(text, at)
+    stands_apart = is_quoted or word_breaks.has(text[at])
+    at = if is_quoted { quoted_end(text, at) } else { at + 1 }
+  }
+
+  none
 }

@@ -2,6 +2,26 @@
 
 part of content_type
 
+// The strict reading by itself, for the claims that compare `parse` with it.
+pub fn parse_strictly(text: [u8]) -> ContentType {
+  // Nothing inside another parameter's quoted value gives the media type or a charset.
+  claim if result.media_type is some(name) {
+    any written: List<u8> {
+      has_media_type(text, written)
+        and not written.has('"')
+        and name == written.utf8_lossy().lower_ascii()
+    }
+  }
+
+  claim every label in result.charsets { has_charset(text, label) }
+
+  combine(sound_headers(text))
+}
+
+// The sets are written out again here, so that a slip in the code's can't go unnoticed.
+const whitespace = ascii_set(" \t\r\n")
+const parameter_stops = ascii_set(";,")
+
 // `before_value` is after an "=" and any blanks, where a quote would open a value.
 type Place = plain | before_value | quoted | escaped
 
@@ -55,7 +75,7 @@ spec fn has_media_type(text: [u8], media_type: [u8]) -> Bool {
     any end in start..=text.size {
       begins_header(text, start)
         and runs_to(text, start, end)
-        and media_type == text[start..end].trim_chars(blanks)
+        and media_type == text[start..end].trim_chars(whitespace)
     }
   }
 }
@@ -68,30 +88,33 @@ spec fn has_charset(text: [u8], label: Text) -> Bool {
     any end in start..=text.size {
       begins_name(text, start)
         and is_mention(text, start, end)
-        and is_whole(text, start, end)
-        and charset_in(text[start..end]) == label
+        and is_whole(text, start, end, parameter_stops)
+        and gives_label(text, start, end, label)
     }
   }
 }
 
 spec fn begins_name(text: [u8], at: Int) -> Bool {
   any start in 0..=min(at, text.size) {
-    begins_parameter(text, start) and at == text.skip(start, blanks)
+    begins_parameter(text, start) and at == text.skip(start, whitespace)
   }
 }
 
-// Whether this stretch runs to its parameter's end, or else to where a quoted value opens or
-// closes.
-spec fn is_whole(text: [u8], start: Int, end: Int) -> Bool {
+// Whether this stretch is within one parameter, and runs to one of `stops`, to the text's end, or
+// else to where a quoted value opens or closes.
+spec fn is_whole(text: [u8], start: Int, end: Int, stops: AsciiSet) -> Bool {
   (end == text.size
-      or is_separator(text, end)
+      or (text.get(end) is some(char) and stops.has(char) and is_outside(text, end))
       or opens_value(text, end)
       or closes_value(text, end - 1))
     and every at in start..end { not is_separator(text, at) }
 }
 
 spec fn Header.is_in(self, text: [u8]) -> Bool {
-  has_media_type(text, @media_type) and every label in @charsets { has_charset(text, label) }
+  @start <= @end <= text.size
+    and (@end == text.size or begins_header(text, @end + 1))
+    and has_media_type(text, @media_type)
+    and every label in @charsets { has_charset(text, label) }
 }
 
 // Whether the quote that opens a parameter's value is at `at`.
@@ -130,6 +153,25 @@ spec fn is_mention(text: [u8], start: Int, end: Int) -> Bool {
     }
 }
 
+// Whether this label is what such a stretch has after its word and one "=". It leaves taking off
+// escapes to the code's `unescape`, which is only tested.
+spec fn gives_label(text: [u8], start: Int, end: Int, label: Text) -> Bool {
+  word_end = start + "charset".size
+  if start < 0 or word_end > end or end > text.size or text.size > 1 << 48 { return false }
+  equals = text.skip(word_end, whitespace)
+  if text.get(equals) != '=' or label.is_empty() { return false }
+  first = text.skip(equals + 1, whitespace)
+  if first >= end { return false }
+  if text[first] != '"' {
+    return label == text[first..end].trim_end_chars(whitespace).utf8_lossy()
+  }
+
+  first < end - 1
+    and closes_value(text, end - 1)
+    and every at in first + 1..end { not is_outside(text, at) }
+    and label == unescape(text[first + 1..end - 1]).utf8_lossy()
+}
+
 // Whether some such stretch of the text, whose word stands apart, has this label.
 spec fn has_sloppy_charset(text: [u8], label: Text) -> Bool {
   opaque
@@ -138,7 +180,7 @@ spec fn has_sloppy_charset(text: [u8], label: Text) -> Bool {
     any end in start..=text.size {
       begins_word(text, start)
         and is_mention(text, start, end)
-        and charset_in(text[start..end]) == label
+        and gives_label(text, start, end, label)
     }
   }
 }
@@ -156,7 +198,7 @@ proof fn stays_outside(text: [u8], from: Int, to: Int) {
 // Blanks never enter or leave a quoted value, and outside one they can be jumped over.
 proof fn blanks_change_nothing(text: [u8], from: Int, to: Int) {
   require 0 <= from <= to <= text.size
-  require every at in from..to { blanks.has(text[at]) }
+  require every at in from..to { whitespace.has(text[at]) }
   claim if is_outside(text, from) or is_outside(text, to) {
     place_at(text, from) == place_at(text, to)
   }
