@@ -1,5 +1,7 @@
 // Weighs what the bytes, the outside labels, the Content-Type and the document's declarations say.
 
+part proofs/evidence
+
 import ./aliases { Aliases }
 import ./layout { Form, Layout }
 
@@ -154,24 +156,6 @@ pub fn weigh(
   Finding { chosen, skip: layout.mark_size(), conflicts, reached_limit, gave_up }
 }
 
-// Whether a declaration names the encoding that was chosen, or else is reported as a conflict.
-pub spec fn has_weighed(
-  finding: Finding,
-  found: Declaration,
-  layout: Layout,
-  aliases: Aliases,
-) -> Bool {
-  accounts_for(
-    finding,
-    of_label(found.source, layout.offset_of(found.at), found.label, layout, aliases),
-  )
-}
-
-spec fn accounts_for(finding: Finding, evidence: Evidence) -> Bool {
-  (finding.chosen is some(winner) and winner.encoding == evidence.encoding)
-    or any conflict in finding.conflicts { conflict.evidence == evidence }
-}
-
 fn agrees(evidence: Evidence, chosen: Evidence?) -> Bool {
   chosen is some(winner) and evidence.encoding == winner.encoding
 }
@@ -221,16 +205,6 @@ fn is_wide(encoding: Str, aliases: Aliases) -> Bool {
     form.unit_size > 1
       and (is_named(encoding, form.label, aliases) or is_named(encoding, form.family, aliases))
   })
-}
-
-// The labels are written out again here, so that a slip in the table of forms can't go unnoticed.
-pub spec fn is_utf_16_or_32(encoding: Str, aliases: Aliases) -> Bool {
-  aliases.resolve("UTF-16") == encoding
-    or aliases.resolve("UTF-16LE") == encoding
-    or aliases.resolve("UTF-16BE") == encoding
-    or aliases.resolve("UTF-32") == encoding
-    or aliases.resolve("UTF-32LE") == encoding
-    or aliases.resolve("UTF-32BE") == encoding
 }
 
 fn is_named(encoding: Str, standard_label: Str, aliases: Aliases) -> Bool {

@@ -1,9 +1,11 @@
 // Finds the meta tags in markup, by stepping over everything that could hide one: comments, other
 // tags and their attribute values, scripts and the like.
 
+part proofs/markup
+
 import ./attributes { closing_quote, is_quote, skip_to, tag_end, tag_name_stops, tokenized_end }
 import ./nesting { Dialect, Nesting }
-import ./tokenizer {
+import ./proofs/tokenizer {
   closes_comment, ends_with, is_meta_tag, is_named, is_start_tag, is_undecided, mode_at,
   next_start_tag, opened, reading_at, resumes_at, sees_markup, undecided,
 }
@@ -67,13 +69,6 @@ pub fn meta_tags(text: [u8], dialect: Dialect) -> Scan {
   }
 
   Scan { tags, gave_up: false }
-}
-
-pub spec fn MetaTag.is_in(self, text: [u8], dialect: Dialect) -> Bool {
-  end = tokenized_end(text, @at + 5, :between)
-  is_meta_tag(text, @at, dialect)
-    and @at + 5 < end <= text.size
-    and @attributes == text[@at + 5..end]
 }
 
 // Returns where the first start tag that isn't hidden begins. The text may end in the middle of it.

@@ -1,10 +1,12 @@
 // Reads the encoding in <meta charset="…">, or in a Content-Type that a meta tag gives.
 
+part proofs/meta_tag
+
 import ./attributes { closing_quote, is_quote, skip_to, spaces, value_of }
 import ./evidence { Declaration, Search }
 import ./markup { MetaTag, Scan }
 import ./nesting { Dialect }
-import ./tokenizer { is_meta_tag, is_undecided }
+import ./proofs/tokenizer { is_meta_tag, is_undecided }
 
 const keyword = "charset"
 const parameter_stops = ascii_set(" \t\n\r\u{c};")
@@ -55,29 +57,4 @@ fn charset_parameter(content: [u8]) -> [u8]? {
   }
 
   none
-}
-
-// Whether this is what one of the text's meta tags says. The limit on its size only concerns
-// proofs, whose lists can be longer than any that a program can hold.
-pub spec fn is_declared(found: Declaration, text: [u8], dialect: Dialect) -> Bool {
-  if text.size > 1 << 48 or not is_meta_tag(text, found.at, dialect) { return false }
-  end = attributes.tokenized_end(text, found.at + 5, :between)
-  found.at + 5 < end <= text.size
-    and declares(MetaTag { at: found.at, attributes: text[found.at + 5..end] }, found)
-}
-
-spec fn declares(tag: MetaTag, found: Declaration) -> Bool {
-  if found.source is not :meta_tag or found.at != tag.at { return false }
-  (value_of(tag.attributes, "charset") is some(label) and found.label == label.utf8_lossy())
-    or (content_type_label(tag.attributes) is some(other) and found.label == other.utf8_lossy())
-}
-
-// Cutting a text short can lose a declaration, but never changes one or makes one up.
-pub proof fn cut_only_loses(cut: [u8], whole: [u8], dialect: Dialect) {
-  require cut.is_prefix_of(whole) and whole.size <= 1 << 48
-  claim every found: Declaration {
-    if is_declared(found, cut, dialect) { is_declared(found, whole, dialect) }
-  } by {
-    tokenizer.cut_keeps_meta_tag(cut, whole, found.at, dialect)
-  }
 }

@@ -1,5 +1,7 @@
 // Finds the encoding in <?xml version="1.0" encoding="…"?>.
 
+part proofs/xml_declaration
+
 import ./attributes { spaces }
 import ./evidence { Declaration }
 
@@ -21,12 +23,6 @@ pub fn find(text: [u8]) -> Declaration? {
   inside = rest[..try rest.find('>')]
   label = try attributes.value_of(inside.strip_suffix("?") else inside, "encoding")
   Declaration { source: :xml_declaration, at, label: label.utf8_lossy() }
-}
-
-// Cutting a text short can lose the declaration, but never changes it or makes one up.
-pub proof fn cut_only_loses(cut: [u8], whole: [u8]) {
-  require cut.is_prefix_of(whole) and whole.size <= 1 << 48
-  claim if find(cut) is some(found) { find(whole) == found }
 }
 
 // Follows text as it arrives, to tell when no more of it could change what `find` returns.

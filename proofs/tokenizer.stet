@@ -1,199 +1,232 @@
-// Lemmas that let markup.stet jump over what tokenizer.stet reads one character at a time.
+// Says what each character of a page is part of, by reading them one at a time from the start. It
+// spells out its own names and sets, so that a slip in the code can't change it. But it relies on
+// nesting.stet to say which rules apply where.
 
-part of tokenizer
+part tokenizer_lemmas
 
-// A run of characters that leave the mode as it is can be jumped over.
-pub proof fn stays_in(text: [u8], from: Int, to: Int, mode: Mode, dialect: Dialect) {
-  require 0 <= from <= to <= text.size
-  require every at in from..to {
-    not sees_markup(text, at, mode) and next_mode(text, at, mode, dialect) == mode
-  }
+import ../attributes { Place, next_place, tokenized_end }
+import ../markup { ScriptPlace }
+import ../nesting { Dialect, Nesting }
 
-  claim resumes_at(text, from, mode, dialect) == resumes_at(text, to, mode, dialect)
-  decreases to - from
+// What a character is in. An Int is the position where that began.
+pub spec type Mode =
+  | text
+  | tag_name(Int)
+  | attributes([u8], Place)  // It has the tag's name, which for an end tag begins with "/".
+  | comment(Int)
+  | until(Int, [u8])  // A bogus comment, a processing instruction or CDATA, and what closes it.
+  | section_name(Int)
+  | unsure_cdata
+  | doctype
+  | doctype_string(u8)
+  | raw_text([u8])
+  | script(Int, ScriptPlace)
+  | plaintext  // Nothing more is markup.
+  | undecided  // What follows may be markup or not, depending on which rules apply.
 
-  if from < to { stays_in(text, from + 1, to, mode, dialect) }
-}
+// `nesting` accounts for all that's before `opened_at`, which is the last "<" seen as markup.
+pub spec data Reading { mode: Mode, opened_at: Int, nesting: Nesting }
 
-// A tag's attributes end where `tokenized_end` says.
-pub proof fn leaves_attributes(text: [u8], at: Int, name: [u8], place: Place, dialect: Dialect) {
-  require 0 <= at <= text.size
-
-  spec end = tokenized_end(text, at, place)
-  claim resumes_at(text, at, :attributes(name, place), dialect)
-    == if end == -1 {
-      -1
-    } else {
-      resumes_at(text, end, content_of(name, end, dialect), dialect)
-    }
-
-  decreases text.size - at
-
-  if at < text.size {
-    leaves_attributes(text, at + 1, name, next_place(place, text[at]), dialect)
-  }
-}
-
-// So does the tag that opens at `start`, given where its name ends.
-pub proof fn leaves_tag(text: [u8], start: Int, name_end: Int, dialect: Dialect) {
-  require 0 <= start and start + 2 <= name_end <= text.size
-  require every at in start + 2..name_end { not ends_name(text[at]) }
-  require name_end == text.size or ends_name(text[name_end])
-
-  spec name = text[start + 1..name_end]
-  spec end = tokenized_end(text, name_end, :between)
-  claim resumes_at(text, start + 1, :tag_name(start), dialect)
-    == if end == -1 {
-      -1
-    } else {
-      resumes_at(text, end, content_of(name, end, dialect), dialect)
-    }
-
-  stays_in(text, start + 1, name_end, :tag_name(start), dialect)
-  leaves_attributes(text, name_end, name, :between, dialect)
-}
-
-// Reading from the start of the text sees no markup before `resumes_at`, and does see it there.
-pub proof fn hides_until_resumed(text: [u8], from: Int, dialect: Dialect) {
-  require 0 <= from <= text.size <= 1 << 48
-
-  spec start = reading_at(text, from, dialect)
-  spec end = resumes_at(text, from, start.mode, start.nesting.dialect())
-  claim end < 0 or sees_markup(text, end, mode_at(text, end, dialect))
-  claim end < 0 or opens_nothing(text, from, end, dialect)
-  claim end >= 0 or is_undecided(text, dialect) == (end == undecided)
-  claim every at in from..if end < 0 { text.size } else { end } {
-    mode_at(text, at, dialect) is not :text
-  }
-
-  decreases text.size - from
-
-  if from < text.size { hides_until_resumed(text, from + 1, dialect) }
-}
-
-spec fn opens_nothing(text: [u8], from: Int, to: Int, dialect: Dialect) -> Bool {
-  (before, after) = (reading_at(text, from, dialect), reading_at(text, to, dialect))
-  after.opened_at == before.opened_at and after.nesting == before.nesting
-}
-
-// Text goes on until the next "<".
-pub proof fn stays_in_text(text: [u8], from: Int, to: Int, dialect: Dialect) {
-  require 0 <= from <= to <= text.size <= 1 << 48
-  require sees_markup(text, from, mode_at(text, from, dialect))
-  require every at in from..to { text[at] != '<' }
-  claim sees_markup(text, to, mode_at(text, to, dialect)) and opens_nothing(text, from, to, dialect)
-  decreases to - from
-
-  if from < to { stays_in_text(text, from + 1, to, dialect) }
-}
-
-// A meta tag is a tag like any other, and text follows it.
-pub proof fn leaves_meta_tag(text: [u8], at: Int, dialect: Dialect) {
-  claim if is_named(text, at, "<meta") {
-    resumes_at(text, at + 1, opened(text, at, dialect), dialect)
-      == tokenized_end(text, at + 5, :between)
-  }
-
-  if is_named(text, at, "<meta") { leaves_tag(text, at, at + 5, dialect) }
-}
-
-// A comment, or whatever else runs until a closing mark, ends at the first one.
-pub proof fn leaves_at_first_closing(text: [u8], at: Int, mode: Mode, dialect: Dialect) {
-  require 0 <= at <= text.size
-
-  spec resumed = resumes_at(text, at, mode, dialect)
-  claim if mode is :comment(_) | :until(_, _) {
-    (resumed == -1 or (at < resumed <= text.size and is_closed_at(text, resumed, mode, dialect)))
-      and every end in at + 1..=text.size {
-        if is_closed_at(text, end, mode, dialect) { 0 <= resumed <= end }
-      }
-  }
-
-  decreases text.size - at
-
-  if at < text.size { leaves_at_first_closing(text, at + 1, mode, dialect) }
-}
-
-// A meta tag in the first part of a text is the same tag in all of it.
-pub proof fn cut_keeps_meta_tag(cut: [u8], whole: [u8], at: Int, dialect: Dialect) {
-  require cut.is_prefix_of(whole) and is_meta_tag(cut, at, dialect)
-
-  spec end = tokenized_end(cut, at + 5, :between)
-  claim is_meta_tag(whole, at, dialect) and tokenized_end(whole, at + 5, :between) == end
-  claim at + 5 < end <= cut.size
-
-  cut_keeps_tag_end(cut, whole, at + 5, :between)
-  cut_keeps_mode(cut, whole, at, end - 1, dialect)
-}
-
-// A text that's cut after a meta tag has the same first start tag as all of it.
-pub proof fn cut_keeps_first_tag(cut: [u8], whole: [u8], at: Int, dialect: Dialect) {
-  require cut.is_prefix_of(whole) and is_meta_tag(cut, at, dialect)
-
-  spec first = next_start_tag(cut, 0, dialect)
-  claim next_start_tag(whole, 0, dialect) == first
-  claim every name: List<u8> {
-    name.has('>') or is_named(cut, first, name) == is_named(whole, first, name)
-  }
-
-  spec bracket = tokenized_end(cut, at + 5, :between) - 1
-  cut_keeps_tag_end(cut, whole, at + 5, :between)
-  prove every before in 0..=at {
-    is_start_tag(cut, before, dialect) == is_start_tag(whole, before, dialect)
-  } by {
-    cut_keeps_mode(cut, whole, before, bracket, dialect)
-  }
-}
-
-proof fn cut_keeps_tag_end(cut: [u8], whole: [u8], at: Int, place: Place) {
-  spec end = tokenized_end(cut, at, place)
-
-  require cut.is_prefix_of(whole) and end != -1
-
-  claim tokenized_end(whole, at, place) == end and at < end <= cut.size and cut[end - 1] == '>'
-
-  decreases cut.size - at
-
-  if cut[at] != '>' or place is :quoted(_) {
-    cut_keeps_tag_end(cut, whole, at + 1, next_place(place, cut[at]))
-  }
-}
-
-// The tokenizer never looks ahead past a ">", such as the one at `bracket`.
-proof fn cut_keeps_mode(cut: [u8], whole: [u8], at: Int, bracket: Int, dialect: Dialect) {
-  require cut.is_prefix_of(whole) and 0 <= at <= bracket < cut.size and cut[bracket] == '>'
-  claim reading_at(cut, at, dialect) == reading_at(whole, at, dialect)
-  claim if mode_at(cut, at, dialect) is :raw_text(name) { not name.has('>') }
+// What reading all the characters before `at` leads to, in a text that begins in `dialect`. The
+// limit on `at` only concerns proofs, whose lists can be longer than any that a program can hold.
+pub spec fn reading_at(text: [u8], at: Int, dialect: Dialect) -> Reading {
   decreases at
+  claim 0 <= result.opened_at <= max(at, 0)
 
-  if at > 0 {
-    cut_keeps_mode(cut, whole, at - 1, bracket, dialect)
-    current = reading_at(cut, at, dialect).nesting.dialect()
-    cut_keeps_step(cut, whole, at - 1, mode_at(cut, at - 1, dialect), bracket, current)
+  if at <= 0 or at > text.size or at > 1 << 48 {
+    return Reading { mode: :text, opened_at: 0, nesting: Nesting(dialect) }
+  }
+
+  last = at - 1
+  before = reading_at(text, last, dialect)
+  if text[last] != '<' or not sees_markup(text, last, before.mode) {
+    return Reading { ..before, mode: next_mode(text, last, before.mode, before.nesting.dialect()) }
+  }
+
+  nesting = before.nesting.after(text[before.opened_at..last])
+  Reading { mode: opened(text, last, nesting.dialect()), opened_at: last, nesting }
+}
+
+pub spec fn mode_at(text: [u8], at: Int, dialect: Dialect) -> Mode {
+  reading_at(text, at, dialect).mode
+}
+
+// Whether a whole meta tag begins at `at`, in ordinary text and so outside every comment and tag.
+pub spec fn is_meta_tag(text: [u8], at: Int, dialect: Dialect) -> Bool {
+  mode_at(text, at, dialect) is :text
+    and is_named(text, at, "<meta")
+    and tokenized_end(text, at + 5, :between) != -1
+}
+
+// Whether the text has a place from which it's unknown what's hidden.
+pub spec fn is_undecided(text: [u8], dialect: Dialect) -> Bool {
+  mode_at(text, text.size, dialect) is :undecided
+}
+
+// Whether a start tag begins at `at`, in ordinary text.
+pub spec fn is_start_tag(text: [u8], at: Int, dialect: Dialect) -> Bool {
+  mode_at(text, at, dialect) is :text
+    and appears_at(text, "<", at)
+    and begins_name(text, at + 1, dialect)
+}
+
+// Where the first of those at or after `from` begins, or -1 if there's none.
+pub spec fn next_start_tag(text: [u8], from: Int, dialect: Dialect) -> Int {
+  decreases text.size - from
+  claim result == -1 or (from <= result < text.size and is_start_tag(text, result, dialect))
+  claim from < 0 or every at in from..if result == -1 { text.size } else { result } {
+    not is_start_tag(text, at, dialect)
+  }
+
+  if from < 0 or from >= text.size { return -1 }
+  if is_start_tag(text, from, dialect) { from } else { next_start_tag(text, from + 1, dialect) }
+}
+
+pub spec fn next_mode(text: [u8], at: Int, mode: Mode, dialect: Dialect) -> Mode {
+  if at < 0 or at >= text.size { return mode }
+  char = text[at]
+  if sees_markup(text, at, mode) {
+    return if char == '<' { opened(text, at, dialect) } else { :text }
+  }
+
+  match mode {
+    :tag_name(start) if start >= 0 and at >= start + 2 and ends_name(char) =>
+      in_tag(text[start + 1..at], :between, char, at, dialect)
+    :attributes(name, place) => in_tag(name, place, char, at, dialect)
+    :comment(_) | :until(_, _) if is_closed_at(text, at + 1, mode, dialect) => :text
+    :section_name(from) if at >= from and char == '>' => :text
+    :section_name(from) if at >= from and char == '[' => :until(at + 1, "]]>")
+    :unsure_cdata if char == '>' => if ends_with(text, 0, at, "]]") { :text } else { :undecided }
+    :raw_text(name) if dialect is :unsure and char == '<' and not may_close(text, at, name) =>
+      :undecided
+    :doctype if char is '>' | '[' => :text
+    :doctype if char is '"' | '\'' => :doctype_string(char)
+    :doctype_string(quote) if char == quote => :doctype
+    :script(from, place) => :script(from, next_script_place(text, from, at, place))
+    else => mode
   }
 }
 
-proof fn cut_keeps_step(
-  cut: [u8],
-  whole: [u8],
-  at: Int,
-  mode: Mode,
-  bracket: Int,
-  dialect: Dialect,
-) {
-  require cut.is_prefix_of(whole) and 0 <= at < bracket < cut.size and cut[bracket] == '>'
-  require if mode is :raw_text(name) { not name.has('>') }
-  claim next_mode(cut, at, mode, dialect) == next_mode(whole, at, mode, dialect)
-  claim sees_markup(cut, at, mode) == sees_markup(whole, at, mode)
-  claim if next_mode(cut, at, mode, dialect) is :raw_text(name) { not name.has('>') }
-
-  cut_keeps_name(cut, whole, at, "<?xml", bracket)
-
-  prove if cut[at] == '<' { opened(cut, at, dialect) == opened(whole, at, dialect) }
+// Whether a "<" here would open something. In an element of plain text, only its end tag does.
+pub spec fn sees_markup(text: [u8], at: Int, mode: Mode) -> Bool {
+  match mode {
+    :text => true
+    :raw_text(name) => appears_at(text, "</", at) and is_named(text, at + 2, name)
+    :script(_, place) => place is not :inner_script and is_named(text, at, "</script")
+    else => false
+  }
 }
 
-proof fn cut_keeps_name(cut: [u8], whole: [u8], at: Int, name: [u8], bracket: Int) {
-  require cut.is_prefix_of(whole) and 0 <= at <= bracket < cut.size and cut[bracket] == '>'
-  require not name.has('>')
-  claim is_named(cut, at, name) == is_named(whole, at, name)
+// Whether the text ends partway through what could be an end tag with this name, from its "<" at
+// `at`.
+pub spec fn may_close(text: [u8], at: Int, name: [u8]) -> Bool {
+  if at < 0 or at + 2 > text.size { return at + 1 == text.size }
+  seen = text[at + 2..]
+  text[at + 1] == '/' and seen.size <= name.size and seen.equals_no_case_ascii(name[..seen.size])
+}
+
+// What the "<" at `at` opens.
+pub spec fn opened(text: [u8], at: Int, dialect: Dialect) -> Mode {
+  if appears_at(text, "<!--", at) { return :comment(at) }
+  is_end_tag = appears_at(text, "</", at)
+  if begins_name(text, if is_end_tag { at + 2 } else { at + 1 }, dialect) { return :tag_name(at) }
+  if dialect is :xml {
+    if is_named(text, at, "<?xml") { return :tag_name(at) }
+    if appears_at(text, "<?", at) { return :until(at + 2, "?>") }
+    if appears_at(text, "<![", at) { return :section_name(at + 3) }
+    if appears_at(text, "<!", at) { return :doctype }
+  }
+
+  if appears_at(text, "<![CDATA[", at) {
+    if dialect is :foreign { return :until(at + 9, "]]>") }
+    if dialect is :unsure { return :unsure_cdata }
+  }
+
+  is_bogus = is_end_tag or appears_at(text, "<!", at) or appears_at(text, "<?", at)
+  if is_bogus { :until(at + 2, ">") } else { :text }
+}
+
+spec fn in_tag(name: [u8], place: Place, char: u8, at: Int, dialect: Dialect) -> Mode {
+  if char == '>' and place is not :quoted(_) { return content_of(name, at + 1, dialect) }
+  :attributes(name, next_place(place, char))
+}
+
+// What follows a tag that has this name and ends at `end`.
+pub spec fn content_of(name: [u8], end: Int, dialect: Dialect) -> Mode {
+  if dialect is :xml | :foreign { return :text }
+  if name.equals_no_case_ascii("script") {
+    return if dialect is :unsure { :raw_text(name) } else { :script(end, :plain) }
+  }
+
+  if name.equals_no_case_ascii("plaintext") {
+    return if dialect is :unsure { :undecided } else { :plaintext }
+  }
+
+  is_raw = name.equals_no_case_ascii("title")
+    or name.equals_no_case_ascii("textarea")
+    or name.equals_no_case_ascii("style")
+    or name.equals_no_case_ascii("xmp")
+    or name.equals_no_case_ascii("iframe")
+    or name.equals_no_case_ascii("noembed")
+    or name.equals_no_case_ascii("noframes")
+  if is_raw { :raw_text(name) } else { :text }
+}
+
+spec fn next_script_place(text: [u8], from: Int, at: Int, place: ScriptPlace) -> ScriptPlace {
+  if ends_with(text, from, at + 1, "-->") { return :plain }
+  match place {
+    :plain if appears_at(text, "<!--", at) => :wrapped
+    :wrapped if is_named(text, at, "<script") => :inner_script
+    :inner_script if is_named(text, at, "</script") => :wrapped
+    else => place
+  }
+}
+
+pub spec fn is_closed_at(text: [u8], end: Int, mode: Mode, dialect: Dialect) -> Bool {
+  match mode {
+    :comment(start) => closes_comment(text, start, end, dialect)
+    :until(from, closing) => ends_with(text, from, end, closing)
+    else => false
+  }
+}
+
+// Whether the comment that opens at `at` has a closing mark just before `end`.
+pub spec fn closes_comment(text: [u8], at: Int, end: Int, dialect: Dialect) -> Bool {
+  match dialect {
+    :xml => end >= at + 7 and appears_at(text, "-->", end - 3)
+    :html | :foreign | :unsure => (end >= at + 5 and appears_at(text, "-->", end - 3))
+      or (end >= at + 8 and appears_at(text, "--!>", end - 4))
+  }
+}
+
+pub spec fn ends_with(text: [u8], from: Int, end: Int, closing: [u8]) -> Bool {
+  end - closing.size >= from and appears_at(text, closing, end - closing.size)
+}
+
+// Whether `name` is at `at`, in either case, and no more of a name follows it.
+pub spec fn is_named(text: [u8], at: Int, name: [u8]) -> Bool {
+  end = at + name.size
+  0 <= at and end < text.size and ends_name(text[end]) and text[at..end].equals_no_case_ascii(name)
+}
+
+pub spec fn ends_name(char: u8) -> Bool { char is ' ' | '\t' | '\n' | '\r' | 0x0c | '/' | '>' }
+
+spec fn begins_name(text: [u8], at: Int, dialect: Dialect) -> Bool {
+  if at < 0 or at >= text.size { return false }
+  text[at] is 'a'..='z' | 'A'..='Z' or (dialect is :xml and text[at] is '_' | ':' | 0x80..=0xff)
+}
+
+// Stands for a position that depends on which rules apply.
+pub const undecided = -2
+
+// Where markup is next seen, starting at `at` in `mode`. It's -1 if the text ends first, and it may
+// be `undecided`.
+pub spec fn resumes_at(text: [u8], at: Int, mode: Mode, dialect: Dialect) -> Int {
+  decreases text.size - at
+  claim result == -1 or result == undecided or at <= result
+
+  if mode is :undecided { return undecided }
+  if sees_markup(text, at, mode) { return at }
+  if at < 0 or at >= text.size { return -1 }
+  resumes_at(text, at + 1, next_mode(text, at, mode, dialect), dialect)
 }

@@ -1,6 +1,27 @@
-// Proves that a window never stops short of the limit in a page.
+// Proves that a window stops at the same byte however it's filled, and never early in a page.
 
 part of window
+
+// The first line only concerns proofs, whose lists can be longer than any that a program can hold.
+spec fn progress_after(format: Format, bytes: [u8]) -> Progress {
+  if bytes.size > 1 << 48 { return :page }
+  if bytes.size == 0 { return starting_progress(format) }
+  advanced(progress_after(format, bytes[..bytes.size - 1]), bytes)
+}
+
+// Whether the window has all that it needs of a document.
+pub spec fn Window.is_opening_of(self, document: [u8]) -> Bool {
+  @bytes.is_prefix_of(document) and (@is_full() or @bytes.size == document.size)
+}
+
+pub proof fn opening_is_unique(a: Window, b: Window, document: [u8]) {
+  require a.format == b.format and a.limit == b.limit
+  require a.is_opening_of(document) and b.is_opening_of(document)
+  claim a.bytes == b.bytes and a.is_cut_off() == b.is_cut_off()
+
+  size = min(a.bytes.size, b.bytes.size)
+  prove a.bytes[..size] == b.bytes[..size]
+}
 
 // The characters that `advanced` has accounted for.
 spec fn followed(bytes: [u8]) -> [u8] {
