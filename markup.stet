@@ -21,6 +21,8 @@ pub data Scan { tags: List<MetaTag>, gave_up: Bool }
 type UnclearEnd {}
 
 const section_stops = ascii_set("[>")
+const meta_opening = "<meta"
+const xml_opening = "<?xml"
 const cdata_opening = "<![CDATA["
 
 // In HTML these hold plain text, up to their own end tag.
@@ -63,7 +65,10 @@ pub fn meta_tags(text: [u8], dialect: Dialect) -> Scan {
     proof tokenizer.leaves_meta_tag(text, at, nesting.dialect())
     next = piece_end(text, at, nesting.dialect()) catch _ { return Scan { tags, gave_up: true } }
     end = next else break
-    if has_tag(text, at, "<meta") { tags.push(MetaTag { at, attributes: text[at..end][5..] }) }
+    if has_tag(text, at, meta_opening) {
+      tags.push(MetaTag { at, attributes: text[at..end][meta_opening.size..] })
+    }
+
     at = end + text[end..].find_or_end('<')
     proof tokenizer.stays_in_text(text, end, at, dialect)
   }
@@ -139,9 +144,9 @@ fn piece_end(text: [u8], at: Size, dialect: Dialect) -> Size? {
       tag_end(text, name_end)
     }
     // An XML declaration may lack its last "?", so it ends as a tag does.
-    ['?', ..] if dialect is :xml and has_tag(text, at, "<?xml") => {
-      proof tokenizer.leaves_tag(text, at, at + 5, dialect)
-      tag_end(text, at + 5)
+    ['?', ..] if dialect is :xml and has_tag(text, at, xml_opening) => {
+      proof tokenizer.leaves_tag(text, at, at + xml_opening.size, dialect)
+      tag_end(text, at + xml_opening.size)
     }
     ['?', ..] if dialect is :xml => past(text, at + 2, "?>")
     ['!', '[', ..] if dialect is :xml => section_end(text, at)

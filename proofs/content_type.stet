@@ -2,6 +2,8 @@
 
 part of content_type
 
+import ./bounds { max_list_size }
+
 // The strict reading by itself, for the claims that compare `parse` with it.
 pub fn parse_strictly(text: [u8]) -> ContentType {
   // Nothing inside another parameter's quoted value gives the media type or a charset.
@@ -145,7 +147,7 @@ spec fn begins_word(text: [u8], at: Int) -> Bool {
 // Whether this stretch begins with the word "charset", outside any quoted value, and enters none
 // but the one that's joined to that word.
 spec fn is_mention(text: [u8], start: Int, end: Int) -> Bool {
-  0 <= start < end <= text.size <= 1 << 48
+  0 <= start < end <= text.size <= max_list_size
     and text[start..].starts_with_no_case_ascii("charset")
     and is_outside(text, start)
     and every at in start..end {
@@ -157,7 +159,7 @@ spec fn is_mention(text: [u8], start: Int, end: Int) -> Bool {
 // escapes to the code's `unescape`, which is only tested.
 spec fn gives_label(text: [u8], start: Int, end: Int, label: Text) -> Bool {
   word_end = start + "charset".size
-  if start < 0 or word_end > end or end > text.size or text.size > 1 << 48 { return false }
+  if start < 0 or word_end > end or end > text.size or text.size > max_list_size { return false }
   equals = text.skip(word_end, whitespace)
   if text.get(equals) != '=' or label.is_empty() { return false }
   first = text.skip(equals + 1, whitespace)

@@ -2,6 +2,8 @@
 
 part of formats
 
+import ./bounds { max_list_size }
+
 // Whether the text is a page in which a whole meta tag begins at `at`, outside every comment and
 // every other tag.
 pub spec fn has_meta_tag(text: [u8], at: Int, format: Format) -> Bool {
@@ -33,14 +35,14 @@ pub spec fn is_declared(found: Declaration, text: [u8], format: Format, is_cut_o
 
   if format is :text { return false }
   if format is :css or (format is :unknown and text.get(0) == '@') {
-    return text.size <= 1 << 48 and charset_rule.find(text) == found
+    return text.size <= max_list_size and charset_rule.find(text) == found
   }
 
   if format is :source or (format is :unknown and text.get(blank_end(text)) != '<') {
     return coding_comment.is_declared(found, text, is_cut_off)
   }
 
-  (text.size <= 1 << 48 and xml_declaration.find(text) == found)
+  (text.size <= max_list_size and xml_declaration.find(text) == found)
     or (is_page(text, format) and meta_tag.is_declared(found, text, dialect_of(text, format)))
 }
 
@@ -48,8 +50,9 @@ spec fn blank_end(text: [u8]) -> Int { text.skip(0, ascii_set(" \t\n\r\u{c}")) }
 
 spec fn dialect_of(text: [u8], format: Format) -> Dialect {
   start = blank_end(text)
-  is_xml =
-    appears_at(text, "<?xml", start) and text.get(start + 5) is some(next) and next.is_space()
+  is_xml = appears_at(text, "<?xml", start)
+    and text.get(start + "<?xml".size) is some(next)
+    and next.is_space()
   if format is :unknown and is_xml { :xml } else { :html }
 }
 
@@ -60,7 +63,7 @@ pub proof fn cut_keeps_meta_tag(cut: [u8], whole: [u8], at: Int, format: Format)
 
   tokenizer.cut_keeps_meta_tag(cut, whole, at, dialect_of(cut, format))
   tokenizer.cut_keeps_first_tag(cut, whole, at, dialect_of(cut, format))
-  prove cut[at..at + 5][0] == '<'
+  prove cut[at..at + "<meta".size][0] == '<'
 }
 
 // Half a declaration never counts: whatever is found in a text that's been cut off is also found,
@@ -79,7 +82,7 @@ pub proof fn cut_only_loses(cut: [u8], whole: [u8], format: Format) {
 }
 
 proof fn cut_keeps_declaration(cut: [u8], whole: [u8], found: Declaration, format: Format) {
-  require cut.is_prefix_of(whole) and whole.size <= 1 << 48
+  require cut.is_prefix_of(whole) and whole.size <= max_list_size
   require is_declared(found, cut, format, true)
   claim is_declared(found, whole, format, false)
 

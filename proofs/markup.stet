@@ -3,8 +3,8 @@
 part of markup
 
 pub spec fn MetaTag.is_in(self, text: [u8], dialect: Dialect) -> Bool {
-  end = tokenized_end(text, @at + 5, :between)
+  end = tokenized_end(text, @at + "<meta".size, :between)
   is_meta_tag(text, @at, dialect)
-    and @at + 5 < end <= text.size
-    and @attributes == text[@at + 5..end]
+    and @at + "<meta".size < end <= text.size
+    and @attributes == text[@at + "<meta".size..end]
 }

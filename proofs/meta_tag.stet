@@ -2,13 +2,14 @@
 
 part of meta_tag
 
-// Whether this is what one of the text's meta tags says. The limit on its size only concerns
-// proofs, whose lists can be longer than any that a program can hold.
+import ./bounds { max_list_size }
+
+// Whether this is what one of the text's meta tags says.
 pub spec fn is_declared(found: Declaration, text: [u8], dialect: Dialect) -> Bool {
-  if text.size > 1 << 48 or not is_meta_tag(text, found.at, dialect) { return false }
-  end = attributes.tokenized_end(text, found.at + 5, :between)
-  found.at + 5 < end <= text.size
-    and declares(MetaTag { at: found.at, attributes: text[found.at + 5..end] }, found)
+  if text.size > max_list_size or not is_meta_tag(text, found.at, dialect) { return false }
+  end = attributes.tokenized_end(text, found.at + "<meta".size, :between)
+  found.at + "<meta".size < end <= text.size
+    and declares(MetaTag { at: found.at, attributes: text[found.at + "<meta".size..end] }, found)
 }
 
 spec fn declares(tag: MetaTag, found: Declaration) -> Bool {
@@ -19,7 +20,7 @@ spec fn declares(tag: MetaTag, found: Declaration) -> Bool {
 
 // Cutting a text short can lose a declaration, but never changes one or makes one up.
 pub proof fn cut_only_loses(cut: [u8], whole: [u8], dialect: Dialect) {
-  require cut.is_prefix_of(whole) and whole.size <= 1 << 48
+  require cut.is_prefix_of(whole) and whole.size <= max_list_size
   claim every found: Declaration {
     if is_declared(found, cut, dialect) { is_declared(found, whole, dialect) }
   } by {

@@ -7,6 +7,7 @@ part tokenizer_lemmas
 import ../attributes { Place, next_place, tokenized_end }
 import ../markup { ScriptPlace }
 import ../nesting { Dialect, Nesting }
+import ./bounds { max_list_size }
 
 // What a character is in. An Int is the position where that began.
 pub spec type Mode =
@@ -27,13 +28,12 @@ pub spec type Mode =
 // `nesting` accounts for all that's before `opened_at`, which is the last "<" seen as markup.
 pub spec data Reading { mode: Mode, opened_at: Int, nesting: Nesting }
 
-// What reading all the characters before `at` leads to, in a text that begins in `dialect`. The
-// limit on `at` only concerns proofs, whose lists can be longer than any that a program can hold.
+// What reading all the characters before `at` leads to, in a text that begins in `dialect`.
 pub spec fn reading_at(text: [u8], at: Int, dialect: Dialect) -> Reading {
   decreases at
   claim 0 <= result.opened_at <= max(at, 0)
 
-  if at <= 0 or at > text.size or at > 1 << 48 {
+  if at <= 0 or at > text.size or at > max_list_size {
     return Reading { mode: :text, opened_at: 0, nesting: Nesting(dialect) }
   }
 
@@ -55,7 +55,7 @@ pub spec fn mode_at(text: [u8], at: Int, dialect: Dialect) -> Mode {
 pub spec fn is_meta_tag(text: [u8], at: Int, dialect: Dialect) -> Bool {
   mode_at(text, at, dialect) is :text
     and is_named(text, at, "<meta")
-    and tokenized_end(text, at + 5, :between) != -1
+    and tokenized_end(text, at + "<meta".size, :between) != -1
 }
 
 // Whether the text has a place from which it's unknown what's hidden.

@@ -55,7 +55,7 @@ pub proof fn leaves_tag(text: [u8], start: Int, name_end: Int, dialect: Dialect)
 
 // Reading from the start of the text sees no markup before `resumes_at`, and does see it there.
 pub proof fn hides_until_resumed(text: [u8], from: Int, dialect: Dialect) {
-  require 0 <= from <= text.size <= 1 << 48
+  require 0 <= from <= text.size <= max_list_size
 
   spec start = reading_at(text, from, dialect)
   spec end = resumes_at(text, from, start.mode, start.nesting.dialect())
@@ -78,7 +78,7 @@ spec fn opens_nothing(text: [u8], from: Int, to: Int, dialect: Dialect) -> Bool 
 
 // Text goes on until the next "<".
 pub proof fn stays_in_text(text: [u8], from: Int, to: Int, dialect: Dialect) {
-  require 0 <= from <= to <= text.size <= 1 << 48
+  require 0 <= from <= to <= text.size <= max_list_size
   require sees_markup(text, from, mode_at(text, from, dialect))
   require every at in from..to { text[at] != '<' }
   claim sees_markup(text, to, mode_at(text, to, dialect)) and opens_nothing(text, from, to, dialect)
@@ -91,10 +91,10 @@ pub proof fn stays_in_text(text: [u8], from: Int, to: Int, dialect: Dialect) {
 pub proof fn leaves_meta_tag(text: [u8], at: Int, dialect: Dialect) {
   claim if is_named(text, at, "<meta") {
     resumes_at(text, at + 1, opened(text, at, dialect), dialect)
-      == tokenized_end(text, at + 5, :between)
+      == tokenized_end(text, at + "<meta".size, :between)
   }
 
-  if is_named(text, at, "<meta") { leaves_tag(text, at, at + 5, dialect) }
+  if is_named(text, at, "<meta") { leaves_tag(text, at, at + "<meta".size, dialect) }
 }
 
 // A comment, or whatever else runs until a closing mark, ends at the first one.
@@ -118,11 +118,11 @@ pub proof fn leaves_at_first_closing(text: [u8], at: Int, mode: Mode, dialect: D
 pub proof fn cut_keeps_meta_tag(cut: [u8], whole: [u8], at: Int, dialect: Dialect) {
   require cut.is_prefix_of(whole) and is_meta_tag(cut, at, dialect)
 
-  spec end = tokenized_end(cut, at + 5, :between)
-  claim is_meta_tag(whole, at, dialect) and tokenized_end(whole, at + 5, :between) == end
-  claim at + 5 < end <= cut.size
+  spec end = tokenized_end(cut, at + "<meta".size, :between)
+  claim is_meta_tag(whole, at, dialect) and tokenized_end(whole, at + "<meta".size, :between) == end
+  claim at + "<meta".size < end <= cut.size
 
-  cut_keeps_tag_end(cut, whole, at + 5, :between)
+  cut_keeps_tag_end(cut, whole, at + "<meta".size, :between)
   cut_keeps_mode(cut, whole, at, end - 1, dialect)
 }
 
@@ -136,8 +136,8 @@ pub proof fn cut_keeps_first_tag(cut: [u8], whole: [u8], at: Int, dialect: Diale
     name.has('>') or is_named(cut, first, name) == is_named(whole, first, name)
   }
 
-  spec bracket = tokenized_end(cut, at + 5, :between) - 1
-  cut_keeps_tag_end(cut, whole, at + 5, :between)
+  spec bracket = tokenized_end(cut, at + "<meta".size, :between) - 1
+  cut_keeps_tag_end(cut, whole, at + "<meta".size, :between)
   prove every before in 0..=at {
     is_start_tag(cut, before, dialect) == is_start_tag(whole, before, dialect)
   } by {

@@ -2,9 +2,11 @@
 
 part of window
 
-// The first line only concerns proofs, whose lists can be longer than any that a program can hold.
+import ./bounds { max_list_size }
+
+// Where following these bytes leads, one at a time from the start.
 spec fn progress_after(format: Format, bytes: [u8]) -> Progress {
-  if bytes.size > 1 << 48 { return :page }
+  if bytes.size > max_list_size { return :page }
   if bytes.size == 0 { return starting_progress(format) }
   advanced(progress_after(format, bytes[..bytes.size - 1]), bytes)
 }
