@@ -2,6 +2,11 @@
 
 part of coding_comment
 
+// The sets are written out again here, so that a slip in the code's can't go unnoticed.
+const blanks = ascii_set(" \t\u{c}")
+const line_breaks = ascii_set("\r\n")
+const allowed_in_label = ascii_set_where(c => c.is_letter() or c.is_digit() or c is '-' | '_' | '.')
+
 // Cutting a text short can lose a declaration, but never changes one or makes one up.
 pub proof fn cut_only_loses(cut: [u8], whole: [u8]) {
   require cut.is_prefix_of(whole)
@@ -9,7 +14,7 @@ pub proof fn cut_only_loses(cut: [u8], whole: [u8]) {
     if is_declared(found, cut, true) { is_declared(found, whole, false) }
   }
 
-  kept = cut.trim_end_chars(label_chars)
+  kept = cut.trim_end_chars(allowed_in_label)
   cut_keeps_line(kept, whole, 0)
   if second_line(kept) is some(start) {
     cut_keeps_line(kept, whole, start)
@@ -18,7 +23,7 @@ pub proof fn cut_only_loses(cut: [u8], whole: [u8]) {
 }
 
 pub spec fn is_declared(found: Declaration, text: [u8], is_cut_off: Bool) -> Bool {
-  is_on_first_lines(found, if is_cut_off { text.trim_end_chars(label_chars) } else { text })
+  is_on_first_lines(found, if is_cut_off { text.trim_end_chars(allowed_in_label) } else { text })
 }
 
 spec fn is_on_first_lines(found: Declaration, text: [u8]) -> Bool {
@@ -30,21 +35,21 @@ spec fn is_on_line(found: Declaration, text: [u8], start: Int) -> Bool {
   if start < 0 or start > text.size { return false }
   label = label_from(parts_of(line_at(text, start)).0, 0) else return false
   found.source is :coding_comment
-    and found.at == text.skip(start, indentation)
+    and found.at == text.skip(start, blanks)
     and found.label == label.utf8_lossy()
 }
 
 // The line that begins at `start`, without its indentation or its line break.
 spec fn line_at(text: [u8], start: Int) -> [u8] {
   if start < 0 or start > text.size { return [] }
-  rest = text[text.skip(start, indentation)..]
-  rest[..rest.find_in_or_end(line_ends)]
+  rest = text[text.skip(start, blanks)..]
+  rest[..rest.find_in_or_end(line_breaks)]
 }
 
 // Where the second line begins, if there is one and no code comes before it.
 spec fn second_line(text: [u8]) -> Int? {
   line = line_at(text, 0)
-  end = text.skip(0, indentation) + line.size
+  end = text.skip(0, blanks) + line.size
   if end == text.size or not is_only_comments(line) { return none }
   if appears_at(text, "\r\n", end) { end + 2 } else { end + 1 }
 }
@@ -54,7 +59,7 @@ spec fn is_only_comments(line: [u8]) -> Bool {
 
   rest = parts_of(line).1
   if rest.size >= line.size { return line.size == 0 }
-  is_only_comments(rest[rest.skip(0, indentation)..])
+  is_only_comments(rest[rest.skip(0, blanks)..])
 }
 
 // The comment that a line begins with, and the rest of it.
@@ -77,7 +82,7 @@ spec fn block_end(line: [u8], at: Int) -> Int {
 
 spec fn is_cut_outside_labels(cut: [u8], whole: [u8]) -> Bool {
   cut.is_prefix_of(whole)
-    and (cut.size == 0 or cut.size == whole.size or not label_chars.has(cut[cut.size - 1]))
+    and (cut.size == 0 or cut.size == whole.size or not allowed_in_label.has(cut[cut.size - 1]))
 }
 
 proof fn cut_keeps_line(cut: [u8], whole: [u8], start: Int) {
@@ -86,7 +91,7 @@ proof fn cut_keeps_line(cut: [u8], whole: [u8], start: Int) {
     if is_on_line(found, cut, start) { is_on_line(found, whole, start) }
   }
 
-  if cut.skip(start, indentation) < cut.size {
+  if cut.skip(start, blanks) < cut.size {
     cut_keeps_comment(line_at(cut, start), line_at(whole, start))
   }
 }
@@ -137,8 +142,8 @@ spec fn label_from(comment: [u8], at: Int) -> [u8]? {
 
 spec fn label_at(comment: [u8], at: Int) -> [u8] {
   if not appears_at(comment, "coding:", at) and not appears_at(comment, "coding=", at) { return [] }
-  start = comment.skip(at + 7, indentation)
-  comment[start..comment.skip(start, label_chars)].trim_end_chars("-")
+  start = comment.skip(at + 7, blanks)
+  comment[start..comment.skip(start, allowed_in_label)].trim_end_chars("-")
 }
 
 proof fn skips_to_keyword(comment: [u8], from: Int, to: Int) {
