@@ -7,6 +7,7 @@ part proofs/laws, proofs/prescan
 
 import ./aliases
 import ./content_type { ContentType }
+import ./declarations { declarations_in }
 import ./evidence { Declaration }
 import ./formats
 import ./layout { Layout, layout_of }
@@ -143,7 +144,7 @@ fn conclude(
   claim misses_no_tag_silently(result, bytes, layout_of(bytes), format, table)
 
   layout = layout_of(bytes)
-  search = formats.declarations_in(layout.narrow(bytes), format, is_cut_off)
+  search = declarations_in(layout.narrow(bytes), format, is_cut_off)
   ranked = evidence.rank(layout, outside_labels, charsets, search.declarations, table)
   prove if layout is :plain {
     every each in ranked {

@@ -3,8 +3,9 @@
 
 part proofs/window
 
-import ./formats { Format, Progress, is_page, starting_progress }
+import ./formats { Format }
 import ./layout { layout_of, signature_size }
+import ./progress { Progress, starting_progress, still_fits }
 
 // A smaller limit could cut a byte order mark in two.
 pub type Limit = Int where it >= signature_size
@@ -68,7 +69,7 @@ fn advanced(progress: Progress, bytes: [u8]) -> Progress {
     }
 
     if layout.last_unit(bytes[..end]) is some(char) {
-      proof formats.still_fits(next, layout.characters(bytes[..end - 1]), char)
+      proof still_fits(next, layout.characters(bytes[..end - 1]), char)
       next = next.after(char)
     }
   }

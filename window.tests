@@ -79,6 +79,6 @@ test "nor could they in any short document" {
 fn expect_same_declarations(format: Format, document: Str) {
   var window = Window(format, Int.max_value())
   window.fill(document)
-  expect formats.declarations_in(window.bytes, format, false)
-    == formats.declarations_in(document, format, false)
+  expect declarations.declarations_in(window.bytes, format, false)
+    == declarations.declarations_in(document, format, false)
 }

@@ -94,8 +94,8 @@ spec fn misses_no_tag_silently(
   table: Aliases,
 ) -> Bool {
   text = layout.characters(document)
-  finding.gave_up == formats.is_undecided_page(text, format) and every found: Declaration {
-    if found.source is :meta_tag and formats.is_declared(found, text, format, false) {
+  finding.gave_up == declarations.is_undecided_page(text, format) and every found: Declaration {
+    if found.source is :meta_tag and declarations.is_declared(found, text, format, false) {
       evidence.has_weighed(finding, found, layout, table)
     }
   }
@@ -106,7 +106,11 @@ spec fn is_real(cited: Evidence, document: [u8], layout: Layout, format: Format)
   offset = cited.offset else return false
   past_mark = offset - layout.mark_size()
   past_mark % layout.unit_size() == 0
-    and formats.has_meta_tag(layout.characters(document), past_mark / layout.unit_size(), format)
+    and declarations.has_meta_tag(
+      layout.characters(document),
+      past_mark / layout.unit_size(),
+      format,
+    )
 }
 
 proof fn cut_keeps_real_tags(cut: [u8], whole: [u8], layout: Layout, format: Format) {
@@ -115,7 +119,7 @@ proof fn cut_keeps_real_tags(cut: [u8], whole: [u8], layout: Layout, format: For
     if is_real(cited, cut, layout, format) { is_real(cited, whole, layout, format) }
   } by {
     if cited.source is :meta_tag and cited.offset is some(offset) {
-      formats.cut_keeps_meta_tag(
+      declarations.cut_keeps_meta_tag(
         layout.characters(cut),
         layout.characters(whole),
         (offset - layout.mark_size()) / layout.unit_size(),

@@ -2,6 +2,7 @@
 
 part of window
 
+import ../declarations { is_page }
 import ./bounds { max_list_size }
 
 // Where following these bytes leads, one at a time from the start.
@@ -41,7 +42,7 @@ pub proof fn holds_all_of_page(opening: Window, within: [u8]) {
 
   follows_text(opening.format, opening.bytes)
   if opening.progress.is_done() and opening.format is :unknown {
-    formats.source_is_no_page(
+    progress.done_is_no_page(
       opening.progress,
       layout.characters(opening.bytes),
       layout.characters(within),

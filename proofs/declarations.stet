@@ -1,6 +1,6 @@
 // Defines which declarations a text has in each format, and proves that half of one never counts.
 
-part of formats
+part of declarations
 
 import ./bounds { max_list_size }
 
@@ -46,7 +46,7 @@ pub spec fn is_declared(found: Declaration, text: [u8], format: Format, is_cut_o
     or (is_page(text, format) and meta_tag.is_declared(found, text, dialect_of(text, format)))
 }
 
-spec fn blank_end(text: [u8]) -> Int { text.skip(0, ascii_set(" \t\n\r\u{c}")) }
+pub spec fn blank_end(text: [u8]) -> Int { text.skip(0, ascii_set(" \t\n\r\u{c}")) }
 
 spec fn dialect_of(text: [u8], format: Format) -> Dialect {
   start = blank_end(text)
@@ -94,24 +94,4 @@ proof fn cut_keeps_declaration(cut: [u8], whole: [u8], found: Declaration, forma
   prove if coding_comment.is_declared(found, cut, true) { blank_end(cut) < cut.size }
   prove blank_end(cut) < cut.size
   prove blank_end(whole) == blank_end(cut)
-}
-
-// Whether this is where following a text of an unknown format could have led.
-pub spec fn Progress.fits(self, text: [u8]) -> Bool {
-  match self {
-    :start => text.size == 0
-    :blank(_) => blank_end(text) == text.size
-    :source(_) | :css(_) => blank_end(text) < text.size and text[blank_end(text)] != '<'
-    :xml(_) | :text => false
-    :page => true
-  }
-}
-
-pub proof fn still_fits(progress: Progress, text: [u8], char: u8) {
-  claim if progress.fits(text) { progress.after(char).fits(text + [char]) }
-}
-
-pub proof fn source_is_no_page(progress: Progress, cut: [u8], whole: [u8]) {
-  require cut.is_prefix_of(whole) and progress.is_done() and progress.fits(cut)
-  claim not is_page(cut, :unknown) and not is_page(whole, :unknown)
 }
