@@ -2,10 +2,11 @@
 
 part proofs/declarations
 
+import ./attributes { spaces }
 import ./charset_rule
 import ./coding_comment
 import ./evidence { Declaration, Search }
-import ./formats { Format }
+import ./formats { Format, Guess }
 import ./markup { first_start_tag, has_tag }
 import ./meta_tag
 import ./nesting { Dialect }
@@ -33,25 +34,36 @@ pub fn declarations_in(text: [u8], format: Format, is_cut_off: Bool) -> Search {
 
   claim result.gave_up == is_undecided_page(text, format)
 
-  prove text.trim_start().starts_with("<") == (text.get(blank_end(text)) == '<')
   prove (xml_declaration.start_of(text) is not none) == (dialect_of(text, :unknown) is :xml)
   match format {
     // Browsers only fall back on the XML declaration of a page that's served as HTML.
     :html => {
       search = meta_tag.find_all(text, :html)
-      Search { ..search, declarations: search.declarations + prolog_of(text) }
+      Search { ..search, declarations: search.declarations + listed(xml_declaration.find(text)) }
     }
-    :xml => Search { declarations: prolog_of(text) }
-    :css => Search { declarations: rule_of(text) }
+    :xml => Search { declarations: listed(xml_declaration.find(text)) }
+    :source => Search { declarations: coding_comment.find_all(text, is_cut_off) }
+    :css => Search { declarations: listed(charset_rule.find(text)) }
     :text => Search { declarations: [] }
-    :unknown if text.starts_with("@") => Search { declarations: rule_of(text) }
-    :unknown if xml_declaration.start_of(text) is not none => {
-      search = meta_tags_if_page(text, :xml)
-      Search { ..search, declarations: prolog_of(text) + search.declarations }
+    :unknown => match guess_for(text) {
+      :markup => search_unknown_markup(text)
+      :stylesheet => Search { declarations: listed(charset_rule.find(text)) }
+      :source => Search { declarations: coding_comment.find_all(text, is_cut_off) }
     }
-    :unknown if text.trim_start().starts_with("<") => meta_tags_if_page(text, :html)
-    :unknown | :source => Search { declarations: coding_comment.find_all(text, is_cut_off) }
   }
+}
+
+// A text that's all whitespace declares nothing, whatever it's taken for.
+fn guess_for(text: [u8]) -> Guess {
+  at = text.skip(0, spaces)
+  formats.guess(text.get(at) else return :source, is_very_first: at == 0)
+}
+
+// An XML declaration has it read as XML, and then outranks its meta tags.
+fn search_unknown_markup(text: [u8]) -> Search {
+  if xml_declaration.start_of(text) is none { return meta_tags_if_page(text, :html) }
+  search = meta_tags_if_page(text, :xml)
+  Search { ..search, declarations: listed(xml_declaration.find(text)) + search.declarations }
 }
 
 fn meta_tags_if_page(text: [u8], dialect: Dialect) -> Search {
@@ -70,10 +82,6 @@ fn looks_like_page(text: [u8], dialect: Dialect) -> Bool {
   not quoting_roots.any(root => has_tag(text, first, root))
 }
 
-fn prolog_of(text: [u8]) -> List<Declaration> {
-  if xml_declaration.find(text) is some(found) { [found] } else { [] }
-}
-
-fn rule_of(text: [u8]) -> List<Declaration> {
-  if charset_rule.find(text) is some(found) { [found] } else { [] }
+fn listed(take found: Declaration?) -> List<Declaration> {
+  if take found is some(declaration) { [declaration] } else { [] }
 }

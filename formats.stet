@@ -1,7 +1,6 @@
 // The kinds of document, and how one is chosen.
 
-// An unknown document is markup if it begins with "<", after any whitespace, a stylesheet if its
-// very first character is "@", and otherwise source.
+// An unknown document is judged by how it begins, as `guess` says.
 pub type Format = unknown | html | xml | source | css | text
 
 // A format that the caller names wins. The media type is in lowercase.
@@ -21,4 +20,15 @@ pub fn choose(named: Format, media_type: Str?) -> Format {
     _ if name.ends_with("+json") => :text
     else => :unknown
   }
+}
+
+pub type Guess = markup | stylesheet | source
+
+// What a document of an unknown format is taken for, by its first character that isn't whitespace.
+// `declarations_in` and `Progress.after` both go by this. If they disagreed, the answer could be
+// settled before the bytes that the search needs had arrived.
+pub table guess(char: u8, is_very_first: Bool) -> Guess {
+  '<' | _    => :markup
+  '@' | true => :stylesheet
+  _   | _    => :source
 }
