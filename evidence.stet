@@ -55,11 +55,13 @@ pub data Declaration { source: Source, at: Size, label: Text }
 // What a search of the text found, strongest first. `gave_up` is as in a Finding.
 pub data Search { declarations: List<Declaration>, gave_up: Bool = false }
 
+// What's said of a document from outside it. Each list is strongest first.
+pub data Outside { labels: List<Text>, charsets: List<Text> }
+
 // Lists all the evidence, strongest first. The labels and the declarations keep their own order.
 pub fn rank(
   layout: Layout,
-  outside_labels: [Text],
-  charsets: [Text],
+  outside: Outside,
   declarations: [Declaration],
   aliases: Aliases,
 ) -> List<Evidence> {
@@ -72,7 +74,7 @@ pub fn rank(
     any each in result { each.source is :zero_spacing }
   }
 
-  claim every label in outside_labels {
+  claim every label in outside.labels {
     any each in result { each.source is :outside_label and each.label == label }
   }
 
@@ -82,21 +84,21 @@ pub fn rank(
 
   // The sources are in the order that README.md gives, and each keeps its own.
   spec first_label = if layout is :marked(_) { 1 } else { 0 }
-  spec first_charset = first_label + outside_labels.size
-  spec first_declaration = outside_labels.size
-    + charsets.size
+  spec first_charset = first_label + outside.labels.size
+  spec first_declaration = outside.labels.size
+    + outside.charsets.size
     + if layout is :plain { 0 } else { 1 }
   claim result.size == first_declaration + declarations.size
-  claim every index, label in outside_labels {
+  claim every index, label in outside.labels {
     result[first_label + index] == of_label(:outside_label, none, label, layout, aliases)
   }
 
-  claim every index, label in charsets {
+  claim every index, label in outside.charsets {
     result[first_charset + index] == of_label(:content_type, none, label, layout, aliases)
   }
 
   claim if layout is :spaced(form) {
-    result[outside_labels.size + charsets.size] == of_bytes(:zero_spacing, form, aliases)
+    result[outside.labels.size + outside.charsets.size] == of_bytes(:zero_spacing, form, aliases)
   }
 
   claim every index, found in declarations {
@@ -115,11 +117,11 @@ pub fn rank(
 
   var ranked = List<Evidence>()
   if layout is :marked(form) { ranked.push(of_bytes(:byte_order_mark, form, aliases)) }
-  for label in outside_labels {
+  for label in outside.labels {
     ranked.push(of_label(:outside_label, none, label, layout, aliases))
   }
 
-  for label in charsets {
+  for label in outside.charsets {
     ranked.push(of_label(:content_type, none, label, layout, aliases))
   }
 

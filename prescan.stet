@@ -8,9 +8,9 @@ part proofs/laws, proofs/prescan
 import ./aliases
 import ./content_type { ContentType }
 import ./declarations { declarations_in }
-import ./evidence { Declaration }
+import ./evidence { Outside }
 import ./formats
-import ./layout { Layout, layout_of }
+import ./layout { layout_of }
 import ./window { Window }
 
 must not panic
@@ -61,31 +61,18 @@ pub fn find(document: [u8], table: Aliases, options: Options = Options {}) -> Fi
 pub type Status = needs_more | settled(Finding)
 
 // Works out the answer for one document, as its chunks arrive.
-pub type Finder {
-  table: Aliases,
-  outside_labels: List<Text>,
-  charsets: List<Text>,
-  opening: Window,
-  answer: Finding?,
-}
-  claim if @answer is some(finding) {
-    finding == conclude(
-      @opening.bytes,
-      @opening.is_cut_off(),
-      @opening.format,
-      @outside_labels,
-      @charsets,
-      @table,
-    )
-  }
+pub type Finder { table: Aliases, outside: Outside, opening: Window, answer: Finding? }
+  claim if @answer is some(finding) { finding == conclude(@opening, @outside, @table) }
 
 pub fn Finder.new(table: Aliases, options: Options = Options {}) -> Finder {
   claim terminates
-  claim result.opening.format == options.read_as() and result.charsets == options.header().charsets
+  claim result.opening.format == options.read_as()
+    and result.outside.charsets == options.header().charsets
 
   ContentType { media_type, charsets } = options.header()
   opening = Window(formats.choose(options.format, media_type), options.limit)
-  Finder { table, outside_labels: options.outside_labels, charsets, opening, answer: none }
+  outside = Outside { labels: options.outside_labels, charsets }
+  Finder { table, outside, opening, answer: none }
 }
 
 // Reads the document's next bytes. Once the answer is settled, it ignores them and repeats that.
@@ -116,36 +103,24 @@ pub fn Finder.finish(edit self) -> Finding {
   claim identical(self, Finder { ..old self, answer: result })
 
   if @answer is some(finding) { return finding }
-  finding = conclude(
-    @opening.bytes,
-    @opening.is_cut_off(),
-    @opening.format,
-    @outside_labels,
-    @charsets,
-    @table,
-  )
+  finding = conclude(@opening, @outside, @table)
   @answer = finding
   finding
 }
 
-fn conclude(
-  bytes: [u8],
-  is_cut_off: Bool,
-  format: Format,
-  outside_labels: [Text],
-  charsets: [Text],
-  table: Aliases,
-) -> Finding {
+fn conclude(opening: Window, outside: Outside, table: Aliases) -> Finding {
+  spec bytes = opening.bytes
   claim obeys_mark(result, bytes, table)
-  claim cites_only_real_tags(result, bytes, layout_of(bytes), format)
-  claim obeys_outside_labels(result, outside_labels, table)
-  claim obeys_charsets(result, charsets, table)
+  claim cites_only_real_tags(result, bytes, layout_of(bytes), opening.format)
+  claim obeys_outside_labels(result, outside.labels, table)
+  claim obeys_charsets(result, outside.charsets, table)
   claim is_readable_as_declared(result, layout_of(bytes), table)
-  claim misses_no_tag_silently(result, bytes, layout_of(bytes), format, table)
+  claim misses_no_tag_silently(result, bytes, layout_of(bytes), opening.format, table)
 
-  layout = layout_of(bytes)
-  search = declarations_in(layout.narrow(bytes), format, is_cut_off)
-  ranked = evidence.rank(layout, outside_labels, charsets, search.declarations, table)
+  layout = layout_of(opening.bytes)
+  is_cut_off = opening.is_cut_off()
+  search = declarations_in(layout.narrow(opening.bytes), opening.format, is_cut_off)
+  ranked = evidence.rank(layout, outside, search.declarations, table)
   prove if layout is :plain {
     every each in ranked {
       each.source is :outside_label | :content_type or each.source.is_declaration

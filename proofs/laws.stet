@@ -56,15 +56,10 @@ fn strict_charsets_stand(document: [u8], table: Aliases, options: Options) -> Bo
   strict = content_type.parse_strictly(options.content_type else "")
   var whole = Finder(table, options)
   _ = whole.push(document)
-  strict.charsets.is_empty()
-    or find(document, table, options) == conclude(
-      whole.opening.bytes,
-      whole.opening.is_cut_off(),
-      formats.choose(options.format, strict.media_type),
-      options.outside_labels,
-      strict.charsets,
-      table,
-    )
+  outside = Outside { labels: options.outside_labels, charsets: strict.charsets }
+  whole.opening.format == formats.choose(options.format, strict.media_type)
+    and (strict.charsets.is_empty()
+      or find(document, table, options) == conclude(whole.opening, outside, table))
 }
 
 // A Finder takes the same bytes, reads them as the same format and settles at the same point as one

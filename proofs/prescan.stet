@@ -2,12 +2,14 @@
 
 part of prescan
 
+import ../evidence { Declaration }
+import ../layout { Layout }
+
 spec fn Options.read_as(self) -> Format { formats.choose(@format, @header().media_type) }
 
 spec fn Finder.is_set_up_as(self, other: Finder) -> Bool {
   identical(@table, other.table)
-    and @outside_labels == other.outside_labels
-    and @charsets == other.charsets
+    and @outside == other.outside
     and @opening.format == other.opening.format
     and @opening.limit == other.opening.limit
 }

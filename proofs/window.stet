@@ -20,7 +20,7 @@ pub spec fn Window.is_opening_of(self, document: [u8]) -> Bool {
 pub proof fn opening_is_unique(a: Window, b: Window, document: [u8]) {
   require a.format == b.format and a.limit == b.limit
   require a.is_opening_of(document) and b.is_opening_of(document)
-  claim a.bytes == b.bytes and a.is_cut_off() == b.is_cut_off()
+  claim identical(a, b)
 
   size = min(a.bytes.size, b.bytes.size)
   prove a.bytes[..size] == b.bytes[..size]
