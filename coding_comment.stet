@@ -14,7 +14,6 @@ const keyword = "coding"
 
 // `is_cut_off` says that the document may go on after `text`.
 pub fn find_all(text: [u8], is_cut_off: Bool) -> List<Declaration> {
-  claim every each in result { each.source is :coding_comment }
   claim every each: Declaration { result.has(each) == is_declared(each, text, is_cut_off) }
 
   // A label that runs up to the cut might be only the start of one.

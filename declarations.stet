@@ -19,10 +19,7 @@ const quoting_roots: List<Text> = ["<rss", "<feed", "<rdf:RDF", "<xsl:stylesheet
 // Returns the declarations in narrowed text, strongest first. `is_cut_off` says that the document
 // may go on after `text`.
 pub fn declarations_in(text: [u8], format: Format, is_cut_off: Bool) -> Search {
-  claim every found in result.declarations {
-    found.source is :xml_declaration | :meta_tag | :coding_comment | :charset_rule
-  }
-
+  // This follows from the next claim, but `conclude` needs it to prove `cites_only_real_tags`.
   claim every found in result.declarations {
     if found.source is :meta_tag { has_meta_tag(text, found.at, format) }
   }

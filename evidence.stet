@@ -65,30 +65,18 @@ pub fn rank(
   declarations: [Declaration],
   aliases: Aliases,
 ) -> List<Evidence> {
-  claim if layout is :marked(form) {
-    result.size > 0 and result[0] == of_bytes(:byte_order_mark, form, aliases)
-  }
-
-  // Nothing is left out.
-  claim if layout is :spaced(_) {
-    any each in result { each.source is :zero_spacing }
-  }
-
-  claim every label in outside.labels {
-    any each in result { each.source is :outside_label and each.label == label }
-  }
-
-  claim every found in declarations {
-    any each in result { each.source == found.source and each.label == found.label }
-  }
-
-  // The sources are in the order that README.md gives, and each keeps its own.
+  // Every position is accounted for, so nothing is left out, made up or moved. The sources are in
+  // the order that README.md gives.
   spec first_label = if layout is :marked(_) { 1 } else { 0 }
   spec first_charset = first_label + outside.labels.size
   spec first_declaration = outside.labels.size
     + outside.charsets.size
     + if layout is :plain { 0 } else { 1 }
   claim result.size == first_declaration + declarations.size
+  claim if layout is :marked(form) {
+    result.size > 0 and result[0] == of_bytes(:byte_order_mark, form, aliases)
+  }
+
   claim every index, label in outside.labels {
     result[first_label + index] == of_label(:outside_label, none, label, layout, aliases)
   }
@@ -104,15 +92,6 @@ pub fn rank(
   claim every index, found in declarations {
     result[first_declaration + index]
       == of_label(found.source, layout.offset_of(found.at), found.label, layout, aliases)
-  }
-
-  // No declaration is made up or moved.
-  claim every each in result {
-    if each.source is :meta_tag {
-      any found in declarations {
-        found.source is :meta_tag and each.offset == layout.offset_of(found.at)
-      }
-    }
   }
 
   var ranked = List<Evidence>()
