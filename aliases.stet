@@ -1,5 +1,14 @@
 // The caller's table of encodings, and of the labels that mean them.
 
+import ./layout { Form }
+
+// The forms of Unicode are recognized in a table by these labels. This has each one's key, under
+// its spelling.
+const standard_keys: Map<Text, Text> = Map.of(
+  Form.all.flat_map(form => [form.label, form.family]),
+  label => (spelling_of(label), key_of(label)),
+)
+
 // The map is frozen so that each search can keep the table without copying it.
 pub type Aliases { encodings: Frozen<Map<Text, Text>> }
 
@@ -21,8 +30,8 @@ pub fn Aliases.new(rows: [(Text, List<Text>)]) -> Aliases fails AmbiguousLabel {
 
   // This comes last, so that the table's own labels keep their meaning.
   for (encoding, _) in rows {
-    label = standard_label_spelled_by(encoding) else continue
-    if not encodings.has(label) { encodings[label] = encoding }
+    key = standard_keys.get(spelling_of(encoding)) else continue
+    if not encodings.has(key) { encodings[key] = encoding }
   }
 
   Aliases { encodings: Frozen.of(encodings) }
@@ -41,16 +50,5 @@ fn define(edit encodings: Map<Text, Text>, label: Str, encoding: Str) {
 
 fn key_of(label: Str) -> Text { label.trim().lower_ascii() }
 
-// These labels are how the forms of Unicode are recognized in a table. The result is in lowercase.
-fn standard_label_spelled_by(name: Str) -> Str? {
-  match name.replace("-", "").replace("_", "").lower_ascii() {
-    "utf8" => "utf-8"
-    "utf16" => "utf-16"
-    "utf16le" => "utf-16le"
-    "utf16be" => "utf-16be"
-    "utf32" => "utf-32"
-    "utf32le" => "utf-32le"
-    "utf32be" => "utf-32be"
-    else => none
-  }
-}
+// Two names spell the same label if this is the same for both.
+fn spelling_of(name: Str) -> Text { name.replace("-", "").replace("_", "").lower_ascii() }

@@ -175,8 +175,8 @@ fn means_form(label: Str, form: Form, aliases: Aliases) -> Bool {
   name = label.trim()
   if name.equals_no_case_ascii(form.label) or name.equals_no_case_ascii(form.family) { return true }
   encoding = aliases.resolve(label) else return false
-  is_named(encoding, form.family, aliases)
-    and not Form.all.any(other => is_named(encoding, other.label, aliases))
+  is_meant_by(encoding, form.family, aliases)
+    and not Form.all.any(other => is_meant_by(encoding, other.label, aliases))
 }
 
 fn is_wide(encoding: Str, aliases: Aliases) -> Bool {
@@ -184,11 +184,12 @@ fn is_wide(encoding: Str, aliases: Aliases) -> Bool {
 
   Form.all.any(form => {
     form.unit_size > 1
-      and (is_named(encoding, form.label, aliases) or is_named(encoding, form.family, aliases))
+      and (is_meant_by(encoding, form.label, aliases)
+        or is_meant_by(encoding, form.family, aliases))
   })
 }
 
-fn is_named(encoding: Str, standard_label: Str, aliases: Aliases) -> Bool {
+fn is_meant_by(encoding: Str, standard_label: Str, aliases: Aliases) -> Bool {
   aliases.resolve(standard_label) == encoding
 }
 
