@@ -4,7 +4,7 @@
 import prescan { Format, Options }
 import random
 import ./foreign { expect_all_real_tags, expect_only_real_tags, probes }
-import ./helpers { answer, jumble, placed_answer }
+import ./helpers { answer_both_ways, as_html, find_both_ways, jumble, placed_summary }
 import ./plain_html
 
 test "a title that's dropped doesn't expose a tag in a comment or an attribute value" {
@@ -13,20 +13,20 @@ test "a title that's dropped doesn't expose a tag in a comment or an attribute v
     `<frameset><title><a b="</title><meta charset=koi8>">`,
     "<template><col><title><!-- </title><meta charset=koi8> -->",
   )
-  expect placed_answer(:html, page) == "none; gave up"
+  expect answer_both_ways(page, as_html) == "none; gave up"
 }
 
 test "the search goes on while it can't matter what's dropped" {
-  expect placed_answer(:html, "<frameset><title>a</title><meta charset=koi8>")
-    == "26: KOI8-R by meta_tag"
-  expect placed_answer(:html, "<table><col></table><script>a<b</script><meta charset=koi8>")
-    == "40: KOI8-R by meta_tag"
+  with_frameset = "<frameset><title>a</title><meta charset=koi8>"
+  expect placed_summary(find_both_ways(with_frameset, as_html)) == "26: KOI8-R by meta_tag"
+  with_table = "<table><col></table><script>a<b</script><meta charset=koi8>"
+  expect placed_summary(find_both_ways(with_table, as_html)) == "40: KOI8-R by meta_tag"
 }
 
 test "a tag before a frameset still counts" {
   page = "<meta charset=koi8><frameset><noframes><p>Hi</p></noframes></frameset>"
-  expect placed_answer(:xml, page) == "none"
-  expect placed_answer(:html, page) == "0: KOI8-R by meta_tag; gave up"
+  expect answer_both_ways(page, Options { format: :xml }) == "none"
+  expect placed_summary(find_both_ways(page, as_html)) == "0: KOI8-R by meta_tag; gave up"
 }
 
 const fragments: List<Text> = [
@@ -54,7 +54,7 @@ test "nothing ends the doubt, or makes a template's start tag be forgotten" {
     "<svg><frameset></svg>{between}",
     "<svg><template></svg>{between}<col>",
   )
-  expect answer(page + unclear_ending, Options { format: each(Format.html, :unknown) })
+  expect answer_both_ways(page + unclear_ending, Options { format: each(Format.html, :unknown) })
     == "none; gave up"
 }
 
@@ -66,7 +66,7 @@ test "a tag that's hidden or out of order raises no doubt, and nor does a select
     "<col><template></col><colgroup>",
     "<select>",
   )
-  expect answer(page + unclear_ending) == "KOI8-R by meta_tag"
-  expect answer("<?xml ?><html><frameset><template><col><title><b/></title><meta charset='koi8'/>")
-    == "KOI8-R by meta_tag"
+  expect answer_both_ways(page + unclear_ending) == "KOI8-R by meta_tag"
+  xhtml = "<?xml ?><html><frameset><template><col><title><b/></title><meta charset='koi8'/>"
+  expect answer_both_ways(xhtml) == "KOI8-R by meta_tag"
 }

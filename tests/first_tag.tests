@@ -1,30 +1,33 @@
 // With the format `:unknown`, a document's first start tag says whether it's a page.
 
 import prescan { Finder, Format, Options }
-import ./helpers { Writing, placed_answer, sample_aliases, sightings }
+import ./helpers {
+  Writing, answer_both_ways, as_html, find_both_ways, placed_summary, sample_aliases, sightings,
+}
 
 const prolog = `<?xml version="1.0"?>`
 
 test "a stylesheet doesn't take the encoding of the page that it writes" {
   stylesheet = `<xsl:stylesheet version="1.0"><xsl:template match="/">`
     + `<html><meta charset="koi8"/></html></xsl:template></xsl:stylesheet>`
-  expect placed_answer(:unknown, prolog + stylesheet) == "none"
-  expect placed_answer(:unknown, stylesheet) == "none"
-  expect placed_answer(:unknown, `<?xml version="1.0" encoding="utf8"?>` + stylesheet)
+  expect answer_both_ways(prolog + stylesheet) == "none"
+  expect answer_both_ways(stylesheet) == "none"
+  expect placed_summary(find_both_ways(`<?xml version="1.0" encoding="utf8"?>` + stylesheet))
     == "0: UTF-8 by xml_declaration"
 }
 
 test "a feed doesn't take the encoding of the page that it quotes" {
   feed = "<rss><item><![CDATA[<p>Hi</p><meta charset=koi8>]]></item></rss>"
-  expect placed_answer(:html, feed) == "29: KOI8-R by meta_tag"
-  expect placed_answer(:unknown, each("", "<!-- <html> -->") + feed) == "none"
+  expect placed_summary(find_both_ways(feed, as_html)) == "29: KOI8-R by meta_tag"
+  expect answer_both_ways(each("", "<!-- <html> -->") + feed) == "none"
 }
 
 test "only the first start tag that isn't hidden decides" {
   page = `<!DOCTYPE html><!-- <rss> --><HTML><meta charset="koi8"/>`
-  expect placed_answer(:unknown, prolog + page) == "56: KOI8-R by meta_tag"
-  expect placed_answer(:unknown, "<head><rss><meta charset=koi8>") == "11: KOI8-R by meta_tag"
-  expect placed_answer(:unknown, prolog + `<book><html><meta charset="koi8"/>`) == "none"
+  expect placed_summary(find_both_ways(prolog + page)) == "56: KOI8-R by meta_tag"
+  expect placed_summary(find_both_ways("<head><rss><meta charset=koi8>"))
+    == "11: KOI8-R by meta_tag"
+  expect answer_both_ways(prolog + `<book><html><meta charset="koi8"/>`) == "none"
 }
 
 test "markup that isn't a page is still read to the limit" {

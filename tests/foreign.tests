@@ -1,8 +1,10 @@
 // Inside inline SVG and MathML, a title, a style or a script holds markup and not plain text.
 
-import prescan { Options }
 import random
-import ./helpers { Writing, answer, gives_up, jumble, one_byte_edits, placed_answer, sightings }
+import ./helpers {
+  Writing, answer_both_ways, as_html, find_both_ways, gives_up, jumble, one_byte_edits,
+  placed_summary, sightings,
+}
 import ./plain_html
 import ./plain_tree
 
@@ -13,12 +15,12 @@ test "a comment, an attribute value or CDATA hides a tag in SVG and MathML too" 
     "<math><style><!-- </style><meta charset=koi8> --></style></math>",
     "<svg><![CDATA[ > <meta charset=koi8> ]]></svg>",
   )
-  expect answer("{page}<meta charset=utf8>") == "UTF-8 by meta_tag"
+  expect answer_both_ways("{page}<meta charset=utf8>") == "UTF-8 by meta_tag"
 }
 
 test "an empty element in an icon doesn't hide the rest of the page" {
   element = each("<title/>", "<style />", "<script href='a.js'/>")
-  expect answer("<svg>{element}</svg><meta charset=koi8>") == "KOI8-R by meta_tag"
+  expect answer_both_ways("<svg>{element}</svg><meta charset=koi8>") == "KOI8-R by meta_tag"
 }
 
 test "once it's unclear whether an SVG is open, the search only goes on while that can't matter" {
@@ -28,14 +30,14 @@ test "once it's unclear whether an SVG is open, the search only goes on while th
     "<math><annotation-xml encoding=text/html>",
   )
   harmless = each("<p>", "<script>a > b</script>", "<title>a</title>", "<![CDATA[ <p ]]>")
-  expect answer("{opening}{harmless}<meta charset=koi8>") == "KOI8-R by meta_tag"
+  expect answer_both_ways("{opening}{harmless}<meta charset=koi8>") == "KOI8-R by meta_tag"
   unclear = each("<script>a<b</script>", "<title/>", "<![CDATA[ > ]]>", "<![CDATA[]>")
-  expect answer("{opening}{unclear}<meta charset=koi8>") == "none; gave up"
+  expect answer_both_ways("{opening}{unclear}<meta charset=koi8>") == "none; gave up"
 }
 
 test "another SVG doesn't make it clear again" {
   page = "<svg><desc><a></a><svg><p></p></desc><style><!-- </style><meta charset=koi8> -->"
-  expect answer(page) == "none; gave up"
+  expect answer_both_ways(page) == "none; gave up"
 }
 
 test "an end tag whose name isn't ASCII makes it unclear, in wide text as in UTF-8" {
@@ -45,33 +47,32 @@ test "an end tag whose name isn't ASCII makes it unclear, in wide text as in UTF
     "<x-ü><svg><x-é></x-ü><![CDATA[><meta charset=koi8>",
     "<svg><x-é></x-é><![CDATA[>]]></svg><meta charset=koi8>",
   )
-  expect placed_answer(:html, page) == "none; gave up"
-  expect placed_answer(:html, Writing.little16.encode(page))
+  expect answer_both_ways(page, as_html) == "none; gave up"
+  expect placed_summary(find_both_ways(Writing.little16.encode(page), as_html))
     == "0: UTF-16LE by zero_spacing; gave up"
 }
 
 test "a tag after such an end tag still counts, if the rules don't matter" {
-  expect placed_answer(:html, "<svg><x-é></x-é></svg><meta charset=koi8>")
+  expect placed_summary(find_both_ways("<svg><x-é></x-é></svg><meta charset=koi8>", as_html))
     == "24: KOI8-R by meta_tag"
 }
 
 test "in XML, an SVG is read like any other element" {
   page = `<?xml version="1.0"?><html><svg><desc><p/></desc></svg><title/><meta charset="koi8"/>`
-  expect answer(page) == "KOI8-R by meta_tag"
+  expect answer_both_ways(page) == "KOI8-R by meta_tag"
 }
 
 // The page is in each comparison so that a failure shows it.
 pub fn expect_all_real_tags(page: Str) {
-  expect (page, sightings(page, Options { format: :html }))
-    == (page, plain_html.meta_declarations(page))
-  expect (page, gives_up(page, Options { format: :html })) == (page, false)
+  expect (page, sightings(page, as_html)) == (page, plain_html.meta_declarations(page))
+  expect (page, gives_up(page, as_html)) == (page, false)
 }
 
 // The search may end early in a page that isn't tidy, if it says so. But it can't skip a tag or
 // make one up.
 pub fn expect_only_real_tags(page: Str) {
-  if not gives_up(page, Options { format: :html }) { return expect_all_real_tags(page) }
-  found = sightings(page, Options { format: :html })
+  if not gives_up(page, as_html) { return expect_all_real_tags(page) }
+  found = sightings(page, as_html)
   expect (page, found[..]) == (page, plain_html.meta_declarations(page).first_items(found.size))
 }
 

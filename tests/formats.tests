@@ -1,96 +1,102 @@
 import prescan { Format, Options }
-import ./helpers { Writing, answer, find_both_ways, settled_at, small_aliases, summary }
-
-fn read_as(format: Format, document: [u8]) -> Text { answer(document, Options { format }) }
+import ./helpers {
+  Writing, answer_both_ways, as_html, find_both_ways, settled_at, small_aliases, summary,
+}
 
 test "a coding comment only counts in source code" {
   document = "#!/usr/bin/env python\n# coding: latin-1\n"
-  expect read_as(each(Format.source, :unknown), document) == "ISO-8859-1 by coding_comment"
-  expect read_as(each(Format.xml, :html), document) == "none"
+  expect answer_both_ways(document, Options { format: each(Format.source, :unknown) })
+    == "ISO-8859-1 by coding_comment"
+  expect answer_both_ways(document, Options { format: each(Format.xml, :html) }) == "none"
 }
 
 test "an XML declaration only counts in markup" {
   document = ` <?xml version="1.0" encoding="koi8"?>`
-  expect read_as(each(Format.xml, :html, :unknown), document) == "KOI8-R by xml_declaration"
-  expect read_as(:source, document) == "none"
+  expect answer_both_ways(document, Options { format: each(Format.xml, :html, :unknown) })
+    == "KOI8-R by xml_declaration"
+  expect answer_both_ways(document, Options { format: :source }) == "none"
 }
 
 test "plain text has no declarations" {
   document = each("<meta charset=koi8>", "<?xml encoding='koi8'?>", "# coding: koi8\n")
-  expect read_as(:text, document) == "none"
+  expect answer_both_ways(document, Options { format: :text }) == "none"
 }
 
 test "a coding comment is read in every layout" {
   writing = each(Writing.all)
-  expect answer(writing.encode("\u{feff}# привет, coding: koi8"))
+  expect answer_both_ways(writing.encode("\u{feff}# привет, coding: koi8"))
     == "{writing.encoding} by byte_order_mark; coding_comment koi8 outranked"
 }
 
 test "the first of two coding comments governs" {
-  expect answer("# coding: koi8\n# coding: utf8\n")
+  expect answer_both_ways("# coding: koi8\n# coding: utf8\n")
     == "KOI8-R by coding_comment; coding_comment utf8 outranked"
 }
 
 test "a second comment on the first line isn't code" {
   first_line = each("/* a */ /* b */", "/* a */ // b")
-  expect answer("{first_line}\n// coding: koi8\n") == "KOI8-R by coding_comment"
+  expect answer_both_ways("{first_line}\n// coding: koi8\n") == "KOI8-R by coding_comment"
 }
 
 test "the second line needs a comment's opening of its own, even inside a block comment" {
   starred = "/* a\n * coding: koi8 */"
-  expect summary(find_both_ways(starred, small_aliases())) == "none"
+  expect answer_both_ways(starred, aliases: small_aliases()) == "none"
   expect settled_at(starred, Options {}) == 7
 
-  finding = find_both_ways("/* a\n// coding: koi8\n", small_aliases())
+  finding = find_both_ways("/* a\n// coding: koi8\n", aliases: small_aliases())
   expect summary(finding) == "KOI8-R by coding_comment" and finding.chosen?.offset == 5
 }
 
 test "a meta tag only counts in a web page" {
   document = "<!doctype html><meta charset=koi8>"
-  expect read_as(each(Format.html, :unknown), document) == "KOI8-R by meta_tag"
-  expect read_as(each(Format.xml, :source), document) == "none"
+  expect answer_both_ways(document, Options { format: each(Format.html, :unknown) })
+    == "KOI8-R by meta_tag"
+  expect answer_both_ways(document, Options { format: each(Format.xml, :source) }) == "none"
 }
 
 test "a document that doesn't begin with a tag is only a page if the caller says so" {
   document = `print("<meta charset=koi8>")`
-  expect read_as(:unknown, document) == "none"
-  expect read_as(:html, document) == "KOI8-R by meta_tag"
+  expect answer_both_ways(document) == "none"
+  expect answer_both_ways(document, as_html) == "KOI8-R by meta_tag"
 }
 
 test "the format settles a dispute between an XML declaration and a meta tag" {
   document = `<?xml version="1.0" encoding="koi8"?><html><meta charset="latin1"/>`
-  expect read_as(:unknown, document) == "KOI8-R by xml_declaration; meta_tag latin1 outranked"
-  expect read_as(:html, document) == "ISO-8859-1 by meta_tag; xml_declaration koi8 outranked"
-  expect read_as(:xml, document) == "KOI8-R by xml_declaration"
+  expect answer_both_ways(document) == "KOI8-R by xml_declaration; meta_tag latin1 outranked"
+  expect answer_both_ways(document, as_html)
+    == "ISO-8859-1 by meta_tag; xml_declaration koi8 outranked"
+  expect answer_both_ways(document, Options { format: :xml }) == "KOI8-R by xml_declaration"
 }
 
 test "a page that a feed quotes doesn't speak for the feed" {
-  expect answer(`<?xml version="1.0"?><rss><![CDATA[<head><meta charset="koi8">]]>`) == "none"
+  expect answer_both_ways(`<?xml version="1.0"?><rss><![CDATA[<head><meta charset="koi8">]]>`)
+    == "none"
 }
 
 test "a conditional comment's marker isn't CDATA" {
   opening = `<?xml version="1.0"?><html><![if !IE]><link/><![endif]>`
-  expect answer("{opening}<meta charset=koi8>") == "KOI8-R by meta_tag"
-  expect answer("{opening}<!-- ]]> <meta charset=koi8> -->") == "none"
-  expect answer("{opening}<a b=']]> <meta charset=koi8>'>") == "none"
+  expect answer_both_ways("{opening}<meta charset=koi8>") == "KOI8-R by meta_tag"
+  expect answer_both_ways("{opening}<!-- ]]> <meta charset=koi8> -->") == "none"
+  expect answer_both_ways("{opening}<a b=']]> <meta charset=koi8>'>") == "none"
 }
 
 test "an XML declaration without its last question mark ends at its bracket" {
-  expect answer(`<?xml version="1.0"><!-- ?> <html><meta charset=koi8> -->`) == "none"
-  expect answer(`<?xml version="> <html><meta charset=koi8>"?>`) == "none"
-  expect answer(`<?xml encoding="utf8"><html><meta charset="koi8"/>`)
+  expect answer_both_ways(`<?xml version="1.0"><!-- ?> <html><meta charset=koi8> -->`) == "none"
+  expect answer_both_ways(`<?xml version="> <html><meta charset=koi8>"?>`) == "none"
+  expect answer_both_ways(`<?xml encoding="utf8"><html><meta charset="koi8"/>`)
     == "UTF-8 by xml_declaration; meta_tag koi8 outranked"
 }
 
 test "under HTML's rules, an XML declaration hides tags only up to its first bracket" {
-  expect read_as(:html, `<?xml version="1.0" x="> <meta charset=koi8>"?>`) == "KOI8-R by meta_tag"
-  expect read_as(:html, `<?xml version="1.0" x="<meta charset=koi8>"?>`) == "none"
+  expect answer_both_ways(`<?xml version="1.0" x="> <meta charset=koi8>"?>`, as_html)
+    == "KOI8-R by meta_tag"
+  expect answer_both_ways(`<?xml version="1.0" x="<meta charset=koi8>"?>`, as_html) == "none"
 }
 
 test "the first usable meta tag governs, and the others are reported if they disagree" {
   document =
     ["x", "utf-16", "koi8", "KOI8-R", "utf8"].map(label => "<meta charset={label}>").join("")
-  expect answer(document).split_text("; ") == [
+  expect answer_both_ways(document).split_text("; ") == [
     "KOI8-R by meta_tag",
     "meta_tag x unknown_label",
     "meta_tag utf-16 impossible",
@@ -100,7 +106,7 @@ test "the first usable meta tag governs, and the others are reported if they dis
 
 test "a meta tag's empty label is reported, and a character reference in one isn't decoded" {
   page = `<meta charset=""><meta charset="koi&#56;"><meta charset=koi8>`
-  finding = find_both_ways(page, small_aliases())
+  finding = find_both_ways(page, aliases: small_aliases())
   expect summary(finding)
     == "KOI8-R by meta_tag; meta_tag  unknown_label; meta_tag koi&#56; unknown_label"
   expect finding.chosen?.offset == 42

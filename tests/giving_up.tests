@@ -1,35 +1,38 @@
 // The search for meta tags says so when it stops because it can't tell which rules apply.
 
 import prescan { Format, Options }
-import ./helpers { Writing, answer, gives_up, placed_answer, sample_aliases }
+import ./helpers {
+  Writing, answer_both_ways, as_html, find_both_ways, gives_up, placed_summary, sample_aliases,
+}
 
 test "a search that ends early doesn't look like a page that declares nothing" {
-  options = Options { format: :html }
   page = "<div><svg></div><script>a<b</script><meta charset=koi8>"
-  expect prescan.find(page, sample_aliases(), options)
-    != prescan.find("<div></div>", sample_aliases(), options)
+  expect prescan.find(page, sample_aliases(), as_html)
+    != prescan.find("<div></div>", sample_aliases(), as_html)
 }
 
 test "after misnested SVG, it gives up at a script that might hold markup" {
-  expect placed_answer(:html, "<div><svg></div><script>a<b</script><meta charset=koi8>")
-    == "none; gave up"
-  expect placed_answer(:html, "<div><svg></div><script>a>b</script><meta charset=koi8>")
-    == "36: KOI8-R by meta_tag"
+  unclear = "<div><svg></div><script>a<b</script><meta charset=koi8>"
+  expect answer_both_ways(unclear, as_html) == "none; gave up"
+  harmless = "<div><svg></div><script>a>b</script><meta charset=koi8>"
+  expect placed_summary(find_both_ways(harmless, as_html)) == "36: KOI8-R by meta_tag"
 }
 
 test "running out of bytes isn't giving up" {
   opening = each("<!-- ", "<plaintext>", "<script>", "<title>", "<svg><![CDATA[ >")
-  expect placed_answer(:html, "{opening}<meta charset=koi8>") == "none"
+  expect answer_both_ways("{opening}<meta charset=koi8>", as_html) == "none"
 }
 
 const misnested = "<div><svg></div>"
 
 test "earlier evidence still counts, and it says that it gave up whatever was chosen" {
   page = "<meta charset=koi8>{misnested}<script>a<b</script>"
-  expect answer(page) == "KOI8-R by meta_tag; gave up"
-  expect answer("\u{feff}{page}") == "UTF-8 by byte_order_mark; meta_tag koi8 outranked; gave up"
-  expect answer(page, Options { outside_labels: ["koi8"] }) == "KOI8-R by outside_label; gave up"
-  expect answer("<?xml encoding='utf8'?>{page}", Options { format: :html })
+  expect answer_both_ways(page) == "KOI8-R by meta_tag; gave up"
+  expect answer_both_ways("\u{feff}{page}")
+    == "UTF-8 by byte_order_mark; meta_tag koi8 outranked; gave up"
+  expect answer_both_ways(page, Options { outside_labels: ["koi8"] })
+    == "KOI8-R by outside_label; gave up"
+  expect answer_both_ways("<?xml encoding='utf8'?>{page}", as_html)
     == "KOI8-R by meta_tag; xml_declaration utf8 outranked; gave up"
 }
 
@@ -42,7 +45,7 @@ test "it never gives up where meta tags don't count, or in XML" {
     (Format.unknown, "<?xml ?><book>"),
     (Format.unknown, "<?xml ?><html>"),
   )
-  expect placed_answer(format, "{opening}{misnested}<script>a<b</script>") == "none"
+  expect answer_both_ways("{opening}{misnested}<script>a<b</script>", Options { format }) == "none"
 }
 
 // After each of these, it's unknown which rules apply.

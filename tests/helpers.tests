@@ -1,4 +1,4 @@
-import prescan { Aliases, Finder, Finding, Format, Options, Source }
+import prescan { Aliases, Finder, Finding, Options, Source }
 import random
 
 pub fn sample_aliases() -> Aliases {
@@ -17,6 +17,8 @@ pub fn small_aliases() -> Aliases {
   Aliases([("UTF-8", ["utf8"]), ("KOI8-R", ["koi8"]), ("UTF-16LE", []), ("UTF-16BE", [])])
 }
 
+pub const as_html = Options { format: :html }
+
 // Puts a finding on one line: the choice, each conflict, and whether it gave up.
 pub fn summary(finding: Finding) -> Text {
   var line: Text = "none"
@@ -29,12 +31,18 @@ pub fn summary(finding: Finding) -> Text {
   line
 }
 
-pub fn answer(document: [u8], options: Options = Options {}) -> Text {
-  summary(prescan.find(document, sample_aliases(), options))
+// Like `summary`, but it begins with the offset of the chosen evidence.
+pub fn placed_summary(finding: Finding) -> Text {
+  offset = finding.chosen?.offset else return summary(finding)
+  "{offset}: {summary(finding)}"
 }
 
 // Like `find`, but it expects the same finding when the bytes are pushed one at a time.
-pub fn find_both_ways(document: [u8], aliases: Aliases, options: Options = Options {}) -> Finding {
+pub fn find_both_ways(
+  document: [u8],
+  options: Options = Options {},
+  aliases: Aliases = sample_aliases(),
+) -> Finding {
   finding = prescan.find(document, aliases, options)
   var finder = Finder(aliases, options)
   for chunk in document.chunks(1) { _ = finder.push(chunk) }
@@ -42,11 +50,12 @@ pub fn find_both_ways(document: [u8], aliases: Aliases, options: Options = Optio
   finding
 }
 
-// Like `answer`, but it's found both ways, and begins with the offset of the chosen evidence.
-pub fn placed_answer(format: Format, document: [u8]) -> Text {
-  finding = find_both_ways(document, sample_aliases(), Options { format })
-  offset = finding.chosen?.offset else return summary(finding)
-  "{offset}: {summary(finding)}"
+pub fn answer_both_ways(
+  document: [u8],
+  options: Options = Options {},
+  aliases: Aliases = sample_aliases(),
+) -> Text {
+  summary(find_both_ways(document, options, aliases))
 }
 
 // Returns how many bytes it takes to settle the answer, or none if only the document's end does.

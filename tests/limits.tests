@@ -1,28 +1,30 @@
 // Answers that README.md warns of under Limits. If one changes, so should the warning.
 
 import prescan { Aliases, Options }
-import ./helpers { answer, find_both_ways, small_aliases, summary }
+import ./helpers { answer_both_ways, as_html, find_both_ways, small_aliases, summary }
 
 test "a feed with another prefix is taken for a page" {
-  finding = find_both_ways("<atom:feed><![CDATA[<p><meta charset=koi8>]]>", small_aliases())
+  finding =
+    find_both_ways("<atom:feed><![CDATA[<p><meta charset=koi8>]]>", aliases: small_aliases())
   expect summary(finding) == "KOI8-R by meta_tag" and finding.chosen?.offset == 23
 }
 
 test "an unknown page with an XML declaration keeps to XML's rules, even if it breaks them" {
   page = `<?xml version="1.0"?><html><?xml:namespace prefix=o /><meta charset=koi8>`
-  expect summary(find_both_ways(page, small_aliases())) == "none"
-  finding = find_both_ways(page, small_aliases(), Options { format: :html })
+  expect answer_both_ways(page, aliases: small_aliases()) == "none"
+  finding = find_both_ways(page, as_html, small_aliases())
   expect summary(finding) == "KOI8-R by meta_tag" and finding.chosen?.offset == 54
 }
 
 test "a feed that's served as HTML takes the encoding of a page that it quotes" {
   feed = "<rss><![CDATA[<p><meta charset=koi8>]]>"
-  finding = find_both_ways(feed, small_aliases(), Options { content_type: "text/html" })
+  finding = find_both_ways(feed, Options { content_type: "text/html" }, small_aliases())
   expect summary(finding) == "KOI8-R by meta_tag" and finding.chosen?.offset == 17
 }
 
 test "a title inside a select holds plain text, as it does anywhere else" {
-  finding = find_both_ways("<select><title><!-- </title><meta charset=koi8> -->", small_aliases())
+  finding =
+    find_both_ways("<select><title><!-- </title><meta charset=koi8> -->", aliases: small_aliases())
   expect summary(finding) == "KOI8-R by meta_tag" and finding.chosen?.offset == 28
 }
 
@@ -32,19 +34,19 @@ test "only UTF-16 and UTF-32 are impossible in one-byte text" {
 }
 
 test "a template's own comment hides no tag" {
-  expect answer("<%-- <meta charset=koi8> --%>") == "KOI8-R by meta_tag"
+  expect answer_both_ways("<%-- <meta charset=koi8> --%>") == "KOI8-R by meta_tag"
 }
 
 test "prose or a #define line can pass for a coding comment" {
   line = each("# Helpers for encoding: koi8 and more", `#define FLAGS "-Dfile.encoding=koi8"`)
-  expect answer(line) == "KOI8-R by coding_comment"
+  expect answer_both_ways(line) == "KOI8-R by coding_comment"
 }
 
 test "an unknown page that begins with text is read as source code" {
-  expect answer("Warning: x\n<html><meta charset=koi8>") == "none"
+  expect answer_both_ways("Warning: x\n<html><meta charset=koi8>") == "none"
 }
 
 test "single quotes in a header hide nothing" {
-  expect answer("", Options { content_type: "text/html; name='a charset=koi8 b'" })
+  expect answer_both_ways("", Options { content_type: "text/html; name='a charset=koi8 b'" })
     == "KOI8-R by content_type"
 }

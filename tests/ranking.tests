@@ -1,11 +1,9 @@
 import prescan { Aliases, Evidence, Options }
-import ./helpers { Writing, answer, sample_aliases, summary }
+import ./helpers { Writing, answer_both_ways, sample_aliases, summary }
 
-fn labeled(document: [u8], take outside_labels: List<Text>) -> Text {
-  answer(document, Options { outside_labels })
+test "with no evidence, nothing is chosen" {
+  expect answer_both_ways(each("", "a", "plain text")) == "none"
 }
-
-test "with no evidence, nothing is chosen" { expect answer(each("", "a", "plain text")) == "none" }
 
 test "a mark names its encoding, and is skipped" {
   writing = each(Writing.all)
@@ -34,19 +32,20 @@ test "a label that repeats the mark agrees with it, even if the table lacks both
 }
 
 test "a mark outranks an outside label" {
-  expect labeled("\u{feff}hi", ["latin1", "utf8"])
+  expect answer_both_ways("\u{feff}hi", Options { outside_labels: ["latin1", "utf8"] })
     == "UTF-8 by byte_order_mark; outside_label latin1 outranked"
 }
 
 test "an outside label outranks zeros" {
-  expect labeled(Writing.big16.encode("hi"), ["utf8"])
+  expect answer_both_ways(Writing.big16.encode("hi"), Options { outside_labels: ["utf8"] })
     == "UTF-8 by outside_label; zero_spacing UTF-16BE outranked"
 }
 
 test "the first outside label that the table knows governs" {
-  expect labeled("hi", ["klingon", "koi8", "latin1", "KOI8-R"])
+  expect answer_both_ways("hi", Options { outside_labels: ["klingon", "koi8", "latin1", "KOI8-R"] })
     == "KOI8-R by outside_label; outside_label klingon unknown_label; outside_label latin1 outranked"
-  expect labeled("hi", ["klingon"]) == "none; outside_label klingon unknown_label"
+  expect answer_both_ways("hi", Options { outside_labels: ["klingon"] })
+    == "none; outside_label klingon unknown_label"
 }
 
 test "evidence keeps its label as it was written" {
@@ -56,25 +55,33 @@ test "evidence keeps its label as it was written" {
 }
 
 test "UTF-16 takes its byte order from the bytes" {
-  expect labeled(Writing.big16.encode("hi"), ["UTF-16"]) == "UTF-16BE by outside_label"
-  expect labeled(Writing.big16.encode("\u{feff}"), ["utf-16"]) == "UTF-16BE by byte_order_mark"
-  expect labeled(Writing.big32.encode("\u{feff}"), ["utf-32"]) == "UTF-32BE by byte_order_mark"
-  expect labeled(Writing.big16.encode("hi"), [" utf-16\t"]) == "UTF-16BE by outside_label"
-  expect labeled("hi", ["utf-16"]) == "UTF-16LE by outside_label"
+  expect answer_both_ways(Writing.big16.encode("hi"), Options { outside_labels: ["UTF-16"] })
+    == "UTF-16BE by outside_label"
+  expect answer_both_ways(Writing.big16.encode("\u{feff}"), Options { outside_labels: ["utf-16"] })
+    == "UTF-16BE by byte_order_mark"
+  expect answer_both_ways(Writing.big32.encode("\u{feff}"), Options { outside_labels: ["utf-32"] })
+    == "UTF-32BE by byte_order_mark"
+  expect answer_both_ways(Writing.big16.encode("hi"), Options { outside_labels: [" utf-16\t"] })
+    == "UTF-16BE by outside_label"
+  expect answer_both_ways("hi", Options { outside_labels: ["utf-16"] })
+    == "UTF-16LE by outside_label"
 }
 
 test "the wrong byte order or width is a conflict" {
-  expect labeled(Writing.big16.encode("\u{feff}"), ["utf-16le"])
+  wrong_order = Options { outside_labels: ["utf-16le"] }
+  expect answer_both_ways(Writing.big16.encode("\u{feff}"), wrong_order)
     == "UTF-16BE by byte_order_mark; outside_label utf-16le outranked"
-  expect labeled(Writing.little32.encode("\u{feff}"), ["utf-16"])
+  wrong_width = Options { outside_labels: ["utf-16"] }
+  expect answer_both_ways(Writing.little32.encode("\u{feff}"), wrong_width)
     == "UTF-32LE by byte_order_mark; outside_label utf-16 outranked"
 }
 
 test "a label with its byte order corrects zeros that mislead" {
   document = Writing.little16.encode("\u{3000}\u{3000}文")
-  expect answer(document) == "UTF-16BE by zero_spacing"
-  expect labeled(document, ["UTF-16"]) == "UTF-16BE by outside_label"
-  expect labeled(document, ["UTF-16LE"])
+  expect answer_both_ways(document) == "UTF-16BE by zero_spacing"
+  expect answer_both_ways(document, Options { outside_labels: ["UTF-16"] })
+    == "UTF-16BE by outside_label"
+  expect answer_both_ways(document, Options { outside_labels: ["UTF-16LE"] })
     == "UTF-16LE by outside_label; zero_spacing UTF-16BE outranked"
 }
 
@@ -88,26 +95,26 @@ test "an alias of UTF-16 leaves the byte order open too" {
 const says_koi8 = `<?xml version="1.0" encoding="koi8"?>`
 
 test "a declaration governs when there's nothing else" {
-  expect answer(says_koi8) == "KOI8-R by xml_declaration"
+  expect answer_both_ways(says_koi8) == "KOI8-R by xml_declaration"
 }
 
 test "a mark outranks a declaration" {
   writing = each(Writing.all)
-  expect answer(writing.encode("\u{feff}{says_koi8}"))
+  expect answer_both_ways(writing.encode("\u{feff}{says_koi8}"))
     == "{writing.encoding} by byte_order_mark; xml_declaration koi8 outranked"
 }
 
 test "outside labels and zeros outrank a declaration" {
-  expect labeled(says_koi8, ["latin1"])
+  expect answer_both_ways(says_koi8, Options { outside_labels: ["latin1"] })
     == "ISO-8859-1 by outside_label; xml_declaration koi8 outranked"
-  expect answer(Writing.big16.encode(says_koi8))
+  expect answer_both_ways(Writing.big16.encode(says_koi8))
     == "UTF-16BE by zero_spacing; xml_declaration koi8 outranked"
 }
 
 test "a declaration of UTF-16 is only believed of wide text" {
   document = `<?xml version="1.0" encoding="UTF-16"?>`
-  expect answer(document) == "none; xml_declaration UTF-16 impossible"
-  expect answer(Writing.big16.encode(document)) == "UTF-16BE by zero_spacing"
+  expect answer_both_ways(document) == "none; xml_declaration UTF-16 impossible"
+  expect answer_both_ways(Writing.big16.encode(document)) == "UTF-16BE by zero_spacing"
 }
 
 test "one-byte text is never believed to be wide, however it says so" {

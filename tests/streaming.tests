@@ -1,5 +1,7 @@
 import prescan { Finder, Format, Options }
-import ./helpers { Writing, answer, find_both_ways, sample_aliases, small_aliases, summary }
+import ./helpers {
+  Writing, answer_both_ways, find_both_ways, sample_aliases, small_aliases, summary,
+}
 
 const samples: List<Text> = [
   `<?xml version="1.0" encoding="koi8"?><html><meta charset="utf8"/>`,
@@ -98,9 +100,9 @@ test "a declaration counts only if all of it is within the limit" {
 
 test "the default limit is 1024 bytes" {
   tag = "<meta charset=koi8>"
-  expect answer(tag.pad_start(1024)) == "KOI8-R by meta_tag"
-  expect answer(tag.pad_start(1025)) == "none"
-  expect answer(tag.pad_start(1025), Options { limit: 2000 }) == "KOI8-R by meta_tag"
+  expect answer_both_ways(tag.pad_start(1024)) == "KOI8-R by meta_tag"
+  expect answer_both_ways(tag.pad_start(1025)) == "none"
+  expect answer_both_ways(tag.pad_start(1025), Options { limit: 2000 }) == "KOI8-R by meta_tag"
 }
 
 test "the end of the document isn't the limit" {
@@ -109,9 +111,9 @@ test "the end of the document isn't the limit" {
 }
 
 test "a document that's exactly as long as the limit is treated as cut off" {
-  cut = find_both_ways("# coding: koi8", small_aliases(), Options { limit: 14 })
+  cut = find_both_ways("# coding: koi8", Options { limit: 14 }, small_aliases())
   expect summary(cut) == "none" and cut.reached_limit
-  whole = find_both_ways("# coding: koi8", small_aliases(), Options { limit: 15 })
+  whole = find_both_ways("# coding: koi8", Options { limit: 15 }, small_aliases())
   expect summary(whole) == "KOI8-R by coding_comment" and not whole.reached_limit
 }
 

@@ -1,18 +1,22 @@
 import prescan { Format, Options }
-import ./helpers { Sighting, Writing, answer, one_byte_edits, placed_answer, settled_at, sightings }
+import ./helpers {
+  Sighting, Writing, answer_both_ways, find_both_ways, one_byte_edits, placed_summary, settled_at,
+  sightings,
+}
 
 const rule = `@charset "koi8";`
 
 test "a stylesheet's rule governs, and settles the answer at its semicolon" {
   format = each(Format.css, :unknown)
-  expect placed_answer(format, rule + "a\{}") == "0: KOI8-R by charset_rule"
+  expect placed_summary(find_both_ways(rule + "a\{}", Options { format }))
+    == "0: KOI8-R by charset_rule"
   expect settled_at(rule + "a\{}", Options { format }) == 16
 }
 
 test "a rule is read in every layout" {
   (writing, format) = (each(Writing.all), each(Format.css, :unknown))
   document = writing.encode("\u{feff}{rule}")
-  expect placed_answer(format, document)
+  expect placed_summary(find_both_ways(document, Options { format }))
     == "0: {writing.encoding} by byte_order_mark; charset_rule koi8 outranked"
   expect settled_at(document, Options { format }) == document.size
   expect sightings(document, Options { format }).last()?.offset == writing.encode("\u{feff}").size
@@ -27,32 +31,34 @@ test "no other spelling counts, and the character that rules it out settles the 
     ("/* c", "oding: koi8 */"),
     (" @ch", `arset "koi8";`),
   )
-  expect placed_answer(:css, opening + rest) == "none"
+  expect answer_both_ways(opening + rest, Options { format: :css }) == "none"
   expect settled_at(opening + rest, Options { format: :css }) == opening.size
 }
 
 test "a rule that names UTF-16 in one-byte text is impossible" {
-  expect placed_answer(:css, `@charset "utf-16le";`) == "none; charset_rule utf-16le impossible"
+  expect answer_both_ways(`@charset "utf-16le";`, Options { format: :css })
+    == "none; charset_rule utf-16le impossible"
 }
 
 test "a label runs to the next quote, whatever it holds" {
   label = each("", "a;b", "a\nb", "a\\", "м")
-  expect answer("@charset \"{label}\";\";") == "none; charset_rule {label} unknown_label"
+  expect answer_both_ways("@charset \"{label}\";\";") == "none; charset_rule {label} unknown_label"
 }
 
 test "a rule only counts in a stylesheet" {
-  expect placed_answer(each(Format.html, :xml, :source, :text), rule) == "none"
+  expect answer_both_ways(rule, Options { format: each(Format.html, :xml, :source, :text) })
+    == "none"
 }
 
 test "a stylesheet has no other declarations" {
   other = each("<meta charset=utf8>", "<?xml encoding='utf8'?>", "\n/* coding: utf8 */")
-  expect placed_answer(:css, other) == "none"
-  expect placed_answer(:unknown, rule + other) == "0: KOI8-R by charset_rule"
+  expect answer_both_ways(other, Options { format: :css }) == "none"
+  expect placed_summary(find_both_ways(rule + other)) == "0: KOI8-R by charset_rule"
 }
 
 test "an unknown document is only a stylesheet if its very first character is @" {
   document = each(" ", "\n", "#") + rule
-  expect placed_answer(:unknown, document) == "none"
+  expect answer_both_ways(document) == "none"
   expect settled_at("\n   {rule}", Options {}) == 5
 }
 

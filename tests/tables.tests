@@ -1,11 +1,11 @@
 // Tables that lack the standard labels of Unicode's forms, such as "UTF-16".
 
-import prescan { Aliases, Finding, Options }
+import prescan { Aliases, Options }
 import random
-import ./helpers { Writing, find_both_ways, summary }
+import ./helpers { Writing, answer_both_ways, find_both_ways, summary }
 
-fn with_python_names(document: [u8]) -> Finding {
-  aliases = Aliases([
+fn python_aliases() -> Aliases {
+  Aliases([
     ("utf_8_sig", []),
     ("utf_8", ["utf8"]),
     ("utf_16", ["utf16"]),
@@ -13,28 +13,27 @@ fn with_python_names(document: [u8]) -> Finding {
     ("utf_16_be", []),
     ("koi8_r", ["koi8"]),
   ])
-  find_both_ways(document, aliases)
 }
 
 test "one-byte text can't be in an encoding whose name spells UTF-16" {
-  finding = with_python_names("<meta charset=utf16><meta charset=koi8>")
+  finding = find_both_ways("<meta charset=utf16><meta charset=koi8>", aliases: python_aliases())
   expect summary(finding) == "koi8_r by meta_tag; meta_tag utf16 impossible"
   expect finding.chosen?.offset == 20 and finding.conflicts[0].evidence.offset == 0
 }
 
 test "a mark names the encoding whose name spells its label" {
-  finding = with_python_names("\u{feff}<meta charset=utf8>")
+  finding = find_both_ways("\u{feff}<meta charset=utf8>", aliases: python_aliases())
   expect summary(finding) == "utf_8 by byte_order_mark" and finding.skip == 3
 }
 
 test "so do the zeros, which give that UTF-16 its byte order" {
-  expect summary(with_python_names(Writing.big16.encode("<meta charset=utf16>")))
+  expect answer_both_ways(Writing.big16.encode("<meta charset=utf16>"), aliases: python_aliases())
     == "utf_16_be by zero_spacing"
 }
 
 test "a document can use such a label, but no other that the table lacks" {
-  expect summary(with_python_names("<meta charset=UTF-8>")) == "utf_8 by meta_tag"
-  expect summary(with_python_names("<meta charset=koi8-r>"))
+  expect answer_both_ways("<meta charset=UTF-8>", aliases: python_aliases()) == "utf_8 by meta_tag"
+  expect answer_both_ways("<meta charset=koi8-r>", aliases: python_aliases())
     == "none; meta_tag koi8-r unknown_label"
 }
 

@@ -12,7 +12,7 @@ test "in wide text, each code unit of a label that isn't ASCII is reported as U+
     (Writing.little16, "UTF-16LE by zero_spacing", "\u{fffd}\u{fffd}\u{fffd}"),
     (Writing.big32, "UTF-32BE by zero_spacing", "\u{fffd}\u{fffd}"),
   )
-  finding = find_both_ways(writing.encode("<meta charset=к😀>"), small_aliases())
+  finding = find_both_ways(writing.encode("<meta charset=к😀>"), aliases: small_aliases())
   expect summary(finding) == "{choice}; meta_tag {label} unknown_label"
   expect finding.conflicts[0].evidence.offset == 0
 }
