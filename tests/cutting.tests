@@ -2,7 +2,7 @@
 
 import prescan { Aliases, Format, Options, Source }
 import random
-import ./helpers { Sighting, Writing, jumble, sightings }
+import ./helpers { Sighting, Writing, jumble, pick, sightings }
 
 // Ways to write a declaration. It counts from the last character of `closing`, and no sooner.
 table Spelling | source: Source   | opening: Str                     | closing: Str                 | rest: Str {
@@ -70,8 +70,8 @@ test "a limit only ever leaves declarations out, and says when it may have" {
   format = each(Format.all)
   var rng = random.new(1)
   for _ in 0..300 {
-    writing = Writing.all[rng.below(Writing.all.size)]
-    text = ["", "\u{feff}"][rng.below(2)] + opening + jumble(edit rng, fragments, 8)
+    writing = pick(edit rng, Writing.all)
+    text = pick(edit rng, ["", "\u{feff}"]) + opening + jumble(edit rng, fragments, 8)
     document = writing.encode(text)
     whole = sightings(document, Options { format })
     for limit in 4..=document.size {

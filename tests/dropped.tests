@@ -3,9 +3,8 @@
 
 import prescan { Format, Options }
 import random
-import ./foreign { expect_all_real_tags, expect_only_real_tags, probes }
-import ./helpers { answer_both_ways, as_html, find_both_ways, jumble, placed_summary }
-import ./plain_html
+import ./helpers { answer_both_ways, as_html, find_both_ways, jumble, pick, placed_summary }
+import ./page_helpers { expect_all_real_tags_if_tidy, probes }
 
 test "a title that's dropped doesn't expose a tag in a comment or an attribute value" {
   page = each(
@@ -38,8 +37,7 @@ const fragments: List<Text> = [
 test "whatever is dropped, no hidden tag counts, and no other is missed in silence" {
   var rng = random.new(1)
   for _ in 0..20_000 {
-    page = jumble(edit rng, fragments, 6) + probes[rng.below(probes.size)]
-    if plain_html.is_tidy(page) { expect_all_real_tags(page) } else { expect_only_real_tags(page) }
+    expect_all_real_tags_if_tidy(jumble(edit rng, fragments, 6) + pick(edit rng, probes))
   }
 }
 

@@ -2,10 +2,11 @@
 
 import random
 import ./helpers {
-  Writing, answer_both_ways, as_html, find_both_ways, gives_up, jumble, one_byte_edits,
-  placed_summary, sightings,
+  Writing, answer_both_ways, as_html, find_both_ways, jumble, one_byte_edits, pick, placed_summary,
 }
-import ./plain_html
+import ./page_helpers {
+  expect_all_real_tags, expect_all_real_tags_if_tidy, expect_only_real_tags, probes,
+}
 import ./plain_tree
 
 test "a comment, an attribute value or CDATA hides a tag in SVG and MathML too" {
@@ -62,31 +63,6 @@ test "in XML, an SVG is read like any other element" {
   expect answer_both_ways(page) == "KOI8-R by meta_tag"
 }
 
-// The page is in each comparison so that a failure shows it.
-pub fn expect_all_real_tags(page: Str) {
-  expect (page, sightings(page, as_html)) == (page, plain_html.meta_declarations(page))
-  expect (page, gives_up(page, as_html)) == (page, false)
-}
-
-// The search may end early in a page that isn't tidy, if it says so. But it can't skip a tag or
-// make one up.
-pub fn expect_only_real_tags(page: Str) {
-  if not gives_up(page, as_html) { return expect_all_real_tags(page) }
-  found = sightings(page, as_html)
-  expect (page, found[..]) == (page, plain_html.meta_declarations(page).first_items(found.size))
-}
-
-// Each has tags that are real by one set of rules, and hidden by another.
-pub const probes: List<Text> = [
-  "<style><!-- </style><meta charset=a> --><meta charset=b>",
-  "<style><meta charset=a></style><meta charset=b>",
-  "<script><a b='</script><meta charset=a>'><meta charset=b>",
-  "<xmp/><!-- </xmp><a b='--><meta charset=a>'><meta charset=b>",
-  "<![CDATA[ > <meta charset=a> ]]><meta charset=b>",
-  "<![CDATA[ > <!-- ]]> <meta charset=a> --><meta charset=b>",
-  "<plaintext><meta charset=a>",
-]
-
 const tidy_fragments: List<Text> = [
   "<svg>", "<svg>", "<SVG a=b/>", "<svg a/>", "<math>", "</svg>", "</Math>", "<g>", "</g>", "<g/>",
   "<title>a</title>", "<title/>", "<style>", "</style>", "<p>", "<meta charset=c>", "<!-- ", " -->",
@@ -102,15 +78,14 @@ const untidy_fragments: List<Text> = [
 test "a jumble of SVG, MathML and HTML is read as HTML says" {
   var rng = random.new(1)
   for _ in 0..10_000 {
-    page = jumble(edit rng, tidy_fragments, 8) + probes[rng.below(probes.size)]
-    if plain_html.is_tidy(page) { expect_all_real_tags(page) } else { expect_only_real_tags(page) }
+    expect_all_real_tags_if_tidy(jumble(edit rng, tidy_fragments, 8) + pick(edit rng, probes))
   }
 }
 
 test "however they're misnested, no hidden tag counts" {
   var rng = random.new(1)
   for _ in 0..20_000 {
-    expect_only_real_tags(jumble(edit rng, untidy_fragments, 8) + probes[rng.below(probes.size)])
+    expect_only_real_tags(jumble(edit rng, untidy_fragments, 8) + pick(edit rng, probes))
   }
 }
 
@@ -118,8 +93,7 @@ test "nor does one when the names aren't all ASCII" {
   fragments: List<Text> = ["<svg>", "<math>", "</svg>", "<xé>", "</xé>", "<xü>", "</xü>", "</XÉ>"]
   var rng = random.new(1)
   for _ in 0..5_000 {
-    page = jumble(edit rng, fragments, 6) + probes[rng.below(probes.size)]
-    if plain_html.is_tidy(page) { expect_all_real_tags(page) } else { expect_only_real_tags(page) }
+    expect_all_real_tags_if_tidy(jumble(edit rng, fragments, 6) + pick(edit rng, probes))
   }
 }
 
@@ -127,7 +101,7 @@ test "an SVG's opening with one byte wrong is read as HTML says" {
   opening = each("<svg a='b'/>", "<svg a=b />", "<svg><![CDATA[ > <p> ]]>")
   for edited in one_byte_edits(opening[1..], " />='a[]") {
     page = "<{edited.utf8_lossy()}{probes[0]}"
-    if plain_html.is_tidy(page) { expect_all_real_tags(page) } else { expect_only_real_tags(page) }
+    expect_all_real_tags_if_tidy(page)
   }
 }
 

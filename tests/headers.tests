@@ -3,7 +3,7 @@
 
 import prescan { Aliases, Options }
 import random
-import ./helpers { jumble, one_byte_edits, sightings }
+import ./helpers { jumble, one_byte_edits, pick, sightings }
 
 type State = media_type | name | before_value | bare | dropping
 
@@ -220,9 +220,9 @@ test "whatever another parameter quotes, the answer is as it would be without it
   pieces = fragments + sloppy_fragments
   var rng = random.new(1)
   for _ in 0..5_000 {
-    before = ["", "text/html", "a/b;charset=y", `a/b;charset="y"`, "*/*"][rng.below(5)]
+    before = pick(edit rng, ["", "text/html", "a/b;charset=y", `a/b;charset="y"`, "*/*"])
     quoted = jumble(edit rng, pieces, 8).replace(`\`, `\\`).replace(`"`, `\"`)
-    after = [";", ","][rng.below(2)] + jumble(edit rng, pieces, 4)
+    after = pick(edit rng, [";", ","]) + jumble(edit rng, pieces, 4)
     content_type = "{before}; name = \"{quoted}\"{after}"
     expect (content_type, prescan.find(document, aliases, Options { content_type }))
       == (content_type, prescan.find(document, aliases, Options { content_type: before + after }))
@@ -235,9 +235,9 @@ test "nor does it matter what's quoted if the parameter has lost its semicolon" 
   openings = ["", "text/html", "text/html;a=b", `text/html;a="b"`, "a/b;charset=y", "charset=y"]
   var rng = random.new(1)
   for _ in 0..10_000 {
-    before = openings[rng.below(openings.size)]
-      + [" name", "name", "\r\nname ", ",name"][rng.below(4)]
-      + ["=", "= ", "=\t\r\n"][rng.below(3)]
+    before = pick(edit rng, openings)
+      + pick(edit rng, [" name", "name", "\r\nname ", ",name"])
+      + pick(edit rng, ["=", "= ", "=\t\r\n"])
     quoted = jumble(edit rng, pieces, 8).replace(`\`, `\\`).replace(`"`, `\"`)
     after: Text = if rng.below(4) == 0 { "" } else { `"` + jumble(edit rng, pieces, 4) }
     (content_type, emptied) = ("{before}\"{quoted}{after}", "{before}\"{after}")
@@ -252,10 +252,10 @@ test "a line ending after a header never changes the answer" {
   pieces = fragments + sloppy_fragments
   var rng = random.new(1)
   for _ in 0..10_000 {
-    header = ["", "text/html"][rng.below(2)] + jumble(edit rng, pieces, 6)
+    header = pick(edit rng, ["", "text/html"]) + jumble(edit rng, pieces, 6)
 
     // Another header may be joined to it. That has no quote, which could close one of the first's.
-    next = ["", "", ", text/html", ", a/b;charset=y", ",charset=y"][rng.below(5)]
+    next = pick(edit rng, ["", "", ", text/html", ", a/b;charset=y", ",charset=y"])
     content_type = header + ending + next
     expect (content_type, prescan.find(document, aliases, Options { content_type }))
       == (content_type, prescan.find(document, aliases, Options { content_type: header + next }))

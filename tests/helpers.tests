@@ -1,6 +1,9 @@
 import prescan { Aliases, Finder, Finding, Options, Source }
 import random
 
+// What a table is built from.
+pub type Rows = List<(Text, List<Text>)>
+
 pub fn sample_aliases() -> Aliases {
   Aliases([
     ("UTF-8", ["utf8"]),
@@ -17,6 +20,7 @@ pub fn small_aliases() -> Aliases {
   Aliases([("UTF-8", ["utf8"]), ("KOI8-R", ["koi8"]), ("UTF-16LE", []), ("UTF-16BE", [])])
 }
 
+pub const utf8_tag = "<meta charset=utf8>"
 pub const as_html = Options { format: :html }
 
 // Puts a finding on one line: the choice, each conflict, and whether it gave up.
@@ -83,6 +87,9 @@ pub fn gives_up(document: [u8], options: Options) -> Bool {
   prescan.find(document, Aliases([]), options).gave_up
 }
 
+// Zero and the bytes of a mark are left out, since they would change the layout.
+pub const any_byte: List<u8> = List.filled_by(0xee, index => u8(index + 1))
+
 // Returns each copy of a sample that has one byte removed, or one of `bytes` inserted or swapped
 // in.
 pub fn one_byte_edits(sample: [u8], bytes: [u8]) -> List<List<u8>> {
@@ -98,10 +105,12 @@ pub fn one_byte_edits(sample: [u8], bytes: [u8]) -> List<List<u8>> {
   edits
 }
 
+pub fn pick<T: Copy>(edit rng: random.Rng, items: [T]) -> T { items[rng.below(items.size)] }
+
 // Random bytes seldom mean anything, so a random document is made of fragments that do.
 pub fn jumble(edit rng: random.Rng, fragments: [Text], most: Int) -> Text {
   var document: Text = ""
-  for _ in 0..=rng.below(most) { document.add(fragments[rng.below(fragments.size)]) }
+  for _ in 0..=rng.below(most) { document.add(pick(edit rng, fragments)) }
   document
 }
 

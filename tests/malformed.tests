@@ -2,16 +2,8 @@
 
 import prescan { Options }
 import random
-import ./helpers { gives_up, jumble, one_byte_edits, sightings }
-import ./plain_html
-
-fn expect_as_html_says(page: [u8]) {
-  // The page is in the comparison so that a failure shows it.
-  shown = page.utf8_lossy()
-  expect (shown, sightings(page, Options { format: :html, limit: 100_000 }))
-    == (shown, plain_html.meta_declarations(page))
-  expect (shown, gives_up(page, Options { format: :html, limit: 100_000 })) == (shown, false)
-}
+import ./helpers { jumble, one_byte_edits, sightings }
+import ./page_helpers { expect_all_real_tags }
 
 // Each has a tag that a slip would hide or reveal.
 const samples: List<Text> = [
@@ -36,9 +28,7 @@ const samples: List<Text> = [
 const stray_bytes: List<u8> = concat([" \t\n\r\u{b}\u{c}\u{0}<>/=\"'`!?-[;:_aZ1", [0xa0]])
 
 test "a page with one byte wrong is read as HTML says" {
-  for page in one_byte_edits(samples[each(0..samples.size)], stray_bytes) {
-    expect_as_html_says(page)
-  }
+  for page in one_byte_edits(each(samples), stray_bytes) { expect_all_real_tags(page) }
 }
 
 test "just the elements that hold plain text hide a tag" {
@@ -48,7 +38,7 @@ test "just the elements that hold plain text hide a tag" {
     page = "<{name}><meta charset=a></{name.upper_ascii()}><meta charset=b>"
     labels = sightings(page, Options {}).map(found => found.label).join(" ")
     expect labels == if hiders.words().has(name) { "b" } else { "a b" }
-    expect_as_html_says(page)
+    expect_all_real_tags(page)
   }
 }
 
@@ -71,7 +61,7 @@ test "a jumble of tags, comments or scripts is read as HTML says" {
   fragments = each(tag_fragments, comment_fragments, raw_text_fragments)
   var rng = random.new(1)
   for _ in 0..10_000 {
-    expect_as_html_says(jumble(edit rng, fragments, 14) + "<meta charset=z>")
+    expect_all_real_tags(jumble(edit rng, fragments, 14) + "<meta charset=z>")
   }
 }
 
@@ -83,6 +73,6 @@ test "a jumbled Content-Type is read as HTML says" {
   var rng = random.new(1)
   for _ in 0..5000 {
     content = jumble(edit rng, content_fragments, 8)
-    expect_as_html_says("<meta http-equiv=content-type content=\"{content}\">")
+    expect_all_real_tags("<meta http-equiv=content-type content=\"{content}\">")
   }
 }

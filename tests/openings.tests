@@ -3,7 +3,7 @@
 
 import prescan { Options }
 import random
-import ./helpers { jumble, one_byte_edits, sightings }
+import ./helpers { any_byte, jumble, one_byte_edits, sightings }
 import ./plain_openings { coding_comments, xml_declarations }
 
 // The document is in each comparison so that a failure shows it.
@@ -20,9 +20,6 @@ fn expect_as_xml(document: [u8]) {
   expect (shown, sightings(document, Options { format: :xml }))
     == (shown, xml_declarations(document))
 }
-
-// Zero and the bytes of a mark are left out, since they would change the layout.
-const any_byte: List<u8> = List.filled_by(0xee, index => u8(index + 1))
 
 test "source code with one byte wrong is read by the rules" {
   sample = each(

@@ -92,22 +92,22 @@ test "an alias of UTF-16 leaves the byte order open too" {
     == "UTF-16BE by byte_order_mark"
 }
 
-const says_koi8 = `<?xml version="1.0" encoding="koi8"?>`
+const koi8_prolog = `<?xml version="1.0" encoding="koi8"?>`
 
 test "a declaration governs when there's nothing else" {
-  expect answer_both_ways(says_koi8) == "KOI8-R by xml_declaration"
+  expect answer_both_ways(koi8_prolog) == "KOI8-R by xml_declaration"
 }
 
 test "a mark outranks a declaration" {
   writing = each(Writing.all)
-  expect answer_both_ways(writing.encode("\u{feff}{says_koi8}"))
+  expect answer_both_ways(writing.encode("\u{feff}{koi8_prolog}"))
     == "{writing.encoding} by byte_order_mark; xml_declaration koi8 outranked"
 }
 
 test "outside labels and zeros outrank a declaration" {
-  expect answer_both_ways(says_koi8, Options { outside_labels: ["latin1"] })
+  expect answer_both_ways(koi8_prolog, Options { outside_labels: ["latin1"] })
     == "ISO-8859-1 by outside_label; xml_declaration koi8 outranked"
-  expect answer_both_ways(Writing.big16.encode(says_koi8))
+  expect answer_both_ways(Writing.big16.encode(koi8_prolog))
     == "UTF-16BE by zero_spacing; xml_declaration koi8 outranked"
 }
 
@@ -126,6 +126,6 @@ test "one-byte text is never believed to be wide, however it says so" {
 
 test "a declaration's offset counts the document's bytes" {
   writing = each(Writing.all)
-  finding = prescan.find(writing.encode("\u{feff}\n\n{says_koi8}"), sample_aliases())
+  finding = prescan.find(writing.encode("\u{feff}\n\n{koi8_prolog}"), sample_aliases())
   expect finding.conflicts[0].evidence.offset == writing.encode("\u{feff}\n\n").size
 }

@@ -1,9 +1,9 @@
 // Documents that come with a Content-Type.
 
 import prescan { Evidence, Format, Options }
-import ./helpers { Writing, answer_both_ways, find_both_ways, settled_at, small_aliases, summary }
-
-const says_utf8 = "<meta charset=utf8>"
+import ./helpers {
+  Writing, answer_both_ways, find_both_ways, settled_at, small_aliases, summary, utf8_tag,
+}
 
 test "a mark outranks the header's charset" {
   finding = find_both_ways("\u{feff}<p>", Options { content_type: "text/html; charset=koi8" })
@@ -42,20 +42,20 @@ test "a header without a charset leaves the meta tag to govern" {
     "text/html; charset=",
     "",
   )
-  expect answer_both_ways(says_utf8, Options { content_type }) == "UTF-8 by meta_tag"
+  expect answer_both_ways(utf8_tag, Options { content_type }) == "UTF-8 by meta_tag"
 }
 
 test "repeated headers are weighed from the last" {
   one_charset = Options { content_type: "text/html; charset=koi8, text/html, */*" }
-  expect answer_both_ways(says_utf8, one_charset)
+  expect answer_both_ways(utf8_tag, one_charset)
     == "KOI8-R by content_type; meta_tag utf8 outranked"
   two_charsets = Options { content_type: "text/html;charset=utf8, text/html;charset=koi8" }
-  expect answer_both_ways(says_utf8, two_charsets)
+  expect answer_both_ways(utf8_tag, two_charsets)
     == "KOI8-R by content_type; content_type utf8 outranked; meta_tag utf8 outranked"
 }
 
 test "a page is read as one if it's served as one, however it begins" {
-  document = "Warning{says_utf8}"
+  document = "Warning{utf8_tag}"
   finding = find_both_ways(document, Options { content_type: `Text/HTML ; Charset = "ko\i8"` })
   expect summary(finding) == "KOI8-R by content_type; meta_tag utf8 outranked"
   expect finding.chosen?.label == "koi8" and finding.conflicts[0].evidence.offset == 7
@@ -65,25 +65,23 @@ test "a page is read as one if it's served as one, however it begins" {
 
 test "another parameter's quoted value gives neither the encoding nor the media type" {
   content_type = `text/plain; name="a\"; charset=utf8, text/html"; charset=bogus; charset=koi8`
-  expect answer_both_ways(says_utf8, Options { content_type })
+  expect answer_both_ways(utf8_tag, Options { content_type })
     == "KOI8-R by content_type; content_type bogus unknown_label"
 }
 
-const says_koi8 = "<meta charset=koi8>"
+const koi8_tag = "<meta charset=koi8>"
 
 test "a meta tag doesn't count in XML or text, unless the format is named as HTML" {
   content_type = each("application/xhtml+xml", "application/ld+json", "text/plain")
-  expect answer_both_ways(says_koi8, Options { content_type }) == "none"
-  expect answer_both_ways(says_koi8, Options { content_type, format: :html })
-    == "KOI8-R by meta_tag"
-  expect answer_both_ways(says_koi8, Options { content_type: "application/octet-stream" })
+  expect answer_both_ways(koi8_tag, Options { content_type }) == "none"
+  expect answer_both_ways(koi8_tag, Options { content_type, format: :html }) == "KOI8-R by meta_tag"
+  expect answer_both_ways(koi8_tag, Options { content_type: "application/octet-stream" })
     == "KOI8-R by meta_tag"
 }
 
 test "a document that's served as text is settled by its fourth byte" {
   options = Options { content_type: "text/plain" }
-  expect settled_at(says_koi8, options) == 4
-    and not find_both_ways(says_koi8, options).reached_limit
+  expect settled_at(koi8_tag, options) == 4 and not find_both_ways(koi8_tag, options).reached_limit
 }
 
 test "a stylesheet's rule is read with or without its media type" {
@@ -120,7 +118,7 @@ const telltales: List<Text> = [
 ]
 
 test "the media type sets the format, unless one is named" {
-  (format, names) = media_types[each(0..media_types.size)]
+  (format, names) = each(media_types)
   named = each(Format.all)
   for name in names.words() {
     for header in ["{name}", name.upper_ascii()] {
@@ -144,7 +142,7 @@ test "a sloppy header's charset governs" {
     "text/html charset=koi8 charset=bogus",
     "text/html charset=; charset=koi8",
   )
-  finding = find_both_ways(says_utf8, Options { content_type })
+  finding = find_both_ways(utf8_tag, Options { content_type })
   expect summary(finding) == "KOI8-R by content_type; meta_tag utf8 outranked"
   expect finding.chosen
     == Evidence { source: :content_type, offset: none, label: "koi8", encoding: "KOI8-R" }
@@ -153,7 +151,7 @@ test "a sloppy header's charset governs" {
 
 test "the first sloppy label is the only one, even if the table lacks it" {
   options = Options { content_type: "text/html charset=bogus charset=koi8" }
-  expect answer_both_ways(says_utf8, options)
+  expect answer_both_ways(utf8_tag, options)
     == "UTF-8 by meta_tag; content_type bogus unknown_label"
 }
 
@@ -164,14 +162,14 @@ test "what only looks like a sloppy charset leaves the meta tag to govern" {
     `text/html charset="koi8`,
     `text/html; name="a charset=koi8 b"`,
   )
-  expect answer_both_ways(says_utf8, Options { content_type }) == "UTF-8 by meta_tag"
+  expect answer_both_ways(utf8_tag, Options { content_type }) == "UTF-8 by meta_tag"
 }
 
 test "a header that has a charset isn't read loosely, even if the table lacks that" {
   known = Options { content_type: "text/html; charset=utf8, charset=koi8" }
-  expect answer_both_ways(says_utf8, known) == "UTF-8 by content_type"
+  expect answer_both_ways(utf8_tag, known) == "UTF-8 by content_type"
   unknown = Options { content_type: "text/html; charset=bogus, charset=koi8" }
-  expect answer_both_ways(says_utf8, unknown)
+  expect answer_both_ways(utf8_tag, unknown)
     == "UTF-8 by meta_tag; content_type bogus unknown_label"
 }
 
@@ -199,19 +197,19 @@ test "a sloppy header sets a format only if it has a sound media type" {
 }
 
 test "a line ending doesn't spoil the media type" {
-  expect answer_both_ways(says_utf8, Options { content_type: "text/plain\r\n" }) == "none"
-  expect settled_at(says_utf8, Options { content_type: "text/plain\r\n" }) == 4
+  expect answer_both_ways(utf8_tag, Options { content_type: "text/plain\r\n" }) == "none"
+  expect settled_at(utf8_tag, Options { content_type: "text/plain\r\n" }) == 4
   repeated = Options { content_type: "text/plain; charset=koi8, text/html\r\n" }
-  expect answer_both_ways(says_utf8, repeated) == "UTF-8 by meta_tag"
+  expect answer_both_ways(utf8_tag, repeated) == "UTF-8 by meta_tag"
 }
 
 test "a line ending is no part of a label" {
-  strict = find_both_ways(says_utf8, Options { content_type: "text/plain; charset=koi8\r\n" })
-  sloppy = find_both_ways(says_utf8, Options { content_type: "text/html charset=koi8\r\n" })
+  strict = find_both_ways(utf8_tag, Options { content_type: "text/plain; charset=koi8\r\n" })
+  sloppy = find_both_ways(utf8_tag, Options { content_type: "text/html charset=koi8\r\n" })
   expect summary(strict) == "KOI8-R by content_type"
   expect summary(sloppy) == "KOI8-R by content_type; meta_tag utf8 outranked"
   expect strict.chosen?.label == "koi8" and sloppy.chosen?.label == "koi8"
-  expect answer_both_ways(says_utf8, Options { content_type: "text/html; charset=\r\n" })
+  expect answer_both_ways(utf8_tag, Options { content_type: "text/html; charset=\r\n" })
     == "UTF-8 by meta_tag"
 }
 
@@ -223,7 +221,7 @@ test "a quoted value says nothing, even if its parameter has lost the semicolon"
     `text/html; a="1" name = "a\"; charset=koi8; b"`,
     `text/html name="a charset=koi8`,
   )
-  expect answer_both_ways(says_utf8, Options { content_type }) == "UTF-8 by meta_tag"
+  expect answer_both_ways(utf8_tag, Options { content_type }) == "UTF-8 by meta_tag"
 }
 
 test "a charset counts after such a value, after a stray quote, and in quotes of its own" {
@@ -233,18 +231,18 @@ test "a charset counts after such a value, after a stray quote, and in quotes of
     `text/html; size=5"; charset=koi8`,
     `text/html charset="koi8"`,
   )
-  expect answer_both_ways(says_utf8, Options { content_type })
+  expect answer_both_ways(utf8_tag, Options { content_type })
     == "KOI8-R by content_type; meta_tag utf8 outranked"
 }
 
 test "a label stops before another parameter's quoted value" {
-  expect answer_both_ways(says_utf8, Options { content_type: `text/html; charset=koi8 name="a"` })
+  expect answer_both_ways(utf8_tag, Options { content_type: `text/html; charset=koi8 name="a"` })
     == "UTF-8 by meta_tag; content_type koi8 name= unknown_label"
 }
 
 test "part of a URL or a name isn't a sloppy charset" {
   content_type = each("text/html; profile=http://x/?charset=koi8", `text/html; x.charset="koi8"`)
-  expect answer_both_ways(says_utf8, Options { content_type }) == "UTF-8 by meta_tag"
+  expect answer_both_ways(utf8_tag, Options { content_type }) == "UTF-8 by meta_tag"
 }
 
 test "a sloppy charset can follow a colon, a quoted value, or a URL that has the word" {
@@ -253,7 +251,7 @@ test "a sloppy charset can follow a colon, a quoted value, or a URL that has the
     `text/html; name="a"charset=koi8`,
     "text/html; u=x/?charset=utf8 charset=koi8",
   )
-  expect answer_both_ways(says_utf8, Options { content_type })
+  expect answer_both_ways(utf8_tag, Options { content_type })
     == "KOI8-R by content_type; meta_tag utf8 outranked"
 }
 
@@ -268,6 +266,6 @@ test "a feed's charset outranks its XML declaration, whose end settles the answe
 
 test "a line ending is kept if a quote is left open into the next header" {
   options = Options { content_type: "text/html; charset=\"ko\r\n, i8\"" }
-  expect answer_both_ways(says_utf8, options, small_aliases())
+  expect answer_both_ways(utf8_tag, options, small_aliases())
     == "UTF-8 by meta_tag; content_type ko\r\n, i8 unknown_label"
 }

@@ -14,7 +14,7 @@ const samples: List<Text> = [
 
 test "chunks don't change the answer, and nor does anything after it's settled" {
   writing = each(Writing.all)
-  document = writing.encode(each("", "\u{feff}") + samples[each(0..samples.size)])
+  document = writing.encode(each("", "\u{feff}") + each(samples))
   for format in Format.all {
     for limit in [4, 41, 1024] {
       for chunk_size in [1, 3, 50] {

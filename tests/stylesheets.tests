@@ -1,7 +1,7 @@
 import prescan { Format, Options }
 import ./helpers {
-  Sighting, Writing, answer_both_ways, find_both_ways, one_byte_edits, placed_summary, settled_at,
-  sightings,
+  Sighting, Writing, answer_both_ways, any_byte, find_both_ways, one_byte_edits, placed_summary,
+  settled_at, sightings,
 }
 
 const rule = `@charset "koi8";`
@@ -61,9 +61,6 @@ test "an unknown document is only a stylesheet if its very first character is @"
   expect answer_both_ways(document) == "none"
   expect settled_at("\n   {rule}", Options {}) == 5
 }
-
-// Zero and the bytes of a mark are left out, since they would change the layout.
-const any_byte: List<u8> = List.filled_by(0xee, index => u8(index + 1))
 
 // Whether the text is a whole rule, and nothing more.
 fn is_rule(text: [u8]) -> Bool {

@@ -2,7 +2,7 @@
 
 import prescan { Aliases, Options }
 import random
-import ./helpers { Writing, answer_both_ways, find_both_ways, summary }
+import ./helpers { Rows, Writing, answer_both_ways, find_both_ways, pick, summary }
 
 fn python_aliases() -> Aliases {
   Aliases([
@@ -43,14 +43,12 @@ const standard_labels: List<Str> =
 const other_labels: List<Str> =
   "UTF-7 UTF-8-SIG UTF-160 UTF-16L UTF.16 xUTF-32 UCS-2 KOI8-R".words().list()
 
-type Rows = List<(Text, List<Text>)>
-
 // Changes the case of a label's letters, and its hyphens and underscores, at random.
 fn respell(edit rng: random.Rng, label: Str) -> Text {
   var name: Text = ""
   for char in label.replace("-", "").chars {
     name.push_char(if rng.below(2) == 0 { char.lower_ascii() } else { char })
-    if rng.below(4) == 0 { name.add(["-", "_", "_-"][rng.below(3)]) }
+    if rng.below(4) == 0 { name.add(pick(edit rng, ["-", "_", "_-"])) }
   }
 
   name
@@ -62,9 +60,9 @@ fn draw_tables(edit rng: random.Rng) -> (Rows, Rows) {
   labels = standard_labels + other_labels
   var rows: Rows = [], origins = List<Str>(), used = Set<Text>()
   for _ in 0..rng.below(10) {
-    origin = labels[rng.below(labels.size)]
+    origin = pick(edit rng, labels)
     name = respell(edit rng, origin)
-    other = labels[rng.below(labels.size)]
+    other = pick(edit rng, labels)
     label: Text = if rng.below(2) == 0 { respell(edit rng, other) } else { other }
     if used.has(name.upper_ascii()) or used.has(label.upper_ascii()) { continue }
     used.extend([name.upper_ascii(), label.upper_ascii()])

@@ -1,9 +1,7 @@
 // Tries every small mix of evidence, against a plain reading of README.md's "What governs".
 
 import prescan { Aliases, Conflict, Evidence, Finding, Options, Reason, Source }
-import ./helpers { Writing }
-
-type Rows = List<(Text, List<Text>)>
+import ./helpers { Rows, Writing }
 
 // These are like the web's table, like Python's, and one with no Unicode. In each, the wide
 // encodings are those with 16 or 32 in their names.
@@ -106,7 +104,7 @@ fn World.expect_verdict(
 }
 
 test "every mix of a layout, outside labels and two declarations is weighed by the rules" {
-  rows = tables[each(0..tables.size)]
+  rows = each(tables)
   world = World { rows, writing: each(Writing.all), has_mark: each(false, true) }
   for a in labels {
     for b in labels {
@@ -124,7 +122,7 @@ test "every mix of a layout, outside labels and two declarations is weighed by t
 }
 
 test "so is every mix with a header's charsets" {
-  rows = tables[each(0..tables.size)]
+  rows = each(tables)
   world = World { rows, writing: each(Writing.all), has_mark: each(false, true) }
   for a in labels {
     for b in labels {

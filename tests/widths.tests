@@ -3,8 +3,10 @@
 
 import prescan { Format, Options }
 import random
-import ./foreign { probes }
-import ./helpers { Writing, find_both_ways, gives_up, jumble, sightings, small_aliases, summary }
+import ./helpers {
+  Writing, find_both_ways, gives_up, jumble, pick, sightings, small_aliases, summary,
+}
+import ./page_helpers { probes }
 
 test "in wide text, each code unit of a label that isn't ASCII is reported as U+FFFD" {
   (writing, choice, label) = each(
@@ -34,13 +36,13 @@ const hiding_fragments: List<Text> = [
 ]
 
 fn draw_page(edit rng: random.Rng, fragments: [Text]) -> Text {
-  pair = List.filled_by(2, _ => characters[rng.below(characters.size)])
+  pair = List.filled_by(2, _ => pick(edit rng, characters))
   var page: Text = ""
   for char in jumble(edit rng, fragments, 8).chars {
-    page.push_char(if char == '*' { pair[rng.below(2)] } else { char })
+    page.push_char(if char == '*' { pick(edit rng, pair) } else { char })
   }
 
-  page + probes[rng.below(probes.size)]
+  page + pick(edit rng, probes)
 }
 
 // Returns whether the search gave up, and the text that comes before each tag that it found.
