@@ -1,7 +1,7 @@
+// Which declarations count in which format.
+
 import prescan { Format, Options }
-import ./helpers {
-  Writing, answer_both_ways, as_html, find_both_ways, settled_at, small_aliases, summary,
-}
+import ./helpers { answer_both_ways, as_html }
 
 test "a coding comment only counts in source code" {
   document = "#!/usr/bin/env python\n# coding: latin-1\n"
@@ -20,31 +20,6 @@ test "an XML declaration only counts in markup" {
 test "plain text has no declarations" {
   document = each("<meta charset=koi8>", "<?xml encoding='koi8'?>", "# coding: koi8\n")
   expect answer_both_ways(document, Options { format: :text }) == "none"
-}
-
-test "a coding comment is read in every layout" {
-  writing = each(Writing.all)
-  expect answer_both_ways(writing.encode("\u{feff}# привет, coding: koi8"))
-    == "{writing.encoding} by byte_order_mark; coding_comment koi8 outranked"
-}
-
-test "the first of two coding comments governs" {
-  expect answer_both_ways("# coding: koi8\n# coding: utf8\n")
-    == "KOI8-R by coding_comment; coding_comment utf8 outranked"
-}
-
-test "a second comment on the first line isn't code" {
-  first_line = each("/* a */ /* b */", "/* a */ // b")
-  expect answer_both_ways("{first_line}\n// coding: koi8\n") == "KOI8-R by coding_comment"
-}
-
-test "the second line needs a comment's opening of its own, even inside a block comment" {
-  starred = "/* a\n * coding: koi8 */"
-  expect answer_both_ways(starred, aliases: small_aliases()) == "none"
-  expect settled_at(starred, Options {}) == 7
-
-  finding = find_both_ways("/* a\n// coding: koi8\n", aliases: small_aliases())
-  expect summary(finding) == "KOI8-R by coding_comment" and finding.chosen?.offset == 5
 }
 
 test "a meta tag only counts in a web page" {
@@ -91,24 +66,4 @@ test "under HTML's rules, an XML declaration hides tags only up to its first bra
   expect answer_both_ways(`<?xml version="1.0" x="> <meta charset=koi8>"?>`, as_html)
     == "KOI8-R by meta_tag"
   expect answer_both_ways(`<?xml version="1.0" x="<meta charset=koi8>"?>`, as_html) == "none"
-}
-
-test "the first usable meta tag governs, and the others are reported if they disagree" {
-  document =
-    ["x", "utf-16", "koi8", "KOI8-R", "utf8"].map(label => "<meta charset={label}>").join("")
-  expect answer_both_ways(document).split_text("; ") == [
-    "KOI8-R by meta_tag",
-    "meta_tag x unknown_label",
-    "meta_tag utf-16 impossible",
-    "meta_tag utf8 outranked",
-  ]
-}
-
-test "a meta tag's empty label is reported, and a character reference in one isn't decoded" {
-  page = `<meta charset=""><meta charset="koi&#56;"><meta charset=koi8>`
-  finding = find_both_ways(page, aliases: small_aliases())
-  expect summary(finding)
-    == "KOI8-R by meta_tag; meta_tag  unknown_label; meta_tag koi&#56; unknown_label"
-  expect finding.chosen?.offset == 42
-  expect finding.conflicts.map(conflict => conflict.evidence.offset) == [0, 17]
 }

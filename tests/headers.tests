@@ -1,152 +1,49 @@
-// Compares what `find` makes of a Content-Type with a plain reading of it, which follows NOTES.md
-// one character at a time and shares no code with the package.
+// Reading a Content-Type: repeated headers, the comparison with the plain reader, quoted values and
+// line endings.
 
-import prescan { Aliases, Options }
+import prescan { Aliases, Evidence, Format, Options }
 import random
-import ./helpers { jumble, one_byte_edits, pick, sightings }
+import ./helpers {
+  answer_both_ways, find_both_ways, jumble, one_byte_edits, pick, settled_at, sightings,
+  small_aliases, summary, utf8_tag,
+}
+import ./plain_headers
 
-type State = media_type | name | before_value | bare | dropping
-
-// `word_starts` has each position in it where the word "charset" would count.
-data Header { media_type: Text = "", charsets: List<Text> = [], word_starts: List<Int> = [] }
-
-const spaces = ascii_set(" \t\r\n")
-
-fn trimmed(text: Str) -> Str { text.trim_chars(spaces) }
-
-// A whole quoted value, or one character that's outside them all.
-type Token = char(Char) | quoted(Text) | unclosed
-
-// Returns each token, and the position where it begins.
-fn tokenize(text: Str) -> List<(Int, Token)> {
-  var tokens = List<(Int, Token)>(), last_visible = ' '
-  var opening: Int? = none, value: Text = "", is_escaped = false
-  for at, char in text.char_list() {
-    if opening is some(start) {
-      if char == '"' and not is_escaped {
-        tokens.push((start, :quoted(replace(edit value, ""))))
-        opening = none
-      } else {
-        is_escaped = char == '\\' and not is_escaped
-        if not is_escaped { value.push_char(char) }
-      }
-    } else if char == '"' and last_visible == '=' {
-      opening = at
-    } else {
-      tokens.push((at, :char(char)))
-    }
-
-    if char is not ' ' | '\t' | '\r' | '\n' { last_visible = char }
-  }
-
-  if opening is some(start) { tokens.push((start, :unclosed)) }
-  tokens
+test "a header without a charset leaves the meta tag to govern" {
+  content_type = each(
+    "text/plain; charset=koi8, text/html",
+    `text/html; charset="koi8`,
+    "text/html; charset=",
+    "",
+  )
+  expect answer_both_ways(utf8_tag, Options { content_type }) == "UTF-8 by meta_tag"
 }
 
-fn plain_headers(text: Str) -> List<Header> {
-  var headers = List<Header>(), header = Header {}, state = State.media_type
-  var name: Text = "", value: Text = "", may_begin_word = true
-  for (at, token) in tokenize(text) + [(text.char_count(), Token.char(','))] {
-    if may_begin_word { header.word_starts.push(at) }
-    may_begin_word = token is :quoted(_) | :char(' ' | '\t' | '\r' | '\n' | ';' | ',' | ':')
-    :char(char) = token else {
-      match state {
-        :media_type => header.media_type.add("(quoted)")
-        :before_value if token is :quoted(quoted) => value = copy quoted
-        :bare => value = copy trimmed(value)
-        else => {}
-      }
-
-      if state is not :media_type { state = :dropping }
-      continue
-    }
-
-    match state {
-      _ if char is ';' | ',' => {
-        label = if state is :bare { trimmed(value) } else { value[..] }
-        if trimmed(name).lower_ascii() == "charset" and label != "" { header.charsets.push(label) }
-        if char == ',' { headers.push(replace(edit header, Header {})) }
-        state = if char == ',' { :media_type } else { :name }
-        name.clear()
-        value.clear()
-      }
-      :media_type => header.media_type.push_char(char)
-      :name => if char == '=' { state = :before_value } else { name.push_char(char) }
-      :before_value if char is ' ' | '\t' | '\r' | '\n' => {}
-      :before_value | :bare => {
-        value.push_char(char)
-        state = :bare
-      }
-      :dropping => {}
-    }
-  }
-
-  headers
+test "the header's charset counts whatever the format, and the header isn't held to the limit" {
+  options = Options { content_type: `a/b; charset="ko\i8"`, format: each(Format.all), limit: 4 }
+  expect find_both_ways("text", options).chosen
+    == Evidence { source: :content_type, offset: none, label: "koi8", encoding: "KOI8-R" }
 }
 
-fn is_sound(media_type: Str) -> Bool {
-  names = media_type.split('/').list()
-  names.size == 2 and names.all(name => {
-    name != "" and name.bytes.all(c => c.is_letter() or c.is_digit() or "!#$&^_.+-".has(c))
-  })
-}
-
-// Returns what follows "charset=", if that's at `at`.
-fn after_charset(chars: [Char], at: Int) -> Text? {
-  (name, rest) = chars[at..].map(char => "{char}").join("").cut('=')
-  if name.trim_end_chars(spaces).lower_ascii() != "charset" { return none }
-  (try rest).trim_start_chars(spaces)
-}
-
-// Reads the text after an "=" and any spaces. Returns none if it's a value that's never closed.
-fn leading_label(text: Str) -> Text? {
-  var label: Text = ""
-  for (_, token) in tokenize("={text}")[1..] {
-    match token {
-      :quoted(value) if label == "" => return value
-      :unclosed if label == "" => return none
-      :char(char) if char is not ' ' | '\t' | '\r' | '\n' | ';' | ',' => label.push_char(char)
-      else => break
-    }
-  }
-
-  label
-}
-
-fn sloppy_label(text: Str, media_type: Str?) -> Text? {
-  chars = text.char_list()
-  for header in plain_headers(text) {
-    name = trimmed(header.media_type).lower_ascii()
-    if is_sound(name) and media_type != name { continue }
-    for at in header.word_starts {
-      label = try leading_label(after_charset(chars, at) else continue)
-      if label != "" { return label }
-    }
-  }
-
-  none
+test "repeated headers are weighed from the last" {
+  one_charset = Options { content_type: "text/html; charset=koi8, text/html, */*" }
+  expect answer_both_ways(utf8_tag, one_charset)
+    == "KOI8-R by content_type; meta_tag utf8 outranked"
+  two_charsets = Options { content_type: "text/html;charset=utf8, text/html;charset=koi8" }
+  expect answer_both_ways(utf8_tag, two_charsets)
+    == "KOI8-R by content_type; content_type utf8 outranked; meta_tag utf8 outranked"
 }
 
 // Only a document that's served as HTML has this tag read.
 const document = "a<meta charset=tag>"
 
-fn expected_labels(text: Str) -> List<Text> {
-  var labels = List<Text>(), media_type: Text? = none
-  for header in reverse plain_headers(text) {
-    name = trimmed(header.media_type).lower_ascii()
-    if media_type is none and is_sound(name) { media_type = name }
-    if media_type == name { labels.extend(header.charsets) }
-  }
-
-  if labels.is_empty() and sloppy_label(text, media_type) is some(label) { labels.push(label) }
-  if media_type == "text/html" { labels.push("tag") }
-  labels
-}
-
 // The header is in the comparison so that a failure shows it.
 fn expect_as_plain(content_type: Str) {
   labels = sightings(document, Options { content_type }).map(found => found.label)
-  expect (content_type, labels) == (content_type, expected_labels(content_type))
+  reading = plain_headers.read(content_type)
+  var expected = copy reading.charsets
+  if reading.media_type == "text/html" { expected.push("tag") }
+  expect (content_type, labels) == (content_type, expected)
 }
 
 const ascii: List<u8> = List.filled_by(0x80, index => u8(index))
@@ -215,6 +112,39 @@ test "so is a sloppy one" {
 
 test "so is any text at all" (content_type: Text) { expect_as_plain(content_type) }
 
+test "another parameter's quoted value gives neither the encoding nor the media type" {
+  content_type = `text/plain; name="a\"; charset=utf8, text/html"; charset=bogus; charset=koi8`
+  expect answer_both_ways(utf8_tag, Options { content_type })
+    == "KOI8-R by content_type; content_type bogus unknown_label"
+}
+
+test "a quoted value says nothing, even if its parameter has lost the semicolon" {
+  content_type = each(
+    `text/html name="a charset=koi8 b"`,
+    `text/html name="a, text/css; b"`,
+    `text/html; a=1 name="a; charset=koi8; b"`,
+    `text/html; a="1" name = "a\"; charset=koi8; b"`,
+    `text/html name="a charset=koi8`,
+  )
+  expect answer_both_ways(utf8_tag, Options { content_type }) == "UTF-8 by meta_tag"
+}
+
+test "a charset counts after such a value, after a stray quote, and in quotes of its own" {
+  content_type = each(
+    `text/html name="a charset=utf8" charset=koi8`,
+    `text/html; a=1 name="x;y"; charset=koi8`,
+    `text/html; size=5"; charset=koi8`,
+    `text/html charset="koi8"`,
+  )
+  expect answer_both_ways(utf8_tag, Options { content_type })
+    == "KOI8-R by content_type; meta_tag utf8 outranked"
+}
+
+test "a label stops before another parameter's quoted value" {
+  expect answer_both_ways(utf8_tag, Options { content_type: `text/html; charset=koi8 name="a"` })
+    == "UTF-8 by meta_tag; content_type koi8 name= unknown_label"
+}
+
 test "whatever another parameter quotes, the answer is as it would be without it" {
   aliases = Aliases([("X", [])])
   pieces = fragments + sloppy_fragments
@@ -244,6 +174,29 @@ test "nor does it matter what's quoted if the parameter has lost its semicolon" 
     expect (content_type, prescan.find(document, aliases, Options { content_type }))
       == (content_type, prescan.find(document, aliases, Options { content_type: emptied }))
   }
+}
+
+test "a line ending doesn't spoil the media type" {
+  expect answer_both_ways(utf8_tag, Options { content_type: "text/plain\r\n" }) == "none"
+  expect settled_at(utf8_tag, Options { content_type: "text/plain\r\n" }) == 4
+  repeated = Options { content_type: "text/plain; charset=koi8, text/html\r\n" }
+  expect answer_both_ways(utf8_tag, repeated) == "UTF-8 by meta_tag"
+}
+
+test "a line ending is no part of a label" {
+  strict = find_both_ways(utf8_tag, Options { content_type: "text/plain; charset=koi8\r\n" })
+  sloppy = find_both_ways(utf8_tag, Options { content_type: "text/html charset=koi8\r\n" })
+  expect summary(strict) == "KOI8-R by content_type"
+  expect summary(sloppy) == "KOI8-R by content_type; meta_tag utf8 outranked"
+  expect strict.chosen?.label == "koi8" and sloppy.chosen?.label == "koi8"
+  expect answer_both_ways(utf8_tag, Options { content_type: "text/html; charset=\r\n" })
+    == "UTF-8 by meta_tag"
+}
+
+test "a line ending is kept if a quote is left open into the next header" {
+  options = Options { content_type: "text/html; charset=\"ko\r\n, i8\"" }
+  expect answer_both_ways(utf8_tag, options, small_aliases())
+    == "UTF-8 by meta_tag; content_type ko\r\n, i8 unknown_label"
 }
 
 test "a line ending after a header never changes the answer" {

@@ -1,3 +1,5 @@
+// Helpers that the tests in this folder share.
+
 import prescan { Aliases, Finder, Finding, Options, Source }
 import random
 

@@ -1,10 +1,33 @@
-// Compares the coding comments and XML declarations that `find` reports with a plain reading of the
-// whole document. That also shows whether it settled too early.
+// Reading coding comments and XML declarations. Comparing what `find` reports with a plain reading
+// of the whole document also shows whether it settled too early.
 
 import prescan { Options }
 import random
-import ./helpers { any_byte, jumble, one_byte_edits, sightings }
+import ./helpers {
+  Writing, answer_both_ways, any_byte, find_both_ways, jumble, one_byte_edits, settled_at,
+  sightings, small_aliases, summary,
+}
 import ./plain_openings { coding_comments, xml_declarations }
+
+test "a coding comment is read in every layout" {
+  writing = each(Writing.all)
+  expect answer_both_ways(writing.encode("\u{feff}# привет, coding: koi8"))
+    == "{writing.encoding} by byte_order_mark; coding_comment koi8 outranked"
+}
+
+test "a second comment on the first line isn't code" {
+  first_line = each("/* a */ /* b */", "/* a */ // b")
+  expect answer_both_ways("{first_line}\n// coding: koi8\n") == "KOI8-R by coding_comment"
+}
+
+test "the second line needs a comment's opening of its own, even inside a block comment" {
+  starred = "/* a\n * coding: koi8 */"
+  expect answer_both_ways(starred, aliases: small_aliases()) == "none"
+  expect settled_at(starred, Options {}) == 7
+
+  finding = find_both_ways("/* a\n// coding: koi8\n", aliases: small_aliases())
+  expect summary(finding) == "KOI8-R by coding_comment" and finding.chosen?.offset == 5
+}
 
 // The document is in each comparison so that a failure shows it.
 fn expect_as_source(source: [u8]) {

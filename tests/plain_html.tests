@@ -3,6 +3,7 @@
 // references, and the states that only tell one parse error from another.
 
 import ./helpers { Sighting }
+import ./plain_headers { read }
 import ./plain_tree { Tree }
 
 type State =

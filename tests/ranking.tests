@@ -1,5 +1,9 @@
+// Which evidence governs, and which is reported as a conflict.
+
 import prescan { Aliases, Evidence, Options }
-import ./helpers { Writing, answer_both_ways, sample_aliases, summary }
+import ./helpers {
+  Writing, answer_both_ways, find_both_ways, sample_aliases, small_aliases, summary,
+}
 
 test "with no evidence, nothing is chosen" {
   expect answer_both_ways(each("", "a", "plain text")) == "none"
@@ -92,6 +96,42 @@ test "an alias of UTF-16 leaves the byte order open too" {
     == "UTF-16BE by byte_order_mark"
 }
 
+test "a mark outranks the header's charset" {
+  finding = find_both_ways("\u{feff}<p>", Options { content_type: "text/html; charset=koi8" })
+  expect summary(finding) == "UTF-8 by byte_order_mark; content_type koi8 outranked"
+  expect finding.skip == 3
+}
+
+test "an outside label outranks the header's charset" {
+  options = Options { content_type: "text/html; charset=koi8", outside_labels: ["utf8"] }
+  expect answer_both_ways("<p>", options) == "UTF-8 by outside_label; content_type koi8 outranked"
+}
+
+test "the header's charset outranks the zeros, but takes its byte order from them" {
+  expect answer_both_ways([0, 0x61, 0, 0x62], Options { content_type: "text/plain; charset=koi8" })
+    == "KOI8-R by content_type; zero_spacing UTF-16BE outranked"
+  no_order = Options { content_type: "text/plain; charset=utf-16" }
+  expect answer_both_ways([0, 0x61, 0, 0x62], no_order, small_aliases())
+    == "UTF-16BE by content_type"
+}
+
+test "a sloppy charset ranks as any other in the header does" {
+  options = Options { content_type: "text/html charset=koi8" }
+  marked = find_both_ways("\u{feff}<p>", options)
+  expect summary(marked) == "UTF-8 by byte_order_mark; content_type koi8 outranked"
+  expect marked.skip == 3
+  expect answer_both_ways("<p>", Options { ..options, outside_labels: ["utf8"] })
+    == "UTF-8 by outside_label; content_type koi8 outranked"
+  no_order = Options { content_type: "text/plain charset=utf-16" }
+  expect answer_both_ways([0, 0x61, 0, 0x62], no_order, small_aliases())
+    == "UTF-16BE by content_type"
+}
+
+test "the header's charset is never impossible" {
+  expect answer_both_ways("text", Options { content_type: "text/plain; charset=utf-16le" })
+    == "UTF-16LE by content_type"
+}
+
 const koi8_prolog = `<?xml version="1.0" encoding="koi8"?>`
 
 test "a declaration governs when there's nothing else" {
@@ -128,4 +168,29 @@ test "a declaration's offset counts the document's bytes" {
   writing = each(Writing.all)
   finding = prescan.find(writing.encode("\u{feff}\n\n{koi8_prolog}"), sample_aliases())
   expect finding.conflicts[0].evidence.offset == writing.encode("\u{feff}\n\n").size
+}
+
+test "the first of two coding comments governs" {
+  expect answer_both_ways("# coding: koi8\n# coding: utf8\n")
+    == "KOI8-R by coding_comment; coding_comment utf8 outranked"
+}
+
+test "the first usable meta tag governs, and the others are reported if they disagree" {
+  document =
+    ["x", "utf-16", "koi8", "KOI8-R", "utf8"].map(label => "<meta charset={label}>").join("")
+  expect answer_both_ways(document).split_text("; ") == [
+    "KOI8-R by meta_tag",
+    "meta_tag x unknown_label",
+    "meta_tag utf-16 impossible",
+    "meta_tag utf8 outranked",
+  ]
+}
+
+test "a meta tag's empty label is reported, and a character reference in one isn't decoded" {
+  page = `<meta charset=""><meta charset="koi&#56;"><meta charset=koi8>`
+  finding = find_both_ways(page, aliases: small_aliases())
+  expect summary(finding)
+    == "KOI8-R by meta_tag; meta_tag  unknown_label; meta_tag koi&#56; unknown_label"
+  expect finding.chosen?.offset == 42
+  expect finding.conflicts.map(conflict => conflict.evidence.offset) == [0, 17]
 }

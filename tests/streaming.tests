@@ -1,3 +1,5 @@
+// Chunks, the limit, and the byte at which an answer settles.
+
 import prescan { Finder, Format, Options }
 import ./helpers {
   Writing, answer_both_ways, find_both_ways, sample_aliases, small_aliases, summary,

@@ -1,7 +1,9 @@
+// Reading a stylesheet's @charset rule.
+
 import prescan { Format, Options }
 import ./helpers {
   Sighting, Writing, answer_both_ways, any_byte, find_both_ways, one_byte_edits, placed_summary,
-  settled_at, sightings,
+  settled_at, sightings, summary,
 }
 
 const rule = `@charset "koi8";`
@@ -11,6 +13,21 @@ test "a stylesheet's rule governs, and settles the answer at its semicolon" {
   expect placed_summary(find_both_ways(rule + "a\{}", Options { format }))
     == "0: KOI8-R by charset_rule"
   expect settled_at(rule + "a\{}", Options { format }) == 16
+}
+
+test "a stylesheet's rule is read with or without its media type" {
+  options = each(Options { content_type: "text/css" }, Options {})
+  document = `@charset "koi8";a{}`
+  finding = find_both_ways(document, options)
+  expect summary(finding) == "KOI8-R by charset_rule" and finding.chosen?.offset == 0
+  expect settled_at(document, options) == 16
+
+  cut = find_both_ways(document, Options { ..options, limit: 15 })
+  expect summary(cut) == "none" and cut.reached_limit
+
+  wide = find_both_ways(Writing.little16.encode("\u{feff}{document}"), options)
+  expect summary(wide) == "UTF-16LE by byte_order_mark; charset_rule koi8 outranked"
+  expect wide.conflicts[0].evidence.offset == 2
 }
 
 test "a rule is read in every layout" {
