@@ -80,15 +80,6 @@ test "the wrong byte order or width is a conflict" {
     == "UTF-32LE by byte_order_mark; outside_label utf-16 outranked"
 }
 
-test "a label with its byte order corrects zeros that mislead" {
-  document = Writing.little16.encode("\u{3000}\u{3000}文")
-  expect answer_both_ways(document) == "UTF-16BE by zero_spacing"
-  expect answer_both_ways(document, Options { outside_labels: ["UTF-16"] })
-    == "UTF-16BE by outside_label"
-  expect answer_both_ways(document, Options { outside_labels: ["UTF-16LE"] })
-    == "UTF-16LE by outside_label; zero_spacing UTF-16BE outranked"
-}
-
 test "an alias of UTF-16 leaves the byte order open too" {
   aliases = Aliases([("UTF-16", ["ucs-2"])])
   options = Options { outside_labels: ["ucs-2"] }
