@@ -1,6 +1,6 @@
 fn labels_in(text: Str) -> Text { find_all(text, false).map(found => found.label).join(" ") }
 
-test "the usual spellings are read" {
+test "the usual spellings of a coding comment are read" {
   text = each(
     "# -*- coding: koi8-r -*-\n",
     "#-*-coding:koi8-r-*-",

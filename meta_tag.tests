@@ -2,7 +2,7 @@ fn labels_in(text: Str) -> List<Text> {
   find_all(text, :html).declarations.map(found => found.label)
 }
 
-test "the usual spellings are read" {
+test "the usual spellings of a meta tag are read" {
   text = each(
     `<meta charset="koi8">`,
     `<META CHARSET=koi8>`,

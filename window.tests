@@ -64,7 +64,7 @@ test "the bytes that a window leaves out couldn't have mattered" (format: Format
   expect_same_declarations(format, document)
 }
 
-test "nor could they in any short document" {
+test "the bytes that a window leaves out of any short document couldn't have mattered" {
   for a in fragments {
     for b in fragments {
       for c in fragments {

@@ -43,7 +43,7 @@ test "whatever is dropped, no hidden tag counts, and no other is missed in silen
 
 const unclear_ending = "<script>a<b</script><meta charset=koi8>"
 
-test "nothing ends the doubt, or makes a template's start tag be forgotten" {
+test "nothing ends the doubt about dropped tags, or makes a template's start tag be forgotten" {
   between = each("", "</template>", "</frameset>", "<svg></svg>", "<svg><p>", "<math>", "<table>")
   page = each(
     "<frameset>{between}",

@@ -36,12 +36,12 @@ test "once it's unclear whether an SVG is open, the search only goes on while th
   expect answer_both_ways("{opening}{unclear}<meta charset=koi8>") == "none; gave up"
 }
 
-test "another SVG doesn't make it clear again" {
+test "another SVG doesn't make unclear rules clear again" {
   page = "<svg><desc><a></a><svg><p></p></desc><style><!-- </style><meta charset=koi8> -->"
   expect answer_both_ways(page) == "none; gave up"
 }
 
-test "an end tag whose name isn't ASCII makes it unclear, in wide text as in UTF-8" {
+test "an end tag whose name isn't ASCII makes the rules unclear, in wide text as in UTF-8" {
   page = each(
     "<x-ü><svg><x-é></x-ü><![CDATA[><!--]]><meta charset=koi8>-->",
     `<x-ü><svg><x-é></x-ü><script>"<meta charset=koi8>"</script>`,
@@ -53,7 +53,7 @@ test "an end tag whose name isn't ASCII makes it unclear, in wide text as in UTF
     == "0: UTF-16LE by zero_spacing; gave up"
 }
 
-test "a tag after such an end tag still counts, if the rules don't matter" {
+test "a tag still counts after an end tag whose name isn't ASCII, if the rules don't matter" {
   expect placed_summary(find_both_ways("<svg><x-é></x-é></svg><meta charset=koi8>", as_html))
     == "24: KOI8-R by meta_tag"
 }
@@ -82,14 +82,14 @@ test "a jumble of SVG, MathML and HTML is read as HTML says" {
   }
 }
 
-test "however they're misnested, no hidden tag counts" {
+test "however SVG, MathML and HTML are misnested, no hidden tag counts" {
   var rng = random.new(1)
   for _ in 0..20_000 {
     expect_only_real_tags(jumble(edit rng, untidy_fragments, 8) + pick(edit rng, probes))
   }
 }
 
-test "nor does one when the names aren't all ASCII" {
+test "no hidden tag counts in SVG or MathML whose elements' names aren't all ASCII" {
   fragments: List<Text> = ["<svg>", "<math>", "</svg>", "<xé>", "</xé>", "<xü>", "</xü>", "</XÉ>"]
   var rng = random.new(1)
   for _ in 0..5_000 {

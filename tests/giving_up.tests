@@ -11,7 +11,7 @@ test "a search that ends early doesn't look like a page that declares nothing" {
     != prescan.find("<div></div>", sample_aliases(), as_html)
 }
 
-test "after misnested SVG, it gives up at a script that might hold markup" {
+test "after misnested SVG, the search gives up at a script that might hold markup" {
   unclear = "<div><svg></div><script>a<b</script><meta charset=koi8>"
   expect answer_both_ways(unclear, as_html) == "none; gave up"
   harmless = "<div><svg></div><script>a>b</script><meta charset=koi8>"
@@ -25,7 +25,7 @@ test "running out of bytes isn't giving up" {
 
 const misnested = "<div><svg></div>"
 
-test "earlier evidence still counts, and it says that it gave up whatever was chosen" {
+test "earlier evidence still counts, and the search says that it gave up whatever was chosen" {
   page = "<meta charset=koi8>{misnested}<script>a<b</script>"
   expect answer_both_ways(page) == "KOI8-R by meta_tag; gave up"
   expect answer_both_ways("\u{feff}{page}")
@@ -36,7 +36,7 @@ test "earlier evidence still counts, and it says that it gave up whatever was ch
     == "KOI8-R by meta_tag; xml_declaration utf8 outranked; gave up"
 }
 
-test "it never gives up where meta tags don't count, or in XML" {
+test "the search never gives up where meta tags don't count, or in XML" {
   (format, opening) = each(
     (Format.xml, ""),
     (Format.source, ""),
@@ -74,7 +74,7 @@ const continuations: List<Text> = [
   "<a b='<title><a>'>",
 ]
 
-test "it gives up from the byte at which the rules matter, and not when it's cut off sooner" {
+test "the search gives up from the byte at which the rules matter, and not if it's cut off sooner" {
   (writing, format) = (each(Writing.all), each(Format.html, :unknown))
   for continuation in continuations {
     (before, after) = continuation.cut('|')

@@ -104,13 +104,15 @@ const sloppy_fragments: List<Text> = [
   "charset=",
 ]
 
-test "so is a sloppy one" {
+test "a jumbled sloppy header is read by the rules" {
   pieces = fragments + sloppy_fragments + sloppy_fragments
   var rng = random.new(1)
   for _ in 0..20_000 { expect_as_plain(jumble(edit rng, pieces, 12)) }
 }
 
-test "so is any text at all" (content_type: Text) { expect_as_plain(content_type) }
+test "any text at all is read as a header by the rules" (content_type: Text) {
+  expect_as_plain(content_type)
+}
 
 test "another parameter's quoted value gives neither the encoding nor the media type" {
   content_type = `text/plain; name="a\"; charset=utf8, text/html"; charset=bogus; charset=koi8`
@@ -129,7 +131,7 @@ test "a quoted value says nothing, even if its parameter has lost the semicolon"
   expect answer_both_ways(utf8_tag, Options { content_type }) == "UTF-8 by meta_tag"
 }
 
-test "a charset counts after such a value, after a stray quote, and in quotes of its own" {
+test "a charset counts after a quoted value, after a stray quote, and in quotes of its own" {
   content_type = each(
     `text/html name="a charset=utf8" charset=koi8`,
     `text/html; a=1 name="x;y"; charset=koi8`,
@@ -159,7 +161,7 @@ test "whatever another parameter quotes, the answer is as it would be without it
   }
 }
 
-test "nor does it matter what's quoted if the parameter has lost its semicolon" {
+test "what another parameter quotes doesn't matter, even if it has lost its semicolon" {
   aliases = Aliases([("X", [])])
   pieces = fragments + sloppy_fragments
   openings = ["", "text/html", "text/html;a=b", `text/html;a="b"`, "a/b;charset=y", "charset=y"]

@@ -26,12 +26,12 @@ test "a mark names the encoding whose name spells its label" {
   expect summary(finding) == "utf_8 by byte_order_mark" and finding.skip == 3
 }
 
-test "so do the zeros, which give that UTF-16 its byte order" {
+test "zeros name the encoding whose name spells their label, and give UTF-16 its byte order" {
   expect answer_both_ways(Writing.big16.encode("<meta charset=utf16>"), aliases: python_aliases())
     == "utf_16_be by zero_spacing"
 }
 
-test "a document can use such a label, but no other that the table lacks" {
+test "a document can use a standard label that a name spells, but no other that the table lacks" {
   expect answer_both_ways("<meta charset=UTF-8>", aliases: python_aliases()) == "utf_8 by meta_tag"
   expect answer_both_ways("<meta charset=koi8-r>", aliases: python_aliases())
     == "none; meta_tag koi8-r unknown_label"
@@ -94,7 +94,7 @@ test "a table has its own labels, the standard ones that its names spell, and no
   }
 }
 
-test "every answer is as it would be if the table had those labels written out" {
+test "every answer is as it would be if the table had its standard labels written out" {
   (writing, mark) = (each(Writing.all), each("", "\u{feff}"))
   var rng = random.new(1)
   for _ in 0..300 {

@@ -121,7 +121,7 @@ test "every mix of a layout, outside labels and two declarations is weighed by t
   }
 }
 
-test "so is every mix with a header's charsets" {
+test "every mix with a header's charsets is weighed by the rules" {
   rows = each(tables)
   world = World { rows, writing: each(Writing.all), has_mark: each(false, true) }
   for a in labels {
