@@ -1,6 +1,7 @@
 // The kinds of document, and how one is chosen.
 
-// An unknown document is judged by how it begins, as `guess` says.
+// An unknown document is markup if it begins with "<", after any whitespace, a stylesheet if its
+// very first character is "@", and otherwise source.
 pub type Format = unknown | html | xml | source | css | text
 
 // A format that the caller names wins. The media type is in lowercase.
