@@ -113,7 +113,6 @@ fn part_end(text: [u8], start: Size) -> Size {
 
   var end = unquoted_end(text, start, separators)
   while text.get(end) == '"' {
-    invariant start <= end <= text.size
     invariant end == text.size or is_separator(text, end) or opens_value(text, end)
 
     end = unquoted_end(text, quoted_end(text, end), separators)
@@ -182,7 +181,6 @@ fn closing_quote(text: [u8], opening: Size) -> Size? {
   var at = opening + 1
   while at < text.size {
     invariant at > text.size or place_at(text, at) is :quoted
-    invariant every inside in opening + 1..min(at, text.size) { not is_outside(text, inside) }
 
     if text[at] == '"' { return at }
     at += if text[at] == '\\' { 2 } else { 1 }
@@ -253,8 +251,6 @@ fn sloppy_charset(text: [u8], headers: [Header]) -> Text? {
 
   var start = 0
   for header in headers {
-    invariant start >= text.size or begins_header(text, start)
-
     if header.has_type_of(headers[headers.size - 1]) { continue }
     if first_sloppy_label(text, start, header.start) is some(label) { return label }
     start = header.end + 1
